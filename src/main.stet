@@ -2,6 +2,7 @@
 import cli
 import grants
 import io
+import ./tree { Tree }
 import ./walk { Walk }
 
 // Counts the entries in a folder.
@@ -16,6 +17,8 @@ fn main() -> u8 {
     return io.report(2, "cleanup-plan: can't walk {options.folder}: {e}")
   }
 
-  Console.print("{entries.size} entries")
+  tree = Tree.build(start, entries) catch e { return io.report(2, "cleanup-plan: {e}") }
+
+  Console.print("{tree.nodes.size} entries")
   0
 }

@@ -7,7 +7,12 @@ import system
 pub type Kind = folder | file | symlink | special
 
 // Why an entry can't be planned for. The walk doesn't enter a folder that has one.
-pub type Obstacle = unreadable | mount_point | locked
+pub table Obstacle | reason: Str {
+  unreadable       | "it couldn't be read"
+  mount_point      | "something else is mounted on it"
+  locked           | "it's immutable or append-only"
+  changed          | "its hard links changed during the walk"
+}
 
 pub data Entry {
   path: List<u8>,  // As nftw reports it, so it begins with the walk's start.

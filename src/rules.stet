@@ -1,0 +1,120 @@
+// Reads the operator's retention rules, which have a line each. README.md has the syntax.
+import glob
+import shlex
+import system
+
+pub type Value = Int where 1 <= it <= 1000
+pub type Count = Int where it >= 1
+pub const default_value = 100
+
+// Ages are in seconds.
+pub type Action =
+  | keep(newer_than: Int?)
+  | keep_newest(Count)
+  | whole
+  | value(Value, older_than: Int?)
+
+pub type Rule {
+  pub readonly line: Int,
+  pub readonly text: Text,  // The line without its comment, for a plan to quote.
+  pub readonly action: Action,
+  pattern: glob.Pattern,
+  only_folders: Bool,
+}
+
+pub table Mistake | message: Str {
+  open_quote      | "a quote isn't closed, or the line ends with a backslash"
+  unknown_rule    | "a rule begins with keep, keep-newest, whole or value"
+  bad_keep        | "expected keep PATTERN [newer-than AGE]"
+  bad_keep_newest | "expected keep-newest COUNT PATTERN"
+  bad_whole       | "expected whole PATTERN"
+  bad_value       | "expected value NUMBER PATTERN [older-than AGE]"
+  count_range     | "a count is a whole number, from 1 up"
+  value_range     | "a value is a whole number from 1 to 1000"
+  bad_age         | "an age is a number of hours, days, weeks or years, such as 12h, 30d, 2w or 1y"
+  bad_path        | "a pattern names something below the folder, so no name in it can be empty, . or .."
+}
+
+pub data BadRule { line: Int, message: Text }
+
+table AgeUnit | seconds: Int {
+  h           | 3600
+  d           | 24 * 3600
+  w           | 7 * 24 * 3600
+  y           | 365 * 24 * 3600
+}
+
+fn parse_age(word: Str) -> Int {
+  for unit in AgeUnit.all {
+    digits = word.strip_suffix(unit.name) else continue
+    number = digits.parse_digits(10) else break
+    return number.checked_mul(unit.seconds) else break
+  }
+
+  fail Mistake.bad_age
+}
+
+fn parse_count(word: Str) -> Count {
+  Count.of(word.to_int() else fail Mistake.count_range) else fail Mistake.count_range
+}
+
+fn parse_value(word: Str) -> Value {
+  Value.of(word.to_int() else fail Mistake.value_range) else fail Mistake.value_range
+}
+
+// Returns what a line does, and its pattern.
+fn parse_action(words: [Text]) -> (Action, Text) {
+  match words {
+    ["keep", pattern] => (:keep(none), pattern)
+    ["keep", pattern, "newer-than", age] => (:keep(parse_age(age)), pattern)
+    ["keep", ..] => fail Mistake.bad_keep
+    ["keep-newest", count, pattern] => (:keep_newest(parse_count(count)), pattern)
+    ["keep-newest", ..] => fail Mistake.bad_keep_newest
+    ["whole", pattern] => (:whole, pattern)
+    ["whole", ..] => fail Mistake.bad_whole
+    ["value", value, pattern] => (:value(parse_value(value), none), pattern)
+    ["value", value, pattern, "older-than", age] =>
+      (:value(parse_value(value), parse_age(age)), pattern)
+    ["value", ..] => fail Mistake.bad_value
+    else => fail Mistake.unknown_rule
+  }
+}
+
+// A pattern that could never match would protect nothing, so it's refused.
+fn parse_pattern(pattern: Str) -> glob.Pattern {
+  below = pattern.strip_prefix("./") else pattern.trim_prefix("/")
+  if below.split('/').any(name => name is "" | "." | "..") { fail Mistake.bad_path }
+  glob.Pattern.read(pattern, glob.Options { max_pattern_bytes: system.no_limit })
+}
+
+// Returns none for a blank line or a comment.
+fn parse_line(line: Int, source: Str) -> Rule? {
+  words = shlex.split(source, skip_comments: true) else fail Mistake.open_quote
+  if words.is_empty() { return none }
+  (action, written) = parse_action(words)
+  pattern = parse_pattern(written.trim_suffix("/"))
+  text = words.map(word => if word.has(' ') { shlex.quote(word) } else { word }).join(" ")
+  Rule { line, text, action, pattern, only_folders: written.ends_with("/") or action is :whole }
+}
+
+pub fn parse(source: Str) -> List<Rule> {
+  var rules = List<Rule>()
+  for index, text in source.trim_prefix("\u{feff}").lines() {
+    line = index + 1
+    rule = parse_line(line, text) catch e {
+      fail match e {
+        Mistake(mistake) => BadRule { line, message: mistake.message }
+        glob.Error(error) => BadRule { line, message: "bad pattern: {error.kind.message}" }
+      }
+    }
+
+    if rule is some(found) { rules.push(found) }
+  }
+
+  rules
+}
+
+// Returns whether the pattern names this very path, whatever it says of the folders above.
+pub fn Rule.matches(self, path: Str, is_folder: Bool) -> Bool {
+  (is_folder or not @only_folders) and @pattern.matches(path)
+}

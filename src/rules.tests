@@ -1,0 +1,68 @@
+fn names(rule: Str, path: Str, is_folder: Bool = false) -> Bool {
+  parse(rule)[0].matches(path, is_folder)
+}
+
+test "each kind of rule is read, around comments and blank lines" {
+  rules = parse(
+    "\u{feff}# Rules\r\nkeep legal\r\n\nkeep 'my logs' newer-than 2w  # for audits\n"
+      + "keep-newest 3 */backups/*\nwhole vm\nvalue 1000 a\nvalue 1 scratch older-than 36h"
+  )
+  expected: List<Action> = [
+    :keep(none),
+    :keep(1_209_600),
+    :keep_newest(3),
+    :whole,
+    :value(1000, none),
+    :value(1, 129_600),
+  ]
+  expect rules.map(rule => rule.action) == expected
+  expect rules.map(rule => rule.line) == [2, 4, 5, 6, 7, 8]
+  expect rules[1].text == "keep 'my logs' newer-than 2w"
+}
+
+test "a mistake is reported with its line" {
+  cases: List<(Text, Mistake)> = [
+    ("keep 'a", :open_quote),
+    ("kep a", :unknown_rule),
+    ("keep", :bad_keep),
+    ("keep my files", :bad_keep),
+    ("keep a older-than 1d", :bad_keep),
+    ("keep-newest a", :bad_keep_newest),
+    ("keep-newest 0 a", :count_range),
+    ("whole a b", :bad_whole),
+    ("value 5", :bad_value),
+    ("value 0 a", :value_range),
+    ("value 1001 a", :value_range),
+    ("keep a newer-than 30", :bad_age),
+    ("keep a newer-than -1d", :bad_age),
+    ("keep a newer-than 9000000000000000000y", :bad_age),
+    ("keep ../a", :bad_path),
+    ("keep a//b", :bad_path),
+    ("keep .", :bad_path),
+    ("keep /", :bad_path),
+  ]
+  (text, mistake) = each(cases)
+  expect parse("keep x\n{text}") fails BadRule { line: 2, message: mistake.message }
+}
+
+expect parse("keep !a") fails BadRule { line: 1, .. }
+
+test "a pattern with no slash names things at any depth, and any other starts at the top" {
+  expect names("keep *.pdf", "a/b/c.pdf") and names("keep *.pdf", ".hidden.pdf")
+  expect names("keep a/*", "a/b")
+    and not names("keep a/*", "x/a/b")
+    and not names("keep a/*", "a/b/c")
+  expect names("keep /a", "a") and not names(each("keep /a", "keep ./a"), "x/a")
+  expect names("keep a/**/z", "a/b/c/z") and names("keep a/**/z", "a/z")
+  expect names(`keep *.{db,sql}`, "a.sql") and names("keep *", "a\nb")
+  expect names(`keep 'a\[1\]'`, "a[1]") and names("keep a#b", "a#b")
+}
+
+test "a closing slash names only folders, and so does whole" {
+  rule = each("keep a/", "whole a")
+  expect names(rule, "x/a", true) and not names(rule, "x/a", false)
+}
+
+test "no text makes it panic" (first: Text, rest: Text) {
+  _ = parse("{each("", "keep ", "value 1 ")}{first} {rest}") catch _ {}
+}

@@ -53,3 +53,5 @@ pub fn paths_where(tree: Tree, is_wanted: fn(Size) -> Bool) -> Text {
 
   paths.join(" ")
 }
+
+pub fn now() -> Moment { Moment.from_seconds(now_seconds) }

@@ -1,0 +1,94 @@
+import ./samples { Sample, entries_of, file, now, paths_where, tree_of }
+
+fn held_in(tree: Tree, text: Str) -> Text {
+  standings = apply(tree, rules.parse(text), now()).standings
+  paths_where(tree, at => standings[at].hold is not none)
+}
+
+fn held(text: Str, files: [Sample]) -> Text { held_in(tree_of(files), text) }
+
+fn aged(path: Str, days_old: Int) -> Sample { file(path, days_old: days_old) }
+
+// Returns the value of each file, in order of their paths.
+fn values(text: Str, files: [Sample]) -> List<Int> {
+  tree = tree_of(files)
+  var found = List<Int>()
+  for at, standing in apply(tree, rules.parse(text), now()).standings {
+    if tree.nodes[at].kind == :file { found.push(standing.value) }
+  }
+
+  found
+}
+
+test "keep covers all that's in a folder" {
+  expect held("keep a", [file("a/b/c"), file("a-1"), file("x/a")]) == "a a/b a/b/c x/a"
+}
+
+test "newer-than goes by each file's age, and includes the limit" {
+  files = [aged("a/future", -9), aged("a/limit", 7), aged("a/old", 8)]
+  expect held("keep a newer-than 1w", files) == "a a/future a/limit"
+}
+
+test "all that's in an all-or-nothing folder is as new as its newest file" {
+  files = [aged("a/in/old", 90), aged("a/new", 1)]
+  expect held("keep old newer-than 1w\nwhole in\nwhole a", files) == "a/in/old"
+  expect values("value 1 a older-than 1w\nwhole a", files) == [100, 100]
+}
+
+test "each project keeps its own newest backups" {
+  files = [aged("p/1", 3), aged("p/2", 1), aged("p/3", 2), aged("q/1", 90), aged("q/2", 80)]
+  expect held("keep-newest 1 */*", files) == "p/2 q/2"
+  expect held("keep-newest 2 */*", files) == "p/2 p/3 q/1 q/2"
+}
+
+test "a backup that's a folder is as new as its newest file, whatever the folder's own time" {
+  var entries = entries_of([aged("a/x", 5), aged("b/in/x", 2), aged("b/y", 90)])
+  entries[1].modified_seconds = samples.now_seconds
+  expect held_in(Tree.build(samples.start, entries), "keep-newest 1 /*") == "b b/in b/in/x b/y"
+}
+
+test "backups with the same time are all kept, and use one place" {
+  files = [aged("a", 1), aged("b", 1), aged("c", 2), aged("d", 2), aged("e", 3)]
+  expect held("keep-newest 1 *", files) == "a b" and held("keep-newest 2 *", files) == "a b c d"
+}
+
+test "a future date, an empty file or a symbolic link doesn't push out the newest backup" {
+  var entries = entries_of([
+    aged("latest", 0),
+    aged("future", -400),
+    file("empty", 0),
+    aged("real", 1),
+    aged("old", 2),
+  ])
+  entries[1].kind = :symlink
+  expect held_in(Tree.build(samples.start, entries), "keep-newest 1 *")
+    == "empty future latest real"
+}
+
+test "an obstacle is protected with no rule" {
+  var entries = entries_of([file("a"), file("b")])
+  entries[1].obstacle = each(Obstacle.all)
+  expect held_in(Tree.build(samples.start, entries), "") == "a"
+}
+
+test "a name that isn't UTF-8 can be protected" {
+  var entries = entries_of([file("a")])
+  entries[1].path = concat([samples.start, "/", [0xff], ".pdf"])
+  expect held_in(Tree.build(samples.start, entries), "keep *.pdf") == "\u{fffd}.pdf"
+}
+
+test "the last value that applies wins" {
+  files = [aged("other", 99), aged("s/limit", 30), aged("s/old", 31), aged("s/x.db", 31)]
+  expect values("value 9 s\nvalue 1 s older-than 30d\nvalue 500 *.db", files) == [100, 9, 1, 500]
+}
+
+test "age takes at most half off the rate" {
+  days = [-5, 0, 30, 270, 1_000_000]
+  rates = days.map(old => Standing { value: 2, age: i128(old) * day }.rate())
+  expect rates == [400, 400, 300, 220, 200]
+}
+
+test "rules that name nothing are found" {
+  found = apply(tree_of([file("a")]), rules.parse("keep b\nkeep a\nwhole a"), now())
+  expect found.unmatched_rules == [0, 2]
+}

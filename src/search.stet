@@ -1,0 +1,141 @@
+// Chooses which items to give up. Each cluster of items that share space becomes one group of the
+// knapsack, with a trade for each set of its items that's worth considering.
+//
+// For a small cluster that's every set. A large one is put in order, cheapest first, and a window
+// slides along it. Every set within the window is tried, with and without all the items before it.
+import ./knapsack
+import ./relaxation { Trade, no_trade }
+import ./sharing { Sharing }
+
+const narrowest_window = 4
+const widest_window = 20
+
+// No choice of items reaches the target for less than `floor`.
+pub data Answer { taken: List<Bool>, loss: Int, floor: Int }
+
+// A set of a cluster's items: the first `lead`, and those from `start` on whose bits are in `mask`.
+data Subset { trade: Trade, lead: u32, start: u32, mask: u32 }
+
+fn Subset.mark(self, cluster: [Size], edit taken: List<Bool>) {
+  for item in cluster[..Int(@lead)] { taken[item] = true }
+  for bit in 0..widest_window {
+    if ((@mask >> bit) & 1) == 1 { taken[cluster[Int(@start) + bit]] = true }
+  }
+}
+
+// Returns the widest window with which all the clusters' sets fit the budget.
+fn window_for(clusters: [List<Size>], budget: Size) -> Int {
+  sizes = clusters.map(cluster => cluster.size).filter(size => size > narrowest_window)
+  for width in reverse narrowest_window + 1..=widest_window {
+    sets = sizes.sum(size => if size <= width { 1 << size } else { (4 * size / width) << width })
+    if sets <= budget { return width }
+  }
+
+  narrowest_window
+}
+
+// Where each item is in its cluster, and which of each share's items comes last there.
+data Layout { places: List<Size>, last_items: List<Size> }
+
+fn Layout.of(sharing: Sharing, clusters: [List<Size>]) -> Layout {
+  var places = List<Size>.filled(sharing.item_losses.size, 0)
+  for cluster in clusters {
+    for place, item in cluster { places[item] = place }
+  }
+
+  last_items = sharing.shares.map(share => {
+    share.items.max_by(item => places[item]) else panic("a share has an item")
+  })
+
+  Layout { places, last_items }
+}
+
+// Returns the trade for each set within the window, by its mask. With `has_lead`, the items before
+// the window are gone too, and it's what the set adds to their trade.
+fn trades_in(sharing: Sharing, layout: Layout, window: [Size], has_lead: Bool) -> List<Trade> {
+  start = layout.places[window[0]]
+  var trades = List.filled(1 << window.size, no_trade)
+  for bit, item in window {
+    trades[1 << bit].loss += sharing.item_losses[item]
+    for index in sharing.shares_of[item] {
+      if layout.last_items[index] != item { continue }
+      share = sharing.shares[index]
+      var mask = 0, needs_lead = false
+      for other in share.items {
+        offset = layout.places[other] - start
+        if offset < 0 { needs_lead = true } else { mask |= 1 << offset }
+      }
+
+      if has_lead or not needs_lead { trades[mask] = trades[mask].plus(share.trade) }
+    }
+  }
+
+  // Each set gets all that its subsets have.
+  for bit in 0..window.size {
+    for mask in 0..trades.size {
+      if ((mask >> bit) & 1) == 1 { trades[mask] = trades[mask].plus(trades[mask ^ (1 << bit)]) }
+    }
+  }
+
+  trades
+}
+
+// Returns the sets that free something and that no other beats. `before` is the lead's own trade.
+fn unbeaten_subsets(trades: [Trade], before: Trade, lead: Int, start: Int) -> List<Subset> {
+  var subsets = List<Subset>()
+  for mask, added in trades {
+    trade = before.plus(added)
+    if trade.gain == 0 { continue }
+    subsets.push(Subset { trade, lead: u32(lead), start: u32(start), mask: u32(mask) })
+  }
+
+  knapsack.keep_unbeaten(edit subsets, subset => subset.trade)
+  subsets
+}
+
+fn subsets_of(sharing: Sharing, layout: Layout, cluster: [Size], width: Int) -> List<Subset> {
+  var subsets = List<Subset>(), before = no_trade, start = 0
+  loop {
+    window = cluster[start..].first_items(width)
+    with_lead = trades_in(sharing, layout, window, true)
+    subsets.append(unbeaten_subsets(with_lead, before, start, start))
+    if start > 0 {
+      subsets.append(
+        unbeaten_subsets(trades_in(sharing, layout, window, false), no_trade, 0, start)
+      )
+    }
+
+    if start + window.size == cluster.size { break }
+    stride = width / 2
+    before = before.plus(with_lead[(1 << stride) - 1])
+    start += stride
+  }
+
+  knapsack.keep_unbeaten(edit subsets, subset => subset.trade)
+  subsets
+}
+
+// The shares have to add up to the target. `budget` limits the work, as it does in the knapsack.
+pub fn choose(sharing: Sharing, target: Int, budget: Size) -> Answer {
+  var clusters = sharing.clusters()
+  sharing.order_cheapest_first(edit clusters)
+  layout = Layout.of(sharing, clusters)
+  width = window_for(clusters, budget)
+  subsets = clusters.map(cluster => subsets_of(sharing, layout, cluster, width))
+  groups = subsets.map(group => group.map(subset => subset.trade))
+  solution = knapsack.solve(groups, target, budget)
+
+  var taken = List.filled(sharing.item_losses.size, false)
+  for pick in solution.picks {
+    subsets[Int(pick.group)][Int(pick.trade)].mark(clusters[Int(pick.group)], edit taken)
+  }
+
+  var selection = sharing.select(taken)
+  selection.trim(sharing, target)
+  loss = selection.total.loss
+
+  // The knapsack's floor only covers the sets that it was offered.
+  has_every_set = clusters.all(cluster => cluster.size <= width)
+  floor = if has_every_set { solution.floor } else { sharing.floor(target) }
+  Answer { taken: selection.taken, loss, floor }
+}

@@ -17,7 +17,8 @@ pub data Unit { folder: Size, rule: Size }
 // What the rules say of one node.
 pub data Standing {
   hold: Hold? = none,
-  unit: Unit? = none,  // The outermost one that the node is, or is in.
+  unit: Unit? = none,        // The outermost one that the node is, or is in.
+  superseded: Size? = none,  // The keep-newest rule that names it, if that keeps only newer ones.
   value: Value = rules.default_value,
   value_rule: Size? = none,
   age: i128 = 0,  // In nanoseconds. It's negative for a date in the future.
@@ -137,6 +138,9 @@ pub fn apply(tree: Tree, all_rules: [Rule], at_time: Moment) -> Retention {
       :keep_newest(count) => {
         newest = newest_of(tree, contents, matches[index], count, now)
         for at in with_insides(tree, newest) { standings[at].protect(index) }
+        for at in with_insides(tree, matches[index]) {
+          if standings[at].hold is none { standings[at].superseded = index }
+        }
       }
       :value(value, older_than) => for at in with_insides(tree, matches[index]) {
         if older_than is some(limit) and standings[at].age <= i128(limit) * second { continue }

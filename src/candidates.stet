@@ -1,0 +1,134 @@
+// Lists what a plan removes, with the reason for each.
+import ./planner
+import ./quoting
+import ./retention { Standing }
+import ./rules { Rule }
+import ./safety
+import ./tree { Tree }
+
+// A file or a folder to remove. A file with names in several candidates counts in the first.
+pub data Candidate { node: Size, bytes: Int, loss: Int, reason: Text }
+
+// Returns the nodes that go and aren't inside another that does.
+pub fn outermost(tree: Tree, gone: [Bool]) -> List<Size> {
+  require gone.size == tree.nodes.size
+  claim every at in result { at < gone.size and gone[at] }
+  claim every at in 0..gone.size {
+    if gone[at] and not gone[tree.nodes[at].parent] { result.has(at) }
+  }
+
+  var tops = List<Size>()
+  for at, node in tree.nodes {
+    if gone[at] and not gone[node.parent] { tops.push(at) }
+  }
+
+  tops
+}
+
+// What's known of the files in one candidate. The nodes are those that stand out among them.
+data Tally {
+  bytes: Int = 0,
+  loss: Int = 0,
+  names: Int = 0,
+  least_valued: Size? = none,
+  most_valued: Size? = none,
+  newest: Size? = none,
+  linked_to: Size? = none,  // Another candidate, which has a name of a file that this one has.
+}
+
+fn Tally.add_name(edit self, standings: [Standing], at: Size) {
+  standing = standings[at]
+  @names += 1
+  @loss += standing.rate()
+  if standing.value <= standings[@least_valued else at].value { @least_valued = at }
+  if standing.value >= standings[@most_valued else at].value { @most_valued = at }
+  if standing.age <= standings[@newest else at].age { @newest = at }
+}
+
+fn tallies_of(tree: Tree, standings: [Standing], gone: [Bool], tops: [Size]) -> List<Tally> {
+  var tallies = List.filled(tops.size, Tally {})
+  var top_of = List<Size?>.filled(tree.nodes.size, none)
+  var counted_in = List<Size?>.filled(tree.files.size, none)
+  for index, at in tops { top_of[at] = index }
+
+  is_freed = safety.freed_files(tree, gone)
+  rates = planner.file_rates(tree, standings)
+  for at, node in tree.nodes {
+    top = (top_of[at] else top_of[node.parent]) else continue
+    top_of[at] = top
+    file = node.file else continue
+    tallies[top].add_name(standings, at)
+    if not is_freed[file] { continue }
+    match counted_in[file] {
+      none => {
+        counted_in[file] = top
+        tallies[top].bytes += tree.files[file].bytes
+        tallies[top].loss += planner.data_loss(tree.files[file], rates[file])
+      }
+      some(first) => if first != top {
+        tallies[top].linked_to = tops[first]
+        tallies[first].linked_to = tops[top]
+      }
+    }
+  }
+
+  tallies
+}
+
+fn value_text(all_rules: [Rule], least: Standing, most: Standing) -> Text {
+  if least.value != most.value { return "values {least.value} to {most.value}" }
+  rule = most.value_rule else return "default value"
+  "value {most.value} (line {all_rules[rule].line})"
+}
+
+fn age_text(standing: Standing) -> Text {
+  if standing.age < 0 { return "dated in the future" }
+  "{standing.days_old().with_noun("day", "days")} old"
+}
+
+fn reason_for(
+  tree: Tree,
+  all_rules: [Rule],
+  standings: [Standing],
+  at: Size,
+  tally: Tally,
+) -> Text {
+  (some(least), some(most), some(newest)) =
+    (tally.least_valued, tally.most_valued, tally.newest) else panic("a candidate has a file in it")
+
+  var parts = List<Text>()
+  if standings[at].superseded is some(rule) {
+    parts.push("newer ones are kept (line {all_rules[rule].line})")
+  }
+
+  is_folder = tree.nodes[at].kind == :folder
+  if standings[at].unit is some(unit) {
+    parts.push("all or nothing (line {all_rules[unit.rule].line})")
+  } else if is_folder {
+    parts.push("everything in it goes")
+  }
+
+  if is_folder { parts.push(tally.names.with_noun("file", "files")) }
+  parts.push(value_text(all_rules, standings[least], standings[most]))
+  parts.push(
+    if is_folder { "newest {age_text(standings[newest])}" } else { age_text(standings[newest]) }
+  )
+  if tally.linked_to is some(other) {
+    parts.push("hard-linked with {quoting.quote(tree.nodes[other].path)}, which must go too")
+  }
+
+  parts.join(", ")
+}
+
+pub fn list(tree: Tree, all_rules: [Rule], standings: [Standing], gone: [Bool]) -> List<Candidate> {
+  require gone.size == tree.nodes.size
+  claim result.map(candidate => candidate.node) == outermost(tree, gone)
+
+  tops = outermost(tree, gone)
+  tallies = tallies_of(tree, standings, gone, tops)
+  List.filled_by(tops.size, index => {
+    tally = tallies[index]
+    reason = reason_for(tree, all_rules, standings, tops[index], tally)
+    Candidate { node: tops[index], bytes: tally.bytes, loss: tally.loss, reason }
+  })
+}

@@ -1,24 +1,82 @@
-// cleanup-plan FOLDER
+// cleanup-plan FOLDER --free SIZE --rules FILE
+//
+// Prints which files and folders to give up to free that much space. It exits with 0 if the plan
+// reaches the target, 1 if there's a shortfall, 2 if it can't make a plan and 3 if output was lost.
 import cli
 import grants
 import io
+import settings
+import system
+import ./planner
+import ./report { Survey }
+import ./retention
+import ./rules { Rule }
 import ./tree { Tree }
 import ./walk { Walk }
 
-// Counts the entries in a folder.
-data Options { folder: cli.File }
+// Nothing is ever deleted or changed. The walk's sandbox can only read too.
+claim never uses files except [io.read_text, grants.readable, Walk.entries]
 
-Options is cli.Cli { folder as "FOLDER" }
+// Works out which files and folders to give up to free some space, with the least loss and within
+// the retention rules. Nothing is deleted.
+data Options {
+  folder: cli.File,
+  free: Target,     // how much space to win back, such as 500M or 1.5T (in powers of 1,024)
+  rules: cli.File,  // the retention rules
+}
+
+Options is cli.Cli {
+  folder as "FOLDER", free as "-f --free SIZE", rules as "-r --rules FILE"
+}
+
+type Target { bytes: Size }
+
+Target is Shown, FromText {
+  misfit = "must be a size up to 64P, such as 500M or 1.5T"
+
+  fn text(self) -> Text { "{@bytes}" }
+
+  fn read(text: Str) -> Target? {
+    Target { bytes: try Size.of(try settings.SizeBase.binary.parse_size(text)) }
+  }
+}
+
+type Failure { message: LogLine }
+
+fn read_rules(path: Path) -> List<Rule> {
+  source = io.read_text(path) catch e { fail Failure { message: "{e}" } }
+  rules.parse(source) catch e {
+    fail Failure { message: "{path}: line {e.line}: {system.unquoted_line(e.message)}" }
+  }
+}
+
+fn read_tree(folder: grants.Readable, name: Str) -> Tree {
+  start = walk.start_of(name)
+  entries = Walk.entries(folder, start) catch e {
+    fail Failure { message: "can't walk {name}: {system.unquoted_line(e.message)}" }
+  }
+
+  Tree.build(start, entries) catch e { fail Failure { message: "{e}" } }
+}
+
+fn take_survey(options: Options) -> Survey {
+  all_rules = read_rules(options.rules.path())
+  folder = options.folder.text()
+  found = read_tree(grants.readable(options.folder.path()), folder)
+
+  // The time is read after the walk, so that a file written meanwhile isn't dated in the future.
+  applied = retention.apply(found, all_rules, Clock.now())
+  Survey { folder, tree: found, rules: all_rules, retention: applied }
+}
 
 fn main() -> u8 {
   options = cli.read<Options>("cleanup-plan") catch e { return cli.report(e) }
-  start = walk.start_of(options.folder.text())
-  entries = Walk.entries(grants.readable(options.folder.path()), start) catch e {
-    return io.report(2, "cleanup-plan: can't walk {options.folder}: {e}")
+  survey = take_survey(options) catch e { return io.report(2, "cleanup-plan: {e.message}") }
+  target = options.free.bytes
+  plan = planner.plan(survey.tree, survey.retention.standings, target)
+  io.write_stdout(survey.report(plan, target)) catch e {
+    return io.report(3, "cleanup-plan: the plan is incomplete: {e}")
   }
 
-  tree = Tree.build(start, entries) catch e { return io.report(2, "cleanup-plan: {e}") }
-
-  Console.print("{tree.nodes.size} entries")
-  0
+  if plan.removal.shortfall > 0 { 1 } else { 0 }
 }

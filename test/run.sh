@@ -2,13 +2,81 @@
 # Runs the built program, $PROGRAM, on real folders. It starts in an empty one.
 set -eu
 
-mkdir -p volume/sub outside
-echo data > volume/sub/file
-echo data > outside/file
-ln -s ../outside volume/link
-test "$("$PROGRAM" volume)" = '4 entries'
+# Runs the program, saves what it prints in the files out and err, and checks its exit code.
+plan() {
+  expected_code=$1
+  shift
+  code=0
+  "$PROGRAM" --rules rules "$@" > out 2> err || code=$?
+  if [ "$code" != "$expected_code" ]; then
+    echo "$*: expected exit code $expected_code, but got $code: $(cat out err)"
+    exit 1
+  fi
+}
 
+has() { grep -qF -- "$2" "$1" || { echo "expected '$2' in $1: $(cat "$1")"; exit 1; }; }
+lacks() { if grep -qF -- "$2" "$1"; then echo "didn't expect '$2' in $1: $(cat "$1")"; exit 1; fi; }
+
+# Makes a file of $2 KiB that's $3 days old.
+make_file() {
+  mkdir -p "$(dirname "$1")"
+  head -c $(($2 * 1024)) /dev/urandom > "$1"
+  touch -d "$3 days ago" "$1"
+}
+
+make_file volume/alpha/backups/1.tar 400 9
+make_file volume/alpha/backups/2.tar 400 2
+make_file volume/legal/deed 400 900
+make_file volume/scratch/old 200 90
+make_file volume/scratch/new 200 1
+make_file outside/big 4000 900
+ln outside/big volume/hard-link
+ln -s ../outside volume/folder-link
+ln -s loop volume/loop
+mkfifo volume/pipe
+truncate -s 1G volume/sparse
+printf 'keep legal\nkeep-newest 1 */backups/*\nvalue 1 scratch older-than 30d\n' > rules
+before=$(ls -lR --full-time volume outside)
+
+plan 0 volume --free 100K
+has out volume/scratch/old
+lacks out scratch/new
+
+# Neither a link out of the folder nor a file's holes can make up the target.
+plan 1 volume --free 2M
+has out 'Shortfall:'
+has out volume/alpha/backups/1.tar
+for kept in 2.tar volume/legal hard-link folder-link sparse; do lacks out "$kept"; done
+test "$before" = "$(ls -lR --full-time volume outside)"
+
+# The folder can be named in any way, and its name needn't be UTF-8.
+ln -s volume named-by-link
+for name in volume/ ./volume/legal/.. "$PWD/volume" named-by-link; do
+  plan 0 "$name" --free 100K
+  has out "${name%/}/scratch/old"
+done
 odd=$(printf 'b\377d')
-mv volume "$odd"
-test "$("$PROGRAM" "$odd")" = '4 entries'
-if "$PROGRAM" missing 2> err; then exit 1; fi
+make_file "$odd/$(printf 'two\nlines')" 8 1
+plan 0 "$odd" --free 1
+has out "\$'b\\xffd/two\\nlines'"
+
+# What's deeper than a path can reach is left alone, and the rest is still planned for.
+make_file deep/file 8 1
+python3 -c "
+import os
+os.chdir('deep')
+for _ in range(2100): os.mkdir('d'); os.chdir('d')"
+plan 0 deep --free 1
+has out deep/file
+has out "is left alone: it couldn't be read"
+rm -r deep
+
+plan 2 missing --free 1
+has err 'No such file or directory'
+plan 2 volume/legal/deed --free 1
+has err 'Not a directory'
+rm rules
+plan 2 volume --free 1
+has err 'no such file or folder'
+plan 0 --help
+has out usage

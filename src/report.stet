@@ -1,0 +1,96 @@
+// Writes a plan out for the operator.
+import printf
+import system
+import ./candidates
+import ./planner { Plan }
+import ./quoting
+import ./retention { Retention }
+import ./rules { Rule }
+import ./tree { Tree }
+
+// A longer path pushes its own reason along, and not everyone's.
+const widest_path_column = 56
+
+// A point is the loss of one very old MiB of value 1.
+const loss_per_hundredth_point = 1024
+
+// What a plan was made from. `folder` is as the operator named it.
+pub data Survey { folder: Text, tree: Tree, rules: List<Rule>, retention: Retention }
+
+fn size_text(bytes: Int) -> Text { printf.format_size(bytes, :binary) }
+
+fn exact_size_text(bytes: Int) -> Text {
+  if bytes < 1024 { size_text(bytes) } else { "{size_text(bytes)} ({bytes.with_commas()} bytes)" }
+}
+
+fn points_text(hundredths: Int) -> Text {
+  "{(hundredths / 100).with_commas()}.{(hundredths % 100).zero_pad(2)}"
+}
+
+fn loss_text(loss: Int) -> Text { points_text(loss.ceil_div(loss_per_hundredth_point)) }
+
+// The path begins with the folder, so that it's right from where the program was run.
+fn Survey.path_text(self, at: Size) -> Text {
+  node = @tree.nodes[at]
+  folder = system.raw_name_bytes(@folder.trim_suffix("/"))
+  quoting.quote(concat([folder, "/", node.path, if node.kind == :folder { "/" } else { "" }]))
+}
+
+fn Survey.add_candidates(self, plan: Plan, edit out: Text) {
+  found = candidates.list(@tree, @rules, @retention.standings, plan.removal.gone)
+  if found.is_empty() { return out.add("\nNothing is proposed for removal.\n") }
+
+  var path_width = "PATH".size
+  for candidate in found {
+    path_width = max(path_width, min(@path_text(candidate.node).char_count(), widest_path_column))
+  }
+
+  loss_width = loss_text(plan.loss).size
+  out.add("\n     FREES  {"LOSS".pad_start(loss_width)}  {"PATH".pad_end(path_width)}  REASON\n")
+  for candidate in found {
+    size = size_text(candidate.bytes).pad_start(10)
+    loss = loss_text(candidate.loss).pad_start(loss_width)
+    out.add(
+      "{size}  {loss}  {@path_text(candidate.node).pad_end(path_width)}  {candidate.reason}\n"
+    )
+  }
+}
+
+fn Survey.add_warnings(self, edit out: Text) {
+  var warnings = ""
+  for index in @retention.unmatched_rules {
+    rule = @rules[index]
+    warnings.add("  line {rule.line} matches nothing: {printf.replace_control_chars(rule.text)}\n")
+  }
+
+  for at, node in @tree.nodes {
+    obstacle = node.obstacle else continue
+    warnings.add("  {@path_text(at)} is left alone: {obstacle.reason}\n")
+  }
+
+  if not warnings.is_empty() { out.add("\nWarnings:\n{warnings}") }
+}
+
+fn certainty_text(loss: Int, floor: Int) -> Text {
+  if floor == loss { return "the least possible" }
+  "the least found; no plan can lose under {points_text(floor / loss_per_hundredth_point)}"
+}
+
+fn add_totals(plan: Plan, target: Size, edit out: Text) {
+  out.add("\nTarget:    {exact_size_text(target)}\n")
+  out.add("Frees:     {exact_size_text(plan.removal.freed)}\n")
+  out.add("Loss:      {loss_text(plan.loss)} points, {certainty_text(plan.loss, plan.floor)}\n")
+  if plan.removal.shortfall > 0 {
+    out.add("Shortfall: {exact_size_text(plan.removal.shortfall)}. No more can be freed.\n")
+  }
+}
+
+pub fn Survey.report(self, plan: Plan, target: Size) -> Text {
+  var out = "Plan for {quoting.quote(system.raw_name_bytes(@folder))}. Nothing has been deleted.\n"
+  @add_candidates(plan, edit out)
+  @add_warnings(edit out)
+  add_totals(plan, target, edit out)
+  out
+}
+
+expect certainty_text(205_000, 204_799) == "the least found; no plan can lose under 1.99"

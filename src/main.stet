@@ -1,4 +1,4 @@
-// cleanup-plan FOLDER --free SIZE --rules FILE
+// cleanup-plan FOLDER --free SIZE --rules FILE [--show-protected]
 //
 // Prints which files and folders to give up to free that much space. It exits with 0 if the plan
 // reaches the target, 1 if there's a shortfall, 2 if it can't make a plan and 3 if output was lost.
@@ -21,8 +21,9 @@ claim never uses files except [io.read_text, grants.readable, Walk.entries]
 // the retention rules. Nothing is deleted.
 data Options {
   folder: cli.File,
-  free: Target,     // how much space to win back, such as 500M or 1.5T (in powers of 1,024)
-  rules: cli.File,  // the retention rules
+  free: Target,          // how much space to win back, such as 500M or 1.5T (in powers of 1,024)
+  rules: cli.File,       // the retention rules
+  show_protected: Bool,  // also list what the rules protect
 }
 
 Options is cli.Cli {
@@ -74,7 +75,7 @@ fn main() -> u8 {
   survey = take_survey(options) catch e { return io.report(2, "cleanup-plan: {e.message}") }
   target = options.free.bytes
   plan = planner.plan(survey.tree, survey.retention.standings, target)
-  io.write_stdout(survey.report(plan, target)) catch e {
+  io.write_stdout(survey.report(plan, target, options.show_protected)) catch e {
     return io.report(3, "cleanup-plan: the plan is incomplete: {e}")
   }
 

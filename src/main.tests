@@ -46,6 +46,11 @@ test "a plan that reaches the target" {
        4.0 MiB  532.13  volume/alpha/backups/1.tar  newer ones are kept (line 2), default value, 60 days old
        2.0 MiB    2.21  'volume/scratch/old one'    value 1 (line 4), 270 days old
 
+    Can't be freed:
+       4.0 MiB  1 file, line 2: keep-newest 1 */backups/*
+       1.0 MiB  1 file, line 1: keep legal
+     512.0 KiB  1 file, hard-linked from somewhere that wasn't walked
+
     Target:    5.0 MiB (5,242,880 bytes)
     Frees:     6.0 MiB (6,291,456 bytes)
     Loss:      534.34 points, the least possible
@@ -58,6 +63,14 @@ test "a plan that falls short" {
   expect Stdout.out.utf8_lossy().ends_with(
     "Frees:     16.0 MiB (16,781,312 bytes)\nLoss:      2,327.55 points, the least possible\n"
       + "Shortfall: 1008.0 MiB (1,056,960,512 bytes). No more can be freed.\n"
+  )
+}
+
+test "what's protected can be listed" {
+  expect run(volume(), policy, "--free 1 --show-protected") == 0
+  expect Stdout.out.utf8_lossy().contains(
+    "\nProtected:\n  volume/alpha/backups/2.tar  line 2: keep-newest 1 */backups/*\n"
+      + "  volume/legal/  line 1: keep legal\n\n"
   )
 }
 

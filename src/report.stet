@@ -2,6 +2,7 @@
 import printf
 import system
 import ./candidates
+import ./kept
 import ./planner { Plan }
 import ./quoting
 import ./retention { Retention }
@@ -56,6 +57,22 @@ fn Survey.add_candidates(self, plan: Plan, edit out: Text) {
   }
 }
 
+fn Survey.add_kept(self, lists_paths: Bool, edit out: Text) {
+  found = kept.explain(@tree, @retention.standings)
+  if not found.totals.is_empty() { out.add("\nCan't be freed:\n") }
+  for total in found.totals {
+    cause = printf.replace_control_chars(total.cause.describe(@rules))
+    files = total.files.with_noun("file", "files")
+    out.add("{size_text(total.bytes).pad_start(10)}  {files}, {cause}\n")
+  }
+
+  if not lists_paths or found.paths.is_empty() { return }
+  out.add("\nProtected:\n")
+  for (at, cause) in found.paths {
+    out.add("  {@path_text(at)}  {printf.replace_control_chars(cause.describe(@rules))}\n")
+  }
+}
+
 fn Survey.add_warnings(self, edit out: Text) {
   var warnings = ""
   for index in @retention.unmatched_rules {
@@ -85,9 +102,10 @@ fn add_totals(plan: Plan, target: Size, edit out: Text) {
   }
 }
 
-pub fn Survey.report(self, plan: Plan, target: Size) -> Text {
+pub fn Survey.report(self, plan: Plan, target: Size, lists_protected: Bool) -> Text {
   var out = "Plan for {quoting.quote(system.raw_name_bytes(@folder))}. Nothing has been deleted.\n"
   @add_candidates(plan, edit out)
+  @add_kept(lists_protected, edit out)
   @add_warnings(edit out)
   add_totals(plan, target, edit out)
   out

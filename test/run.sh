@@ -46,7 +46,7 @@ lacks out scratch/new
 plan 1 volume --free 2M
 has out 'Shortfall:'
 has out volume/alpha/backups/1.tar
-for kept in 2.tar volume/legal hard-link folder-link sparse; do lacks out "$kept"; done
+for kept in 2.tar volume/legal volume/hard-link folder-link sparse; do lacks out "$kept"; done
 test "$before" = "$(ls -lR --full-time volume outside)"
 
 # The folder can be named in any way, and its name needn't be UTF-8.

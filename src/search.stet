@@ -23,15 +23,28 @@ fn Subset.mark(self, cluster: [Size], edit taken: List<Bool>) {
   }
 }
 
-// Returns the widest window with which all the clusters' sets fit the budget.
-fn window_for(clusters: [List<Size>], budget: Size) -> Int {
-  sizes = clusters.map(cluster => cluster.size).filter(size => size > narrowest_window)
-  for width in reverse narrowest_window + 1..=widest_window {
-    sets = sizes.sum(size => if size <= width { 1 << size } else { (4 * size / width) << width })
-    if sets <= budget { return width }
+// Returns about how many sets a window of this width tries in a cluster.
+fn set_count(cluster_size: Int, width: Int) -> Int {
+  if cluster_size <= width { 1 << cluster_size } else { (4 * cluster_size / width) << width }
+}
+
+// Returns the width of each cluster's window. The clusters come smallest first, and each may use an
+// even part of the budget that's left, so a huge one doesn't narrow the others.
+fn window_widths(clusters: [List<Size>], budget: Size) -> List<Int> {
+  var widths = List<Int>(), left: Int = budget
+  for at, cluster in clusters {
+    var width = narrowest_window
+    if cluster.size > width {
+      allowance = left / (clusters.size - at)
+      width = min(cluster.size, widest_window)
+      while width > narrowest_window and set_count(cluster.size, width) > allowance { width -= 1 }
+      left -= set_count(cluster.size, width)
+    }
+
+    widths.push(width)
   }
 
-  narrowest_window
+  widths
 }
 
 // Where each item is in its cluster, and which of each share's items comes last there.
@@ -118,10 +131,12 @@ fn subsets_of(sharing: Sharing, layout: Layout, cluster: [Size], width: Int) -> 
 // The shares have to add up to the target. `budget` limits the work, as it does in the knapsack.
 pub fn choose(sharing: Sharing, target: Int, budget: Size) -> Answer {
   var clusters = sharing.clusters()
+  clusters.sort_by_int(cluster => cluster.size)
   sharing.order_cheapest_first(edit clusters)
   layout = Layout.of(sharing, clusters)
-  width = window_for(clusters, budget)
-  subsets = clusters.map(cluster => subsets_of(sharing, layout, cluster, width))
+  widths = window_widths(clusters, budget)
+  subsets =
+    List.filled_by(clusters.size, at => subsets_of(sharing, layout, clusters[at], widths[at]))
   groups = subsets.map(group => group.map(subset => subset.trade))
   solution = knapsack.solve(groups, target, budget)
 
@@ -134,8 +149,10 @@ pub fn choose(sharing: Sharing, target: Int, budget: Size) -> Answer {
   selection.trim(sharing, target)
   loss = selection.total.loss
 
-  // The knapsack's floor only covers the sets that it was offered.
-  has_every_set = clusters.all(cluster => cluster.size <= width)
-  floor = if has_every_set { solution.floor } else { sharing.floor(target) }
+  // The knapsack's floor only covers the sets that it was offered. That's no matter if every share
+  // has to go.
+  has_every_set = every at in 0..clusters.size { clusters[at].size <= widths[at] }
+  has_no_choice = target == sharing.shares.sum(share => share.trade.gain)
+  floor = if has_every_set or has_no_choice { solution.floor } else { sharing.floor(target) }
   Answer { taken: selection.taken, loss, floor }
 }

@@ -74,3 +74,14 @@ test "in a long chain of snapshots it takes the oldest run that's enough" {
   answer = choose(Sharing.new(List.filled(60, 5), shares), 2450, 5000)
   expect answer.taken == List.filled_by(60, item => item < 27)
 }
+
+test "a huge cluster leaves the smaller ones their full windows" {
+  clusters = [1, 5, 18, 100_000].map(size => List<Size>.filled(size, 0))
+  expect window_widths(clusters, 2_000_000) == [4, 5, 18, 4]
+}
+
+test "when everything has to go, the loss is known to be the least" (seed: u64) {
+  sharing = random_sharing(seed, 9)
+  answer = choose(sharing, trade_of(sharing, _ => true).gain, 0)
+  expect answer.floor == answer.loss
+}

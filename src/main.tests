@@ -66,6 +66,13 @@ test "a plan that falls short" {
   )
 }
 
+test "a shortfall doesn't speak for what couldn't be read" {
+  var entries = entries_of([file("private/")])
+  entries[1].obstacle = :unreadable
+  expect run(entries, "", "--free 1") == 1
+  expect Stdout.out.ends_with("Shortfall: 1 B. No more can be freed from what could be read.\n")
+}
+
 test "what's protected can be listed" {
   expect run(volume(), policy, "--free 1 --show-protected") == 0
   expect Stdout.out.utf8_lossy().contains(

@@ -93,12 +93,14 @@ fn certainty_text(loss: Int, floor: Int) -> Text {
   "the least found; no plan can lose under {points_text(floor / loss_per_hundredth_point)}"
 }
 
-fn add_totals(plan: Plan, target: Size, edit out: Text) {
+fn Survey.add_totals(self, plan: Plan, target: Size, edit out: Text) {
   out.add("\nTarget:    {exact_size_text(target)}\n")
   out.add("Frees:     {exact_size_text(plan.removal.freed)}\n")
   out.add("Loss:      {loss_text(plan.loss)} points, {certainty_text(plan.loss, plan.floor)}\n")
   if plan.removal.shortfall > 0 {
-    out.add("Shortfall: {exact_size_text(plan.removal.shortfall)}. No more can be freed.\n")
+    has_unread = @tree.nodes.any(node => node.obstacle == :unreadable)
+    scope = if has_unread { " from what could be read" } else { "" }
+    out.add("Shortfall: {exact_size_text(plan.removal.shortfall)}. No more can be freed{scope}.\n")
   }
 }
 
@@ -107,7 +109,7 @@ pub fn Survey.report(self, plan: Plan, target: Size, lists_protected: Bool) -> T
   @add_candidates(plan, edit out)
   @add_kept(lists_protected, edit out)
   @add_warnings(edit out)
-  add_totals(plan, target, edit out)
+  @add_totals(plan, target, edit out)
   out
 }
 

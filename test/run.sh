@@ -71,6 +71,16 @@ has out deep/file
 has out "is left alone: it couldn't be read"
 rm -r deep
 
+# A folder that can't be read isn't proposed, and nor is the one that it's in. The sandbox has no
+# special rights, so this holds for root too.
+make_file closed/above/private/file 8 1
+make_file closed/above/open 8 1
+chmod 000 closed/above/private
+plan 1 closed --free 1M
+chmod 700 closed/above/private
+has out closed/above/open
+has out "closed/above/private/ is left alone: it couldn't be read"
+
 plan 2 missing --free 1
 has err 'No such file or directory'
 plan 2 volume/legal/deed --free 1

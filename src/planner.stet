@@ -93,6 +93,11 @@ pub fn plan(tree: Tree, standings: [Standing], target: Size) -> Plan {
   claim is_allowed(tree, standings, result.removal.gone)
   claim result.removal.freed == space_freed(tree, result.removal.gone)
   claim result.removal.shortfall == max(target - result.removal.freed, 0)
+  claim if result.removal.shortfall > 0 {
+    every other: List<Bool> {
+      if is_allowed(tree, standings, other) { space_freed(tree, other) <= result.removal.freed }
+    }
+  }
 
   can_go = safety.removable(tree, standings)
   items = find_items(tree, standings, can_go)

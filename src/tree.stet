@@ -21,7 +21,7 @@ pub data File { bytes: Size, links: u64 }
 
 // The folder itself is the first node, and the rest are in order of their paths.
 pub type Tree { pub readonly nodes: List<Node>, pub readonly files: List<File> }
-  claim @nodes.size >= 1
+  claim @nodes.size >= 1 and @nodes[0].path.is_empty() and @nodes[0].parent == 0
   claim every at in 1..@nodes.size { @nodes[at].parent < at }
   // No path leads out of the folder.
   claim every at in 1..@nodes.size { stays_inside(@nodes[at].path) }
@@ -110,10 +110,13 @@ fn FileTable.add(edit self, entry: Entry) -> Size? {
 }
 
 spec fn is_well_formed(nodes: [Node]) -> Bool {
-  every at in 1..nodes.size {
-    node = nodes[at]
-    node.parent < at and stays_inside(node.path) and is_parent(nodes[node.parent], node.path)
-  }
+  nodes.size >= 1
+    and nodes[0].path.is_empty()
+    and nodes[0].parent == 0
+    and every at in 1..nodes.size {
+      node = nodes[at]
+      node.parent < at and stays_inside(node.path) and is_parent(nodes[node.parent], node.path)
+    }
 }
 
 // `start` is the path that the walk was asked to begin at.

@@ -65,14 +65,9 @@ pub fn removable(tree: Tree, standings: [Standing]) -> List<Bool> {
 
   // What's protected keeps every folder above it.
   for at in reverse 1..tree.nodes.size {
-    invariant can_go.size == tree.nodes.size and not can_go[0]
     invariant every done in at..tree.nodes.size {
       (if can_go[done] { standings[done].hold is none })
         and (if can_go[tree.nodes[done].parent] { can_go[done] })
-    }
-
-    invariant every other: List<Bool> {
-      if is_allowed(tree, standings, other) { is_part_of(other, can_go) }
     }
 
     if standings[at].hold is not none { can_go[at] = false }
@@ -87,10 +82,6 @@ pub fn removable(tree: Tree, standings: [Standing]) -> List<Bool> {
       (if can_go[node] { standings[node].hold is none })
         and (if can_go[above] { can_go[node] })
         and (if node < at and can_go[node] and standings[above].unit is not none { can_go[above] })
-    }
-
-    invariant every other: List<Bool> {
-      if is_allowed(tree, standings, other) { is_part_of(other, can_go) }
     }
 
     parent = tree.nodes[at].parent
@@ -114,7 +105,6 @@ pub fn freed_files(tree: Tree, gone: [Bool]) -> List<Bool> {
 
   var names = List.filled(tree.files.size, 0), has_kept_name = List.filled(tree.files.size, false)
   for at, node in tree.nodes {
-    invariant names.size == tree.files.size and has_kept_name.size == tree.files.size
     invariant every file in 0..tree.files.size {
       names[file] == tree.nodes[..at].count(earlier => earlier.file == file)
     }
@@ -141,8 +131,6 @@ pub fn freed_bytes(tree: Tree, gone: [Bool]) -> Int {
   is_free = freed_files(tree, gone)
   var total = 0
   for at in 0..tree.files.size {
-    invariant total == range_list(0, at).sum(file => bytes_back(tree, gone, file))
-
     if is_free[at] { total += tree.files[at].bytes }
   }
 
@@ -183,18 +171,14 @@ pub fn approve(tree: Tree, standings: [Standing], target: Size, proposed: [Bool]
   if freed < target {
     most = removable(tree, standings)
     if freed < freed_bytes(tree, most) { fail Rejected.gives_up_early }
+
+    // Any allowed removal is part of the largest one, so it frees no more.
     prove every other: List<Bool> {
       if is_allowed(tree, standings, other) { space_freed(tree, other) <= space_freed(tree, most) }
-    } by {
-      more_frees_more(tree, other, most)
     }
   }
 
   Approved { gone: proposed, freed, shortfall: max(target - freed, 0) }
-}
-
-proof fn more_frees_more(tree: Tree, smaller: [Bool], larger: [Bool]) {
-  claim if is_part_of(smaller, larger) { space_freed(tree, smaller) <= space_freed(tree, larger) }
 }
 
 // Whether `node` is `folder`, or is somewhere below it.

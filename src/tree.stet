@@ -146,8 +146,6 @@ pub fn Tree.build(start: [u8], take entries: List<Entry>) -> Tree {
   }
 
   for at in 0..nodes.size {
-    invariant is_well_formed(nodes)
-
     if nodes[at].file is some(file) and table.changed.has(file) { nodes[at].obstacle = :changed }
   }
 

@@ -1,8 +1,16 @@
 # Notes
 
 ## Open questions about the spec
+- **Should the walk have root's rights?** It's sandboxed, so the kernel keeps it from changing
+  anything, but even root then can't see into other users' private folders, or walk anything in /dev,
+  /proc or /sys. `foreign src/walk trusted` in package.stet would lift the sandbox, and the proofs
+  would then depend on the C code behaving.
 - **What is "least loss" on a large tree?** The problem is NP-hard. The search has a fixed budget,
   and a plan says whether its loss is known to be the least, or else how low the least could be.
+- **Which backup is the newest?** The one with the latest modified file in it. Names and folders' own
+  times aren't used, so editing a file in an old backup makes it the newest.
+- **What is a project?** For `keep-newest`, it's the folder that the matches are in. Projects whose
+  backups share a folder need a rule each.
 - **Is the target the space to win back, or the free space to end with?** It's the space to win back.
 - **What does a plan hold when the target is impossible?** All that the rules let go and that frees
   space, with the shortfall.
@@ -15,3 +23,24 @@
 5. Nothing outside the folder is ever proposed, whatever the walk reports.
 6. The plan reaches the target if the rules allow it, and otherwise shows the shortfall.
 7. No other plan reaches the target with less loss, unless the plan says that one might.
+
+## Other rules that a user would notice
+- A file's space is its blocks on disk, so holes don't count. Folders' own blocks are never promised.
+- The folder itself is never proposed. It may be named by a symbolic link, but no link inside it is
+  followed, and keeping a symbolic link doesn't keep its target.
+- Protection is for a name. Another hard link to a protected file may go with its all-or-nothing
+  folder, and frees nothing.
+- What's unreadable, a mount point, on another device, immutable or append-only is protected, with a
+  warning. So is a file whose links disagree about its size or their number.
+- An age goes by the time a file was modified. All that's in an all-or-nothing folder has the age of
+  its newest file. Something exactly at a rule's age counts as newer.
+- For `keep-newest`, matches with the same time count as one. A match that's dated in the future, or
+  has no data, as a symbolic link hasn't, doesn't count, and is kept unless enough newer ones are.
+- Of nested all-or-nothing folders, the outermost decides.
+- An ordinary folder is proposed in place of its contents when they all go and it has two or more
+  entries. Empty files and folders only go as part of an all-or-nothing folder.
+- A rule that matches nothing gets a warning. A wrong line in the rules means no plan.
+- There's no plan if the walk reports a path that's outside the folder, repeated or in no reported
+  folder, or more than 16 PiB in all.
+- Paths are quoted as bash reads them. A hard-linked file's space is shown on the first line that has
+  one of its names. Each line's size and loss are rounded, and the totals in bytes are exact.

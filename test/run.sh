@@ -49,6 +49,18 @@ has out volume/alpha/backups/1.tar
 for kept in 2.tar volume/legal volume/hard-link folder-link sparse; do lacks out "$kept"; done
 test "$before" = "$(ls -lR --full-time volume outside)"
 
+# The newest backup is the one that was modified last, if only by a fraction of a second. The other
+# one was made, changed and read later, and has the later name.
+make_file times/alpha/backups/1.tar 8 1
+make_file times/alpha/backups/2.tar 8 1
+touch -m -d @1500000000.2 times/alpha/backups/1.tar
+touch -a -d @1400000000.0 times/alpha/backups/1.tar
+touch -m -d @1500000000.1 times/alpha/backups/2.tar
+touch -a -d @1600000000.9 times/alpha/backups/2.tar
+plan 1 times --free 1M
+has out times/alpha/backups/2.tar
+lacks out 1.tar
+
 # The folder can be named in any way, and its name needn't be UTF-8.
 ln -s volume named-by-link
 for name in volume/ ./volume/legal/.. "$PWD/volume" named-by-link; do

@@ -1,3 +1,4 @@
+import ./model
 import ./samples { Sample, entries_of, file, now, paths_where, tree_of }
 
 fn held_in(tree: Tree, text: Str) -> Text {
@@ -91,4 +92,23 @@ test "age takes at most half off the rate" {
 test "rules that name nothing are found" {
   found = apply(tree_of([file("a")]), rules.parse("keep b\nkeep a\nwhole a"), now())
   expect found.unmatched_rules == [0, 2]
+}
+
+test "a backup counts however deep its data is" {
+  files = [aged("new/a/b/c/data", 1), aged("old/data", 2)]
+  expect held("keep-newest 1 /*", files) == "new new/a new/a/b new/a/b/c new/a/b/c/data"
+}
+
+test "every standing agrees with the model's" (seed: u64) {
+  volume = model.random_volume(seed)
+  tree = Tree.build(samples.start, volume.entries(now()))
+  standings = apply(tree, rules.parse(volume.rules_text()), now()).standings
+  for name in volume.names {
+    path = name.path.trim_suffix("/")
+    standing =
+      standings[tree.nodes.find_where(node => node.path == path.bytes) else panic("{path}")]
+    unit = standing.unit.map(found => "{tree.nodes[found.folder].path.utf8_lossy()}/")
+    expect (standing.hold is not none) == volume.is_protected(name)
+    expect unit == volume.unit_of(name)?.path and standing.rate() == volume.rate(name)
+  }
 }

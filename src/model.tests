@@ -1,0 +1,196 @@
+// A slow model of the rules, written from README.md and NOTES.md, and random volumes to try it on.
+// It works on paths, and shares no code with the program.
+import random
+import ./samples { start }
+import ./walk { Entry, Kind, Obstacle }
+
+// A folder's path ends with a slash. Names with the same `inode` are hard links.
+pub data Name {
+  path: Text,
+  kind: Kind,
+  hours_old: Int,
+  inode: Int = 0,
+  kib: Int = 0,
+  links: Int = 1,
+  obstacle: Obstacle? = none,
+}
+
+table Pattern | text: Str {
+  top         | "/*"
+  second      | "*/*"
+  in_a        | "a/*"
+  named_a     | "a"
+  named_b     | "b"
+  folders     | "*/"
+  dashed      | "*-1"
+}
+
+type Line =
+  | keep(Pattern)
+  | keep_newer(Pattern, days: Int)
+  | keep_newest(Pattern, count: Int)
+  | whole(Pattern)
+  | value(Pattern, value: Int)
+  | value_older(Pattern, value: Int, days: Int)
+
+pub type Volume { pub readonly names: List<Name>, lines: List<Line> }
+
+// "a-1" sorts between "a" and what's in it. There are few ages, so that some tie, and none is a
+// whole number of days.
+const words: List<Text> = ["a", "a-1", "b", "c"]
+const ages_in_hours: List<Int> = [-50, 1, 25, 49, 49, 745]
+
+fn random_line(edit rng: random.Rng) -> Line {
+  pattern = Pattern.all[rng.below(Pattern.all.size)]
+  match rng.below(9) {
+    0 => :keep(pattern)
+    1 => :keep_newer(pattern, rng.below(3))
+    2..=4 => :keep_newest(pattern, 1 + rng.below(2))
+    5 | 6 => :whole(pattern)
+    7 => :value(pattern, 1 + rng.below(1000))
+    else => :value_older(pattern, 1 + rng.below(1000), rng.below(3))
+  }
+}
+
+pub fn random_volume(seed: u64) -> Volume {
+  var rng = random.new(seed), names = List<Name>(), folders: List<Text> = [""]
+  files = List.filled_by(12, inode => {
+    kind: Kind = if rng.below(8) == 0 { :symlink } else { :file }
+    Name { path: "", kind, hours_old: ages_in_hours[rng.below(6)], inode, kib: 4 * rng.below(5) }
+  })
+
+  for _ in 0..rng.below(24) {
+    path = "{folders[rng.below(folders.size)]}{words[rng.below(4)]}"
+    if names.any(name => name.path == path or name.path == "{path}/") { continue }
+    obstacle: Obstacle? = if rng.below(25) == 0 { :locked } else { none }
+    if rng.below(5) >= 2 {
+      names.push(Name { ..files[rng.below(12)], path, obstacle })
+    } else {
+      hours_old = ages_in_hours[rng.below(6)]
+      names.push(Name { path: "{path}/", kind: :folder, hours_old, inode: -1, obstacle })
+      if obstacle is none { folders.push("{path}/") }
+    }
+  }
+
+  // Inode 0 also has a link outside the folder.
+  linked = names.map(name => {
+    Name { ..name, links: names.count(other => other.inode == name.inode) + Int(name.inode == 0) }
+  })
+
+  Volume { names: linked, lines: List.filled_by(rng.below(4), _ => random_line(edit rng)) }
+}
+
+pub fn Volume.entries(self, now: Moment) -> List<Entry> {
+  samples.entries_of([]) + @names.map(name => Entry {
+    path: concat([start, "/", name.path.trim_suffix("/")]),
+    kind: name.kind,
+    obstacle: name.obstacle,
+    inode: u64(name.inode + 1),
+    links: u64(name.links),
+    blocks: u64(name.kib * 2),
+    modified_seconds: now.seconds() - name.hours_old * 3600,
+  })
+}
+
+pub fn Volume.rules_text(self) -> Text {
+  @lines
+    .map(line => match line {
+      :keep(pattern) => "keep {pattern.text}"
+      :keep_newer(pattern, days) => "keep {pattern.text} newer-than {days}d"
+      :keep_newest(pattern, count) => "keep-newest {count} {pattern.text}"
+      :whole(pattern) => "whole {pattern.text}"
+      :value(pattern, value) => "value {value} {pattern.text}"
+      :value_older(pattern, value, days) => "value {value} {pattern.text} older-than {days}d"
+    })
+    .join("\n")
+}
+
+fn Name.parts(self) -> List<Text> { @path.trim_suffix("/").split('/').map(part => copy part) }
+
+fn Name.parent(self) -> Text { @parts()[..@parts().size - 1].join("/") }
+
+fn Name.fits(self, pattern: Pattern) -> Bool {
+  parts = @parts()
+  match pattern {
+    :top => parts.size == 1
+    :second => parts.size == 2
+    :in_a => parts.size == 2 and parts[0] == "a"
+    :named_a => parts.last() == "a"
+    :named_b => parts.last() == "b"
+    :folders => @kind == :folder
+    :dashed => parts.last() == "a-1"
+  }
+}
+
+// Whether removing this name would take the other with it.
+pub fn Name.takes(self, other: Name) -> Bool {
+  other.path == @path or (@kind == :folder and other.path.starts_with(@path))
+}
+
+fn Volume.covers(self, pattern: Pattern, name: Name) -> Bool {
+  @names.any(top => top.fits(pattern) and top.takes(name))
+}
+
+fn Volume.own_age(self, name: Name) -> Int {
+  files = @names.filter(file => file.kind != :folder and name.takes(file))
+  files.map(file => file.hours_old).min() else name.hours_old
+}
+
+// Returns the outermost all-or-nothing folder that the name is, or is in.
+pub fn Volume.unit_of(self, name: Name) -> Name? {
+  wholes = @names.filter(top => {
+    top.kind == :folder and @lines.any(line => line is :whole(pattern) and top.fits(pattern))
+  })
+
+  wholes.filter(top => top.takes(name)).min_by(top => top.path.size)
+}
+
+fn Volume.age(self, name: Name) -> Int { @own_age(@unit_of(name) else name) }
+
+fn Volume.is_among_newest(self, pattern: Pattern, count: Int, backup: Name) -> Bool {
+  newer = @names.filter(other => {
+    other.fits(pattern)
+      and other.parent() == backup.parent()
+      and 0 <= @own_age(other) < @own_age(backup)
+      and @names.any(file => {
+        other.takes(file) and file.kind == :file and file.kib > 0 and file.obstacle is none
+      })
+  })
+
+  backup.fits(pattern) and Set.of(newer.map(other => @own_age(other))).size < count
+}
+
+pub fn Volume.is_protected(self, name: Name) -> Bool {
+  name.obstacle is not none or @lines.any(line => match line {
+    :keep(pattern) => @covers(pattern, name)
+    :keep_newer(pattern, days) => @covers(pattern, name) and @age(name) <= days * 24
+    :keep_newest(pattern, count) =>
+      @names.any(backup => backup.takes(name) and @is_among_newest(pattern, count, backup))
+    else => false
+  })
+}
+
+// Returns the loss for each KiB of the name, and for the name itself.
+pub fn Volume.rate(self, name: Name) -> Int {
+  var worth = 100
+  for line in @lines {
+    if line is :value(pattern, value) and @covers(pattern, name) { worth = value }
+    if line is :value_older(pattern, value, days) and @covers(pattern, name) {
+      if @age(name) > days * 24 { worth = value }
+    }
+  }
+
+  worth * (100 + 3000 / (30 + max(@age(name), 0) / 24))
+}
+
+// Whether nothing that would have to go with the name is protected.
+pub fn Volume.may_go(self, name: Name) -> Bool {
+  top = @unit_of(name) else name
+  not @names.any(other => top.takes(other) and @is_protected(other))
+}
+
+// Returns the names of each file that has none left once `gone` have gone.
+pub fn files_freed_by(gone: [Name]) -> List<List<Name>> {
+  by_inode = gone.filter(name => name.kind != :folder).group_by(name => name.inode)
+  by_inode.values().filter(names => names.size == names[0].links)
+}

@@ -45,30 +45,49 @@ fn Tally.add_name(edit self, standings: [Standing], at: Size) {
   if standing.age <= standings[@newest else at].age { @newest = at }
 }
 
-fn tallies_of(tree: Tree, standings: [Standing], gone: [Bool], tops: [Size]) -> List<Tally> {
-  var tallies = List.filled(tops.size, Tally {})
-  var top_of = List<Size?>.filled(tree.nodes.size, none)
-  var counted_in = List<Size?>.filled(tree.files.size, none)
-  for index, at in tops { top_of[at] = index }
-
-  is_freed = safety.freed_files(tree, gone)
-  rates = planner.file_rates(tree, standings)
+// Returns the place in `tops` of the candidate that each node goes with.
+fn owners_of(tree: Tree, tops: [Size]) -> List<Size?> {
+  var owners = List<Size?>.filled(tree.nodes.size, none)
+  for index, at in tops { owners[at] = index }
   for at, node in tree.nodes {
-    top = (top_of[at] else top_of[node.parent]) else continue
-    top_of[at] = top
-    file = node.file else continue
-    tallies[top].add_name(standings, at)
-    if not is_freed[file] { continue }
-    match counted_in[file] {
-      none => {
-        counted_in[file] = top
-        tallies[top].bytes += tree.files[file].bytes
-        tallies[top].loss += planner.data_loss(tree.files[file], rates[file])
-      }
-      some(first) => if first != top {
-        tallies[top].linked_to = tops[first]
-        tallies[first].linked_to = tops[top]
-      }
+    if owners[at] is none { owners[at] = owners[node.parent] }
+  }
+
+  owners
+}
+
+// Returns the first candidate that has one of each file's names. That needn't have the first name,
+// since "a-1" comes after the folder "a" but before "a/x".
+fn first_owners_of(tree: Tree, owners: [Size?]) -> List<Size?> {
+  var firsts = List<Size?>.filled(tree.files.size, none)
+  for at, node in tree.nodes {
+    if node.file is some(file) and owners[at] is some(owner) {
+      firsts[file] = min(owner, firsts[file] else owner)
+    }
+  }
+
+  firsts
+}
+
+fn tallies_of(tree: Tree, standings: [Standing], gone: [Bool], tops: [Size]) -> List<Tally> {
+  owners = owners_of(tree, tops)
+  first_owners = first_owners_of(tree, owners)
+  is_freed = safety.freed_files(tree, gone)
+  var tallies = List.filled(tops.size, Tally {})
+  for at, node in tree.nodes {
+    (some(file), some(owner)) = (node.file, owners[at]) else continue
+    tallies[owner].add_name(standings, at)
+    if is_freed[file] and first_owners[file] is some(first) and first != owner {
+      tallies[owner].linked_to = tops[first]
+      tallies[first].linked_to = tops[owner]
+    }
+  }
+
+  rates = planner.file_rates(tree, standings)
+  for at, file in tree.files {
+    if is_freed[at] and first_owners[at] is some(first) {
+      tallies[first].bytes += file.bytes
+      tallies[first].loss += planner.data_loss(file, rates[at])
     }
   }
 

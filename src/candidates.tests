@@ -47,3 +47,8 @@ test "a hard-linked file counts in one candidate, and each names the other" {
       + "hard-linked with a, which must go too",
   ]
 }
+
+test "it counts in the first candidate, even if its first name is in a later one" {
+  found = lines("whole a", [link("a/x", 8, 1, 2), link("a-1", 8, 1, 2)])
+  expect found.map(line => copy line.cut(':').0) == ["a 8", "a-1 0"]
+}

@@ -1,5 +1,7 @@
 // These run the real main, with a walk that reports what each test chooses.
+import printf
 import system { FakeDisk, FakeEnv, FakeLog, FakeStdout }
+import ./model { Name, Volume }
 import ./samples { entries_of, file, link }
 import ./walk { Entry }
 
@@ -105,4 +107,66 @@ test "there's no plan if a rule is wrong" {
 test "the target has to be a size" {
   expect run([], policy, each("", "--free lots", "--free -1", "--free 65P")) == 2
   expect Stdout.out.is_empty()
+}
+
+// A candidate's line, as the operator reads it.
+data Row { size: Text, hundredths: Int, name: Name }
+
+fn read_rows(printed: Str, modeled: Volume) -> List<Row> {
+  (_, some(table)) = printed.cut_text("REASON\n") else return []
+  table.cut_text("\n\n").0.lines().map(line => {
+    [number, unit, loss, path, ..] = line.words().list() else panic("a row has four columns")
+    name = modeled.names.first_where(name => "volume/{name.path}" == path)
+    hundredths = loss.replace(",", "").replace(".", "").to_int() else panic("a loss is a number")
+    Row { size: "{number} {unit}", hundredths, name: name else panic("{path} doesn't exist") }
+  })
+}
+
+fn bytes_freed_by(gone: [Name]) -> Int {
+  model.files_freed_by(gone).sum(names => names[0].kib * 1024)
+}
+
+fn has_total(printed: Str, label: Str, bytes: Int) -> Bool {
+  exact = if bytes < 1024 { " {bytes} B" } else { "({bytes.with_commas()} bytes)" }
+  printed.lines().any(line => line.starts_with(label) and line.contains(exact))
+}
+
+test "acting on the printed lines keeps the rules, and frees what they say" (seed: u64, kib: u8) {
+  modeled = model.random_volume(seed)
+  target = Int(kib) % 64 * 1024
+  exit_code = run(modeled.entries(Clock.now()), modeled.rules_text(), "--free {target}")
+  printed = Stdout.out.utf8_lossy()
+  rows = read_rows(printed, modeled)
+  gone = modeled.names.filter(name => rows.any(row => row.name.takes(name)))
+  for name in gone {
+    expect rows.count(row => row.name.takes(name)) == 1
+    expect not modeled.is_protected(name) and gone.has(modeled.unit_of(name) else name)
+  }
+
+  // Each file is on the first line that has one of its names.
+  var unlisted = model.files_freed_by(gone), total_loss = 0
+  for row in rows {
+    files = unlisted.filter(names => names.any(name => row.name.takes(name)))
+    unlisted.retain(names => not files.has(names))
+    loss = files.sum(names => names[0].kib * (names.map(name => modeled.rate(name)).max() else 0))
+      + gone
+        .filter(name => row.name.takes(name) and name.kind != :folder)
+        .sum(name => modeled.rate(name))
+    expect row.size == printf.format_size(files.sum(names => names[0].kib * 1024), :binary)
+    expect row.hundredths == loss.ceil_div(1024)
+    total_loss += loss
+  }
+
+  freed = bytes_freed_by(gone)
+  expect has_total(printed, "Target:", target) and has_total(printed, "Frees:", freed)
+  expect printed
+    .replace(",", "")
+    .replace(".", "")
+    .contains("\nLoss:      {total_loss.ceil_div(1024).zero_pad(3)} points")
+  if freed >= target {
+    expect exit_code == 0 and not printed.contains("Shortfall")
+  } else {
+    expect exit_code == 1 and has_total(printed, "Shortfall:", target - freed)
+    expect freed == bytes_freed_by(modeled.names.filter(name => modeled.may_go(name)))
+  }
 }

@@ -69,6 +69,16 @@ test "sizes that are too large to add up are refused" {
   expect tree_of([file("a", 1 << 44), file("b")]) fails BadWalk { fault: :too_large, .. }
 }
 
+test "a file counts once toward that limit, however many names it has" {
+  expect tree_of([link("a", 1 << 44, 1, 2), link("b", 1 << 44, 1, 2)]).files.size == 1
+}
+
+test "one inode number on two devices is two files" {
+  var entries = entries_of([link("a", 8, 1, 2), link("b", 8, 1, 2)])
+  entries[2].device = 1
+  expect Tree.build(start, entries).files.size == 2
+}
+
 test "no report makes it panic" (reported: List<Entry>) {
   var entries = entries_of([])
   for entry in reported {

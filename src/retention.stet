@@ -1,6 +1,7 @@
 // Applies the rules to the tree, to say what's protected, what's all or nothing and what things are
 // worth.
 import system
+import ./dating { Contents, contents_of }
 import ./rules { Count, Rule, Value }
 import ./tree { Tree }
 import ./walk { Obstacle }
@@ -32,28 +33,6 @@ pub fn Standing.days_old(self) -> Int { Int(max(@age, 0) / day) }
 // Returns the loss for each KiB of the node. That's its value times 200 when it's new, falling to
 // 150 at 30 days and toward 100 after that, so that the older of two like things goes first.
 pub fn Standing.rate(self) -> Int { @value * (100 + 3000 / (30 + @days_old())) }
-
-// How new a node is, and whether it could be a backup.
-data Contents { modified: i128, has_data: Bool }
-
-// A folder is as new as the newest file in it. Its own time counts only if it has none, since that
-// changes when a file is removed, and a half-cleared backup would then pass for the newest.
-fn contents_of(tree: Tree) -> List<Contents> {
-  var newest = List<i128?>.filled(tree.nodes.size, none)
-  var has_data = List.filled(tree.nodes.size, false)
-  for at, node in reverse tree.nodes {
-    if node.kind != :folder { newest[at] = node.modified }
-    if node.kind == :file and node.file is some(file) { has_data[at] = tree.files[file].bytes > 0 }
-    if has_data[at] { has_data[node.parent] = true }
-    if newest[at] is some(time) {
-      newest[node.parent] = max(time, newest[node.parent] else time)
-    }
-  }
-
-  List.filled_by(tree.nodes.size, at => {
-    Contents { modified: newest[at] else tree.nodes[at].modified, has_data: has_data[at] }
-  })
-}
 
 // Returns the matches that are among the `count` newest in their folders. To err toward keeping,
 // matches with the same time use up one place between them, and none is used by a match that has

@@ -2,7 +2,7 @@
 // that says of each node whether it goes. The search only proposes one, and `approve` has the last
 // word.
 import ./retention { Standing }
-import ./tree { Tree }
+import ./tree { Tree, is_within }
 
 // The folder itself and all that's protected stay. A folder takes its contents with it, and what's
 // in an all-or-nothing folder takes the folder.
@@ -179,14 +179,6 @@ pub fn approve(tree: Tree, standings: [Standing], target: Size, proposed: [Bool]
   }
 
   Approved { gone: proposed, freed, shortfall: max(target - freed, 0) }
-}
-
-// Whether `node` is `folder`, or is somewhere below it.
-pub spec fn is_within(tree: Tree, node: Int, folder: Int) -> Bool {
-  decreases node
-
-  node == folder
-    or (0 < node < tree.nodes.size and is_within(tree, tree.nodes[node].parent, folder))
 }
 
 // Removing a folder never takes something protected with it, however deep that is.

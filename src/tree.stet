@@ -44,6 +44,20 @@ pub spec fn is_parent(folder: Node, path: [u8]) -> Bool {
   folder.kind == :folder and folder.path == folder_of(path)
 }
 
+// Whether `node` is `folder`, or is somewhere below it.
+pub spec fn is_within(tree: Tree, node: Int, folder: Int) -> Bool {
+  decreases node
+
+  node == folder
+    or (0 < node < tree.nodes.size and is_within(tree, tree.nodes[node].parent, folder))
+}
+
+pub proof fn within_is_transitive(tree: Tree, node: Int, folder: Int, outer: Int) {
+  claim if is_within(tree, node, folder) and is_within(tree, folder, outer) {
+    is_within(tree, node, outer)
+  }
+}
+
 pub table Fault | message: LogLine {
   outside       | "is outside the folder"
   repeated      | "was reported twice"

@@ -1,0 +1,137 @@
+// Works out how new each node is, and whether it could be a backup.
+import ./tree { Tree, is_within, within_is_transitive }
+
+pub data Contents { modified: i128, has_data: Bool }
+
+// Whether `inner` is the node or is in it, and isn't a folder.
+pub spec fn is_file_in(tree: Tree, inner: Int, node: Int) -> Bool {
+  0 <= inner < tree.nodes.size
+    and tree.nodes[inner].kind != :folder
+    and is_within(tree, inner, node)
+}
+
+// A folder is as new as the newest file in it. Its own time counts only if it has none, since that
+// changes when a file is removed, and a half-cleared backup would then pass for the newest.
+pub spec fn time_of(tree: Tree, node: Int) -> Int {
+  claim every inner in 0..tree.nodes.size {
+    if is_file_in(tree, inner, node) { tree.nodes[inner].modified <= result }
+  }
+
+  files = range_list(0, tree.nodes.size).filter(inner => is_file_in(tree, inner, node))
+  own = tree.nodes.get(node)?.modified else 0
+  files.map(inner => tree.nodes.get(inner)?.modified else 0).max() else own
+}
+
+pub spec fn is_data(tree: Tree, node: Int) -> Bool {
+  0 <= node < tree.nodes.size
+    and tree.nodes[node].kind == :file
+    and tree.nodes[node].file is some(file)
+    and tree.files[file].bytes > 0
+}
+
+// Whether the node is a plain file that takes up space, or has one in it at any depth.
+pub spec fn has_data(tree: Tree, node: Int) -> Bool {
+  any inner in 0..tree.nodes.size { is_data(tree, inner) and is_within(tree, inner, node) }
+}
+
+pub spec fn are_contents(tree: Tree, contents: [Contents]) -> Bool {
+  contents.size == tree.nodes.size and every at in 0..contents.size {
+    contents[at].modified == time_of(tree, at) and contents[at].has_data == has_data(tree, at)
+  }
+}
+
+fn find_data(tree: Tree) -> List<Bool> {
+  claim result.size == tree.nodes.size
+  claim every at in 0..tree.nodes.size { result[at] == has_data(tree, at) }
+
+  var found = List.filled(tree.nodes.size, false)
+  for at, node in reverse tree.nodes {
+    invariant found.size == tree.nodes.size
+    invariant every other in 0..tree.nodes.size {
+      if found[other] { has_data(tree, other) }
+    }
+
+    invariant every done in at..tree.nodes.size {
+      (if is_data(tree, done) { found[done] })
+        and (if found[done] { found[tree.nodes[done].parent] })
+    }
+
+    prove every inner in 0..tree.nodes.size {
+      if is_within(tree, inner, at) { is_within(tree, inner, node.parent) }
+    } by {
+      within_is_transitive(tree, inner, at, node.parent)
+    }
+
+    if node.kind == :file and node.file is some(file) and tree.files[file].bytes > 0 {
+      found[at] = true
+    }
+
+    if found[at] { found[node.parent] = true }
+  }
+
+  prove every inner in 0..tree.nodes.size {
+    every outer in 0..tree.nodes.size {
+      if found[inner] and is_within(tree, inner, outer) { found[outer] }
+    }
+  }
+
+  found
+}
+
+// Returns the time of the newest file in each node.
+fn find_newest(tree: Tree) -> List<i128?> {
+  claim result.size == tree.nodes.size
+  claim every at in 0..tree.nodes.size {
+    (result[at] else tree.nodes[at].modified) == time_of(tree, at)
+  }
+
+  var newest = List<i128?>.filled(tree.nodes.size, none)
+  for at, node in reverse tree.nodes {
+    invariant newest.size == tree.nodes.size
+    invariant every other in 0..tree.nodes.size {
+      if newest[other] is some(time) {
+        any inner in 0..tree.nodes.size {
+          is_file_in(tree, inner, other) and tree.nodes[inner].modified == time
+        }
+      }
+    }
+
+    invariant every done in at..tree.nodes.size {
+      (if tree.nodes[done].kind != :folder { newest[done] == tree.nodes[done].modified })
+        and (if newest[done] is some(time) {
+          newest[tree.nodes[done].parent] is some(above) and above >= time
+        })
+    }
+
+    prove every inner in 0..tree.nodes.size {
+      if is_within(tree, inner, at) { is_within(tree, inner, node.parent) }
+    } by {
+      within_is_transitive(tree, inner, at, node.parent)
+    }
+
+    if node.kind != :folder { newest[at] = node.modified }
+    if newest[at] is some(time) {
+      newest[node.parent] = max(time, newest[node.parent] else time)
+    }
+  }
+
+  prove every inner in 0..tree.nodes.size {
+    every outer in 0..tree.nodes.size {
+      if newest[inner] is some(time) and is_within(tree, inner, outer) {
+        newest[outer] is some(above) and above >= time
+      }
+    }
+  }
+
+  newest
+}
+
+pub fn contents_of(tree: Tree) -> List<Contents> {
+  claim are_contents(tree, result)
+
+  newest = find_newest(tree)
+  data_found = find_data(tree)
+  List.filled_by(tree.nodes.size, at => {
+    Contents { modified: newest[at] else tree.nodes[at].modified, has_data: data_found[at] }
+  })
+}

@@ -13,6 +13,8 @@ pub spec fn is_file_in(tree: Tree, inner: Int, node: Int) -> Bool {
 // A folder is as new as the newest file in it. Its own time counts only if it has none, since that
 // changes when a file is removed, and a half-cleared backup would then pass for the newest.
 pub spec fn time_of(tree: Tree, node: Int) -> Int {
+  opaque
+
   claim every inner in 0..tree.nodes.size {
     if is_file_in(tree, inner, node) { tree.nodes[inner].modified <= result }
   }
@@ -31,6 +33,7 @@ pub spec fn is_data(tree: Tree, node: Int) -> Bool {
 
 // Whether the node is a plain file that takes up space, or has one in it at any depth.
 pub spec fn has_data(tree: Tree, node: Int) -> Bool {
+  opaque
   any inner in 0..tree.nodes.size { is_data(tree, inner) and is_within(tree, inner, node) }
 }
 

@@ -1,8 +1,9 @@
 // Applies the rules to the tree, to say what's protected, what's all or nothing and what things are
 // worth.
 import system
-import ./dating { Contents, contents_of }
-import ./rules { Count, Rule, Value }
+import ./backups
+import ./dating { contents_of }
+import ./rules { Rule, Value }
 import ./tree { Tree }
 import ./walk { Obstacle }
 
@@ -33,36 +34,6 @@ pub fn Standing.days_old(self) -> Int { Int(max(@age, 0) / day) }
 // Returns the loss for each KiB of the node. That's its value times 200 when it's new, falling to
 // 150 at 30 days and toward 100 after that, so that the older of two like things goes first.
 pub fn Standing.rate(self) -> Int { @value * (100 + 3000 / (30 + @days_old())) }
-
-// Returns the matches that are among the `count` newest in their folders. To err toward keeping,
-// matches with the same time use up one place between them, and none is used by a match that has
-// no data or is dated in the future.
-fn newest_of(
-  tree: Tree,
-  contents: [Contents],
-  matches: [Size],
-  count: Count,
-  now: i128,
-) -> List<Size> {
-  var kept = List<Size>()
-  for _, siblings in matches.group_by(at => tree.nodes[at].parent) {
-    var places_used = 0, last_counted: i128? = none
-    for at in siblings.sorted_by(at => -contents[at].modified) {
-      modified = contents[at].modified
-      if modified != last_counted {
-        if places_used == count { break }
-        if contents[at].has_data and modified <= now {
-          places_used += 1
-          last_counted = modified
-        }
-      }
-
-      kept.push(at)
-    }
-  }
-
-  kept
-}
 
 // Returns the nodes in `tops` and all that's inside them.
 fn with_insides(tree: Tree, tops: [Size]) -> List<Size> {
@@ -115,7 +86,7 @@ pub fn apply(tree: Tree, all_rules: [Rule], at_time: Moment) -> Retention {
         standings[at].protect(index)
       }
       :keep_newest(count) => {
-        newest = newest_of(tree, contents, matches[index], count, now)
+        newest = backups.newest_of(tree, contents, matches[index], count, now)
         for at in with_insides(tree, newest) { standings[at].protect(index) }
         for at in with_insides(tree, matches[index]) {
           if standings[at].hold is none { standings[at].superseded = index }

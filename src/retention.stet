@@ -2,7 +2,10 @@
 // worth.
 import system
 import ./backups
-import ./dating { contents_of }
+import ./dating { Contents, are_contents, contents_of }
+import ./policy {
+  age_of, is_named, is_protected, is_under, is_whole, matches_of, protects, unit_of,
+}
 import ./rules { Rule, Value }
 import ./tree { Tree }
 import ./walk { Obstacle }
@@ -37,9 +40,25 @@ pub fn Standing.rate(self) -> Int { @value * (100 + 3000 / (30 + @days_old())) }
 
 // Returns the nodes in `tops` and all that's inside them.
 fn with_insides(tree: Tree, tops: [Size]) -> List<Size> {
+  claim every at in result { at < tree.nodes.size }
+  claim every at in 0..tree.nodes.size { result.has(at) == is_under(tree, tops, at) }
+
   var is_covered = List.filled(tree.nodes.size, false), covered = List<Size>()
-  for at in tops { is_covered[at] = true }
+  for index, at in tops {
+    invariant is_covered.size == tree.nodes.size
+    invariant every node in 0..tree.nodes.size { is_covered[node] == tops[..index].has(node) }
+
+    is_covered[at] = true
+  }
+
   for at, node in tree.nodes {
+    invariant is_covered.size == tree.nodes.size
+    invariant every done in covered { done < at }
+    invariant every later in at..tree.nodes.size { is_covered[later] == tops.has(later) }
+    invariant every done in 0..at {
+      is_covered[done] == is_under(tree, tops, done) and is_covered[done] == covered.has(done)
+    }
+
     if is_covered[node.parent] { is_covered[at] = true }
     if is_covered[at] { covered.push(at) }
   }
@@ -47,12 +66,30 @@ fn with_insides(tree: Tree, tops: [Size]) -> List<Size> {
   covered
 }
 
-// Returns the nodes that each rule's pattern names. No pattern names the folder itself.
+spec fn are_matches(tree: Tree, all_rules: [Rule], matches: [List<Size>]) -> Bool {
+  matches.size == all_rules.size
+    and every index, rule in all_rules { matches[index] == matches_of(tree, rule) }
+}
+
+// Returns the nodes that each rule's pattern names.
 fn find_matches(tree: Tree, all_rules: [Rule]) -> List<List<Size>> {
+  claim are_matches(tree, all_rules, result)
+
   var matches = List.filled(all_rules.size, List<Size>())
   for at in 1..tree.nodes.size {
+    invariant matches.size == all_rules.size
+    invariant every index, rule in all_rules {
+      matches[index] == range_list(1, at).filter(node => is_named(tree, rule, node))
+    }
+
     path = system.decode_file_name(tree.nodes[at].path)
     for index, rule in all_rules {
+      invariant matches.size == all_rules.size
+      invariant every other, other_rule in all_rules {
+        matches[other]
+          == range_list(1, at + Int(other < index)).filter(node => is_named(tree, other_rule, node))
+      }
+
       if rule.matches(path, tree.nodes[at].kind == :folder) { matches[index].push(at) }
     }
   }
@@ -60,44 +97,179 @@ fn find_matches(tree: Tree, all_rules: [Rule]) -> List<List<Size>> {
   matches
 }
 
-pub fn apply(tree: Tree, all_rules: [Rule], at_time: Moment) -> Retention {
-  now = i128(at_time.micros()) * 1000
-  contents = contents_of(tree)
-  matches = find_matches(tree, all_rules)
-  var standings = List.filled(tree.nodes.size, Standing {})
+// Returns the outermost all-or-nothing folder that each node is, or is in.
+fn find_units(tree: Tree, all_rules: [Rule], matches: [List<Size>]) -> List<Unit?> {
+  proved require are_matches(tree, all_rules, matches)
+  claim result.size == tree.nodes.size
+  claim every at in 0..tree.nodes.size { result[at]?.folder == unit_of(tree, all_rules, at) }
 
-  // The all-or-nothing folders come first, since all that's in one shares its age.
+  var units = List<Unit?>.filled(tree.nodes.size, none)
   for index, rule in all_rules {
+    invariant units.size == tree.nodes.size
+    invariant every at in 0..tree.nodes.size {
+      (units[at] is not none) == is_whole(tree, all_rules[..index], at)
+        and (units[at]?.folder else at) == at
+    }
+
+    prove every at in 0..tree.nodes.size {
+      is_whole(tree, all_rules[..index + 1], at)
+        == (is_whole(tree, all_rules[..index], at)
+          or (rule.action is :whole and is_named(tree, rule, at)))
+    }
+
+    prove every at in 0..tree.nodes.size { matches[index].has(at) == is_named(tree, rule, at) }
+
     if rule.action is not :whole { continue }
-    for folder in matches[index] { standings[folder].unit = Unit { folder, rule: index } }
+    for place, folder in matches[index] {
+      invariant units.size == tree.nodes.size
+      invariant every at in 0..tree.nodes.size {
+        (units[at] is not none)
+            == (is_whole(tree, all_rules[..index], at) or matches[index][..place].has(at))
+          and (units[at]?.folder else at) == at
+      }
+
+      units[folder] = Unit { folder, rule: index }
+    }
   }
 
   for at, node in tree.nodes {
-    if standings[node.parent].unit is some(outer) { standings[at].unit = outer }
-    standings[at].age = now - contents[standings[at].unit?.folder else at].modified
-    if node.obstacle is some(obstacle) { standings[at].hold = :obstacle(obstacle) }
+    invariant units.size == tree.nodes.size
+    invariant every done in 0..at { units[done]?.folder == unit_of(tree, all_rules, done) }
+    invariant every later in at..tree.nodes.size {
+      (units[later] is not none) == is_whole(tree, all_rules, later)
+        and (units[later]?.folder else later) == later
+    }
+
+    if units[node.parent] is some(outer) { units[at] = outer }
   }
 
-  for index, rule in all_rules {
-    match rule.action {
-      :whole => {}
-      :keep(newer_than) => for at in with_insides(tree, matches[index]) {
-        if newer_than is some(limit) and standings[at].age > i128(limit) * second { continue }
-        standings[at].protect(index)
+  units
+}
+
+// Whether the standings have each node's all-or-nothing folder and age.
+spec fn are_dated(tree: Tree, all_rules: [Rule], now: Int, standings: [Standing]) -> Bool {
+  standings.size == tree.nodes.size and every at, standing in standings {
+    standing.unit?.folder == unit_of(tree, all_rules, at)
+      and standing.age == age_of(tree, all_rules, now, at)
+  }
+}
+
+// The standings hold just what's protected, and have the right all-or-nothing folders and ages.
+pub spec fn follow_rules(tree: Tree, all_rules: [Rule], now: Int, standings: [Standing]) -> Bool {
+  are_dated(tree, all_rules, now, standings) and every at, standing in standings {
+    (standing.hold is not none) == is_protected(tree, all_rules, now, at)
+  }
+}
+
+// Whether the two lists agree on all that decides what may go.
+spec fn have_same_marks(a: [Standing], b: [Standing]) -> Bool {
+  a.size == b.size and every at in 0..a.size {
+    a[at].hold == b[at].hold and a[at].unit == b[at].unit and a[at].age == b[at].age
+  }
+}
+
+// Has a rule protect some nodes. A node's first reason is the one that's shown.
+fn protect(edit standings: List<Standing>, nodes: [Size], rule: Size) {
+  claim standings.size == old standings.size
+  claim every at, standing in standings {
+    before = (old standings)[at]
+    standing.unit == before.unit
+      and standing.age == before.age
+      and (standing.hold is not none) == (before.hold is not none or nodes.has(at))
+  }
+
+  for at in nodes {
+    if standings[at].hold is none { standings[at].hold = :rule(rule) }
+  }
+}
+
+fn supersede(edit standings: List<Standing>, nodes: [Size], rule: Size) {
+  claim have_same_marks(standings, old standings)
+
+  for at in nodes {
+    if standings[at].hold is none { standings[at].superseded = rule }
+  }
+}
+
+fn set_value(edit standings: List<Standing>, nodes: [Size], value: Value, rule: Size) {
+  claim have_same_marks(standings, old standings)
+
+  for at in nodes {
+    standings[at].value = value
+    standings[at].value_rule = rule
+  }
+}
+
+fn Standing.is_older_than(self, seconds: Int) -> Bool { @age > i128(seconds) * second }
+
+fn apply_rule(
+  tree: Tree,
+  contents: [Contents],
+  all_rules: [Rule],
+  index: Size,
+  matches: [Size],
+  now: i128,
+  edit standings: List<Standing>,
+) {
+  proved require index < all_rules.size and matches == matches_of(tree, all_rules[index])
+  proved require are_contents(tree, contents), are_dated(tree, all_rules, now, standings)
+  claim are_dated(tree, all_rules, now, standings)
+  claim every at in 0..tree.nodes.size {
+    (standings[at].hold is not none)
+      == ((old standings)[at].hold is not none
+        or protects(tree, all_rules, now, all_rules[index], at))
+  }
+
+  match all_rules[index].action {
+    :whole => {}
+    :keep(newer_than) => {
+      var kept = with_insides(tree, matches)
+      if newer_than is some(limit) { kept.retain(at => not standings[at].is_older_than(limit)) }
+      prove every at in 0..tree.nodes.size {
+        kept.has(at) == protects(tree, all_rules, now, all_rules[index], at)
       }
-      :keep_newest(count) => {
-        newest = backups.newest_of(tree, contents, matches[index], count, now)
-        for at in with_insides(tree, newest) { standings[at].protect(index) }
-        for at in with_insides(tree, matches[index]) {
-          if standings[at].hold is none { standings[at].superseded = index }
-        }
-      }
-      :value(value, older_than) => for at in with_insides(tree, matches[index]) {
-        if older_than is some(limit) and standings[at].age <= i128(limit) * second { continue }
-        standings[at].value = value
-        standings[at].value_rule = index
-      }
+
+      protect(edit standings, kept, index)
     }
+    :keep_newest(count) => {
+      kept = with_insides(tree, backups.newest_of(tree, contents, matches, count, now))
+      prove every at in 0..tree.nodes.size {
+        kept.has(at) == protects(tree, all_rules, now, all_rules[index], at)
+      }
+
+      protect(edit standings, kept, index)
+      supersede(edit standings, with_insides(tree, matches), index)
+    }
+    :value(value, older_than) => {
+      var valued = with_insides(tree, matches)
+      if older_than is some(limit) { valued.retain(at => standings[at].is_older_than(limit)) }
+      set_value(edit standings, valued, value, index)
+    }
+  }
+}
+
+pub fn apply(tree: Tree, all_rules: [Rule], at_time: Moment) -> Retention {
+  claim follow_rules(tree, all_rules, at_time.micros() * 1000, result.standings)
+
+  now = i128(at_time.micros()) * 1000
+  contents = contents_of(tree)
+  matches = find_matches(tree, all_rules)
+  units = find_units(tree, all_rules, matches)
+  var standings = List.filled_by(tree.nodes.size, at => Standing {
+    hold: tree.nodes[at].obstacle.map(obstacle => Hold.obstacle(obstacle)),
+    unit: units[at],
+    age: now - contents[units[at]?.folder else at].modified,
+  })
+
+  for index in 0..all_rules.size {
+    invariant are_dated(tree, all_rules, now, standings)
+    invariant every at in 0..tree.nodes.size {
+      (standings[at].hold is not none)
+        == (tree.nodes[at].obstacle is not none
+          or any earlier in 0..index { protects(tree, all_rules, now, all_rules[earlier], at) })
+    }
+
+    apply_rule(tree, contents, all_rules, index, matches[index], now, edit standings)
   }
 
   var unmatched_rules = List<Size>()
@@ -106,9 +278,4 @@ pub fn apply(tree: Tree, all_rules: [Rule], at_time: Moment) -> Retention {
   }
 
   Retention { standings, unmatched_rules }
-}
-
-// The first reason is the one that's shown.
-fn Standing.protect(edit self, rule: Size) {
-  if @hold is none { @hold = :rule(rule) }
 }

@@ -1,0 +1,75 @@
+// Says what the rules mean for a tree, for claims to use. None of this runs. `now` is in
+// nanoseconds since 1970.
+import system
+import ./backups { is_among_newest }
+import ./dating { time_of }
+import ./rules { Rule }
+import ./tree { Tree, is_within }
+
+// Whether the rule's pattern names this very node. No pattern names the folder itself.
+pub spec fn is_named(tree: Tree, rule: Rule, node: Int) -> Bool {
+  opaque
+
+  0 < node < tree.nodes.size
+    and rule.matches(
+      system.decode_file_name(tree.nodes[node].path),
+      tree.nodes[node].kind == :folder,
+    )
+}
+
+pub spec fn matches_of(tree: Tree, rule: Rule) -> [Int] {
+  claim every node in result { is_named(tree, rule, node) }
+  claim every node in 0..tree.nodes.size {
+    if is_named(tree, rule, node) { result.has(node) }
+  }
+
+  nodes = range_list(1, tree.nodes.size)
+  prove every node in 1..tree.nodes.size { nodes[node - 1] == node }
+  nodes.filter(node => is_named(tree, rule, node))
+}
+
+// Whether the node is one of `tops`, or is in one.
+pub spec fn is_under(tree: Tree, tops: [Int], node: Int) -> Bool {
+  any top in tops { is_within(tree, node, top) }
+}
+
+pub spec fn is_whole(tree: Tree, all_rules: [Rule], folder: Int) -> Bool {
+  any rule in all_rules { rule.action is :whole and is_named(tree, rule, folder) }
+}
+
+// The outermost all-or-nothing folder that the node is, or is in.
+pub spec fn unit_of(tree: Tree, all_rules: [Rule], node: Int) -> Int? {
+  decreases node
+
+  if not 0 < node < tree.nodes.size { return none }
+  if unit_of(tree, all_rules, tree.nodes[node].parent) is some(outer) { return outer }
+  if is_whole(tree, all_rules, node) { node } else { none }
+}
+
+// All that's in an all-or-nothing folder has the age of its newest file.
+pub spec fn age_of(tree: Tree, all_rules: [Rule], now: Int, node: Int) -> Int {
+  now - time_of(tree, unit_of(tree, all_rules, node) else node)
+}
+
+// Something that's exactly `seconds` old counts as newer.
+pub spec fn is_older(age: Int, seconds: Int) -> Bool { age > seconds * 1_000_000_000 }
+
+pub spec fn protects(tree: Tree, all_rules: [Rule], now: Int, rule: Rule, node: Int) -> Bool {
+  opaque
+
+  matches = matches_of(tree, rule)
+  match rule.action {
+    :keep(none) => is_under(tree, matches, node)
+    :keep(some(limit)) =>
+      is_under(tree, matches, node) and not is_older(age_of(tree, all_rules, now, node), limit)
+    :keep_newest(count) => any backup in 0..tree.nodes.size {
+      is_among_newest(tree, matches, count, now, backup) and is_within(tree, node, backup)
+    }
+    :whole | :value(_, _) => false
+  }
+}
+
+pub spec fn is_protected(tree: Tree, all_rules: [Rule], now: Int, node: Int) -> Bool {
+  tree.nodes.get(node)?.obstacle is not none
+    or any rule in all_rules { protects(tree, all_rules, now, rule, node) }
+}

@@ -3,22 +3,74 @@ import ./planner
 import ./quoting
 import ./retention { Standing }
 import ./rules { Rule }
-import ./safety
-import ./tree { Tree }
+import ./safety { bytes_back, is_allowed, space_freed }
+import ./tree { Tree, is_within, paths_agree, takes }
 
 // A file or a folder to remove. A file with names in several candidates counts in the first.
 pub data Candidate { node: Size, bytes: Int, loss: Int, reason: Text }
 
-// Returns the nodes that go and aren't inside another that does.
-pub fn outermost(tree: Tree, gone: [Bool]) -> List<Size> {
-  require gone.size == tree.nodes.size
-  claim every at in result { at < gone.size and gone[at] }
-  claim every at in 0..gone.size {
-    if gone[at] and not gone[tree.nodes[at].parent] { result.has(at) }
+// No path in the list is repeated or inside another, and removing them takes just what's `gone`.
+pub spec fn cover_exactly(tree: Tree, gone: [Bool], tops: [Int]) -> Bool {
+  gone.size == tree.nodes.size
+    and (every top in tops { 0 < top < tree.nodes.size })
+    and (every a, top in tops {
+      every b, other in tops {
+        a == b or not takes(tree.nodes[top].path, tree.nodes[other].path)
+      }
+    })
+    and (every at, node in tree.nodes {
+      gone[at] == any top in tops { takes(tree.nodes[top].path, node.path) }
+    })
+}
+
+// The folder itself stays, and any other that goes takes its contents.
+spec fn is_closed(tree: Tree, gone: [Bool]) -> Bool {
+  gone.size == tree.nodes.size and not gone[0] and every at, node in tree.nodes {
+    if gone[node.parent] { gone[at] }
   }
+}
+
+spec fn are_outermost(tree: Tree, gone: [Bool], tops: [Int]) -> Bool {
+  gone.size == tree.nodes.size
+    and tops.all_distinct(top => top)
+    and (every top in tops { 0 <= top < tree.nodes.size })
+    and every at, node in tree.nodes { tops.has(at) == (gone[at] and not gone[node.parent]) }
+}
+
+proof fn outermost_cover(tree: Tree, gone: [Bool], tops: [Int]) {
+  require is_closed(tree, gone), are_outermost(tree, gone, tops)
+  claim cover_exactly(tree, gone, tops)
+
+  prove every top in tops { 0 < top < tree.nodes.size }
+  prove every at in 0..tree.nodes.size {
+    every top in tops {
+      takes(tree.nodes[top].path, tree.nodes[at].path) == is_within(tree, at, top)
+    }
+  } by {
+    paths_agree(tree, at, top)
+  }
+
+  prove every at in 0..tree.nodes.size {
+    gone[at] == any top in tops { is_within(tree, at, top) }
+  }
+
+  prove every top in tops {
+    every other in tops { top == other or not is_within(tree, other, top) }
+  }
+}
+
+// Returns the nodes that go and aren't inside another that does.
+fn outermost(tree: Tree, gone: [Bool]) -> List<Size> {
+  require gone.size == tree.nodes.size
+  claim are_outermost(tree, gone, result)
 
   var tops = List<Size>()
   for at, node in tree.nodes {
+    invariant tops.all_distinct(top => top) and every top in tops { top < at }
+    invariant every done in 0..at {
+      tops.has(done) == (gone[done] and not gone[tree.nodes[done].parent])
+    }
+
     if gone[at] and not gone[node.parent] { tops.push(at) }
   }
 
@@ -47,6 +99,12 @@ fn Tally.add_name(edit self, standings: [Standing], at: Size) {
 
 // Returns the place in `tops` of the candidate that each node goes with.
 fn owners_of(tree: Tree, tops: [Size]) -> List<Size?> {
+  claim result.size == tree.nodes.size
+  claim every top in tops { result[top] is not none }
+  claim every at, node in tree.nodes {
+    if result[node.parent] is not none { result[at] is not none }
+  }
+
   var owners = List<Size?>.filled(tree.nodes.size, none)
   for index, at in tops { owners[at] = index }
   for at, node in tree.nodes {
@@ -59,6 +117,12 @@ fn owners_of(tree: Tree, tops: [Size]) -> List<Size?> {
 // Returns the first candidate that has one of each file's names. That needn't have the first name,
 // since "a-1" comes after the folder "a" but before "a/x".
 fn first_owners_of(tree: Tree, owners: [Size?]) -> List<Size?> {
+  require owners.size == tree.nodes.size
+  claim result.size == tree.files.size
+  claim every at, node in tree.nodes {
+    if node.file is some(file) and owners[at] is not none { result[file] is not none }
+  }
+
   var firsts = List<Size?>.filled(tree.files.size, none)
   for at, node in tree.nodes {
     if node.file is some(file) and owners[at] is some(owner) {
@@ -70,11 +134,25 @@ fn first_owners_of(tree: Tree, owners: [Size?]) -> List<Size?> {
 }
 
 fn tallies_of(tree: Tree, standings: [Standing], gone: [Bool], tops: [Size]) -> List<Tally> {
+  proved require is_closed(tree, gone), are_outermost(tree, gone, tops)
+  claim result.size == tops.size
+  claim result.sum(tally => tally.bytes) == space_freed(tree, gone)
+
   owners = owners_of(tree, tops)
   first_owners = first_owners_of(tree, owners)
   is_freed = safety.freed_files(tree, gone)
+  prove every at in 0..tree.nodes.size {
+    if gone[at] { owners[at] is not none }
+  }
+
+  prove every file in 0..tree.files.size {
+    if is_freed[file] { first_owners[file] is not none }
+  }
+
   var tallies = List.filled(tops.size, Tally {})
   for at, node in tree.nodes {
+    invariant tallies.size == tops.size and every tally in tallies { tally.bytes == 0 }
+
     (some(file), some(owner)) = (node.file, owners[at]) else continue
     tallies[owner].add_name(standings, at)
     if is_freed[file] and first_owners[file] is some(first) and first != owner {
@@ -85,6 +163,10 @@ fn tallies_of(tree: Tree, standings: [Standing], gone: [Bool], tops: [Size]) -> 
 
   rates = planner.file_rates(tree, standings)
   for at, file in tree.files {
+    invariant tallies.size == tops.size
+    invariant tallies.sum(tally => tally.bytes)
+      == range_list(0, at).sum(done => bytes_back(tree, gone, done))
+
     if is_freed[at] and first_owners[at] is some(first) {
       tallies[first].bytes += file.bytes
       tallies[first].loss += planner.data_loss(file, rates[at])
@@ -140,10 +222,12 @@ fn reason_for(
 }
 
 pub fn list(tree: Tree, all_rules: [Rule], standings: [Standing], gone: [Bool]) -> List<Candidate> {
-  require gone.size == tree.nodes.size
-  claim result.map(candidate => candidate.node) == outermost(tree, gone)
+  proved require is_allowed(tree, standings, gone)
+  claim cover_exactly(tree, gone, result.map(candidate => candidate.node))
+  claim result.sum(candidate => candidate.bytes) == space_freed(tree, gone)
 
   tops = outermost(tree, gone)
+  proof outermost_cover(tree, gone, tops)
   tallies = tallies_of(tree, standings, gone, tops)
   List.filled_by(tops.size, index => {
     tally = tallies[index]

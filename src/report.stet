@@ -7,6 +7,7 @@ import ./planner { Plan }
 import ./quoting
 import ./retention { Retention }
 import ./rules { Rule }
+import ./safety { is_allowed }
 import ./tree { Tree }
 
 // A longer path pushes its own reason along, and not everyone's.
@@ -38,6 +39,8 @@ fn Survey.path_text(self, at: Size) -> Text {
 }
 
 fn Survey.add_candidates(self, plan: Plan, edit out: Text) {
+  proved require is_allowed(@tree, @retention.standings, plan.removal.gone)
+
   found = candidates.list(@tree, @rules, @retention.standings, plan.removal.gone)
   if found.is_empty() { return out.add("\nNothing is proposed for removal.\n") }
 
@@ -105,6 +108,8 @@ fn Survey.add_totals(self, plan: Plan, target: Size, edit out: Text) {
 }
 
 pub fn Survey.report(self, plan: Plan, target: Size, lists_protected: Bool) -> Text {
+  proved require is_allowed(@tree, @retention.standings, plan.removal.gone)
+
   var out = "Plan for {quoting.quote(system.raw_name_bytes(@folder))}. Nothing has been deleted.\n"
   @add_candidates(plan, edit out)
   @add_kept(lists_protected, edit out)

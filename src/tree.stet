@@ -58,6 +58,28 @@ pub proof fn within_is_transitive(tree: Tree, node: Int, folder: Int, outer: Int
   }
 }
 
+// Whether removing the path `top`, with all that's in it, takes `path` too.
+pub spec fn takes(top: [u8], path: [u8]) -> Bool {
+  path == top or (path.size > top.size and path.starts_with(top) and path[top.size] == '/')
+}
+
+// The operator goes by paths and the program by parents, and the two agree.
+pub proof fn paths_agree(tree: Tree, node: Int, top: Int) {
+  require 0 <= node < tree.nodes.size, 0 < top < tree.nodes.size
+  decreases node
+  claim takes(tree.nodes[top].path, tree.nodes[node].path) == is_within(tree, node, top)
+
+  prove not tree.nodes[top].path.is_empty()
+
+  if node > 0 and node != top {
+    parent = tree.nodes[node].parent
+    paths_agree(tree, parent, top)
+    prove tree.nodes[node].path != tree.nodes[top].path
+    prove takes(tree.nodes[top].path, tree.nodes[node].path)
+      == takes(tree.nodes[top].path, tree.nodes[parent].path)
+  }
+}
+
 pub table Fault | message: LogLine {
   outside       | "is outside the folder"
   repeated      | "was reported twice"

@@ -73,3 +73,21 @@ pub spec fn is_protected(tree: Tree, all_rules: [Rule], now: Int, node: Int) -> 
   tree.nodes.get(node)?.obstacle is not none
     or any rule in all_rules { protects(tree, all_rules, now, rule, node) }
 }
+
+// What the operator asks of a removal, with no mention of marks. The folder itself and all that's
+// protected stay, a folder takes its contents, and an all-or-nothing folder goes if any of it does.
+pub spec fn keeps_rules(tree: Tree, all_rules: [Rule], now: Int, gone: [Bool]) -> Bool {
+  gone.size == tree.nodes.size
+    and not gone[0]
+    and (every node in 0..gone.size {
+      if gone[node] { not is_protected(tree, all_rules, now, node) }
+    })
+    and (every folder in 0..gone.size {
+      every node in 0..gone.size {
+        if is_within(tree, node, folder) {
+          (if gone[folder] { gone[node] })
+            and (if gone[node] and is_whole(tree, all_rules, folder) { gone[folder] })
+        }
+      }
+    })
+}

@@ -1,8 +1,11 @@
 // Decides which removals the rules allow, and how much space one really frees. A removal is a list
 // that says of each node whether it goes. The search only proposes one, and `approve` has the last
 // word.
-import ./retention { Standing }
-import ./tree { Tree, is_within }
+import ./policy { is_whole, keeps_rules, unit_of }
+import ./retention { Standing, follow_rules }
+import ./rules { Rule }
+import ./tree { Tree, is_same_file, is_within, mirrors }
+import ./walk { Entry }
 
 // The folder itself and all that's protected stay. A folder takes its contents with it, and what's
 // in an all-or-nothing folder takes the folder.
@@ -193,4 +196,79 @@ pub proof fn protected_survives(
   claim if gone[folder] and is_within(tree, node, folder) {
     gone[node] and standings[node].hold is none
   }
+}
+
+// A node has a unit just when it's an all-or-nothing folder or is in one.
+proof fn unit_is_whole(tree: Tree, all_rules: [Rule], node: Int) {
+  require 0 <= node < tree.nodes.size
+  decreases node
+  claim (unit_of(tree, all_rules, node) is not none) == any folder in 0..tree.nodes.size {
+    is_whole(tree, all_rules, folder) and is_within(tree, node, folder)
+  }
+
+  if node > 0 { unit_is_whole(tree, all_rules, tree.nodes[node].parent) }
+}
+
+// The marks allow just the removals that keep the rules.
+pub proof fn marks_are_rules(
+  tree: Tree,
+  all_rules: [Rule],
+  now: Int,
+  standings: [Standing],
+  gone: [Bool],
+) {
+  require follow_rules(tree, all_rules, now, standings)
+  claim is_allowed(tree, standings, gone) == keeps_rules(tree, all_rules, now, gone)
+
+  prove every node in 0..tree.nodes.size {
+    (standings[node].unit is not none) == any folder in 0..tree.nodes.size {
+      is_whole(tree, all_rules, folder) and is_within(tree, node, folder)
+    }
+  } by {
+    unit_is_whole(tree, all_rules, node)
+  }
+
+  if is_allowed(tree, standings, gone) {
+    prove every folder in 0..gone.size {
+      every node in 0..gone.size {
+        if is_within(tree, node, folder) and gone[folder] { gone[node] }
+      }
+    }
+
+    prove every folder in 0..gone.size {
+      every node in 0..gone.size {
+        if is_within(tree, node, folder) and is_whole(tree, all_rules, folder) and gone[node] {
+          gone[folder]
+        }
+      }
+    }
+  } else {
+    prove every node in 1..tree.nodes.size { is_within(tree, node, tree.nodes[node].parent) }
+  }
+}
+
+// The promise, in the walk's own terms. When a name's file counts as freed, the walk reported as
+// many names with its device and inode as it has links, they all go, and it counts as its blocks.
+pub proof fn promise_is_as_reported(
+  tree: Tree,
+  start: [u8],
+  entries: [Entry],
+  all_rules: [Rule],
+  now: Int,
+  gone: [Bool],
+  name: Size,
+  file: Size,
+) {
+  require mirrors(tree, start, entries), keeps_rules(tree, all_rules, now, gone)
+  require name < tree.nodes.size and tree.nodes[name].file == file and is_freed(tree, gone, file)
+  claim entries.count(other => is_same_file(entries[name], other)) == entries[name].links
+  claim every at, other in entries {
+    if is_same_file(entries[name], other) { gone[at] }
+  }
+
+  claim bytes_back(tree, gone, file) == entries[name].blocks * 512
+
+  prove gone[name] and tree.nodes[name].obstacle is none
+  prove tree.nodes.count(node => node.file == file)
+    == entries.count(other => is_same_file(entries[name], other))
 }

@@ -1,5 +1,4 @@
 import ./samples { Sample, file, link, now, paths_where, tree_of }
-import ./rules
 
 // Proposes removing the paths in `names`, which has spaces between them.
 fn propose(text: Str, files: [Sample], kib: Size, names: Str) -> Approved {

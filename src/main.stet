@@ -7,11 +7,9 @@ import grants
 import io
 import settings
 import system
-import ./planner
 import ./report { Survey }
-import ./retention
 import ./rules { Rule }
-import ./tree { Tree }
+import ./tree { Tree, is_tree_of }
 import ./walk { Walk }
 
 // Nothing is ever deleted or changed. The walk's sandbox can only read too.
@@ -61,20 +59,36 @@ fn read_tree(folder: grants.Readable, name: Str) -> Tree {
 }
 
 fn take_survey(options: Options) -> Survey {
+  claim if succeeds {
+    any Walk.entries(_, start) returned entries { is_tree_of(result.tree, start, entries) }
+  }
+
+  claim if succeeds {
+    any rules.parse(_) returned parsed { identical(result.rules, parsed) }
+  }
+
+  claim if succeeds { last Clock.now() returned now and result.time == now }
+
   all_rules = read_rules(options.rules.path())
   folder = options.folder.text()
   found = read_tree(grants.readable(options.folder.path()), folder)
 
   // The time is read after the walk, so that a file written meanwhile isn't dated in the future.
-  applied = retention.apply(found, all_rules, Clock.now())
-  Survey { folder, tree: found, rules: all_rules, retention: applied }
+  Survey.new(folder, found, all_rules, Clock.now())
 }
 
 fn main() -> u8 {
+  // A report is of the survey that was taken, for the target that was asked for.
+  claim before Survey.report(reported, _, wanted, _) {
+    any take_survey(asked) returned taken {
+      identical(reported, taken) and wanted == asked.free.bytes
+    }
+  }
+
   options = cli.read<Options>("cleanup-plan") catch e { return cli.report(e) }
   survey = take_survey(options) catch e { return io.report(2, "cleanup-plan: {e.message}") }
   target = options.free.bytes
-  plan = planner.plan(survey.tree, survey.retention.standings, target)
+  plan = survey.plan(target)
   io.write_stdout(survey.report(plan, target, options.show_protected)) catch e {
     return io.report(3, "cleanup-plan: the plan is incomplete: {e}")
   }

@@ -1,14 +1,15 @@
-// Writes a plan out for the operator.
+// Plans from a survey of the folder, and writes the plan out for the operator.
 import printf
 import system
-import ./candidates
+import ./candidates { Candidate, cover_exactly }
 import ./kept
 import ./planner { Plan }
+import ./policy { is_protected, keeps_rules }
 import ./quoting
-import ./retention { Retention }
+import ./retention { Retention, follow_rules }
 import ./rules { Rule }
-import ./safety { is_allowed }
-import ./tree { Tree }
+import ./safety { is_allowed, marks_are_rules, space_freed }
+import ./tree { Tree, takes }
 
 // A longer path pushes its own reason along, and not everyone's.
 const widest_path_column = 56
@@ -17,7 +18,77 @@ const widest_path_column = 56
 const loss_per_hundredth_point = 1024
 
 // What a plan was made from. `folder` is as the operator named it.
-pub data Survey { folder: Text, tree: Tree, rules: List<Rule>, retention: Retention }
+pub type Survey {
+  pub readonly folder: Text,
+  pub readonly tree: Tree,
+  pub readonly rules: List<Rule>,
+  pub readonly time: Moment,
+  retention: Retention,
+}
+  claim follow_rules(@tree, @rules, @time.micros() * 1000, @retention.standings)
+
+pub fn Survey.new(
+  take folder: Text,
+  take tree: Tree,
+  take all_rules: List<Rule>,
+  time: Moment,
+) -> Survey {
+  applied = retention.apply(tree, all_rules, time)
+  Survey { folder, tree, rules: all_rules, time, retention: applied }
+}
+
+pub spec fn Survey.permits(self, gone: [Bool]) -> Bool {
+  keeps_rules(@tree, @rules, @time.micros() * 1000, gone)
+}
+
+// The plan keeps the rules and frees what it promises. It only falls short if every plan would.
+pub spec fn Survey.bears_out(self, plan: Plan, target: Int) -> Bool {
+  removal = plan.removal
+  @permits(removal.gone)
+    and removal.freed == space_freed(@tree, removal.gone)
+    and removal.shortfall == max(target - removal.freed, 0)
+    and (removal.shortfall == 0 or every other: List<Bool> {
+      if @permits(other) { space_freed(@tree, other) <= removal.freed }
+    })
+}
+
+pub fn Survey.plan(self, target: Size) -> Plan {
+  claim @bears_out(result, target)
+
+  prove every gone: List<Bool> {
+    @permits(gone) == is_allowed(@tree, @retention.standings, gone)
+  } by {
+    marks_are_rules(@tree, @rules, @time.micros() * 1000, @retention.standings, gone)
+  }
+
+  planner.plan(@tree, @retention.standings, target)
+}
+
+// Returns what the plan's lines say.
+fn Survey.lines_of(self, plan: Plan) -> List<Candidate> {
+  proved require @permits(plan.removal.gone),
+    plan.removal.freed == space_freed(@tree, plan.removal.gone)
+  claim cover_exactly(@tree, plan.removal.gone, result.map(line => line.node))
+  claim result.sum(line => line.bytes) == plan.removal.freed
+
+  // Removing a line's path never takes something protected with it.
+  claim every line in result {
+    every at, node in @tree.nodes {
+      if takes(@tree.nodes[line.node].path, node.path) {
+        not is_protected(@tree, @rules, @time.micros() * 1000, at)
+      }
+    }
+  }
+
+  proof marks_are_rules(
+    @tree,
+    @rules,
+    @time.micros() * 1000,
+    @retention.standings,
+    plan.removal.gone,
+  )
+  candidates.list(@tree, @rules, @retention.standings, plan.removal.gone)
+}
 
 fn size_text(bytes: Int) -> Text { printf.format_size(bytes, :binary) }
 
@@ -38,10 +109,7 @@ fn Survey.path_text(self, at: Size) -> Text {
   quoting.quote(concat([folder, "/", node.path, if node.kind == :folder { "/" } else { "" }]))
 }
 
-fn Survey.add_candidates(self, plan: Plan, edit out: Text) {
-  proved require is_allowed(@tree, @retention.standings, plan.removal.gone)
-
-  found = candidates.list(@tree, @rules, @retention.standings, plan.removal.gone)
+fn Survey.add_candidates(self, plan: Plan, found: [Candidate], edit out: Text) {
   if found.is_empty() { return out.add("\nNothing is proposed for removal.\n") }
 
   var path_width = "PATH".size
@@ -108,10 +176,10 @@ fn Survey.add_totals(self, plan: Plan, target: Size, edit out: Text) {
 }
 
 pub fn Survey.report(self, plan: Plan, target: Size, lists_protected: Bool) -> Text {
-  proved require is_allowed(@tree, @retention.standings, plan.removal.gone)
+  proved require @bears_out(plan, target)
 
   var out = "Plan for {quoting.quote(system.raw_name_bytes(@folder))}. Nothing has been deleted.\n"
-  @add_candidates(plan, edit out)
+  @add_candidates(plan, @lines_of(plan), edit out)
   @add_kept(lists_protected, edit out)
   @add_warnings(edit out)
   @add_totals(plan, target, edit out)

@@ -102,7 +102,7 @@ pub fn newest_of(
   now: i128,
 ) -> List<Size> {
   proved require are_contents(tree, contents)
-  require every at in matches { at < tree.nodes.size }
+  proved require every at in matches { at < tree.nodes.size }
   claim every at in result { at < tree.nodes.size }
   claim every at in 0..tree.nodes.size {
     result.has(at) == is_among_newest(tree, matches, count, now, at)

@@ -67,9 +67,6 @@ fn outermost(tree: Tree, gone: [Bool]) -> List<Size> {
   var tops = List<Size>()
   for at, node in tree.nodes {
     invariant tops.all_distinct(top => top) and every top in tops { top < at }
-    invariant every done in 0..at {
-      tops.has(done) == (gone[done] and not gone[tree.nodes[done].parent])
-    }
 
     if gone[at] and not gone[node.parent] { tops.push(at) }
   }
@@ -151,8 +148,6 @@ fn tallies_of(tree: Tree, standings: [Standing], gone: [Bool], tops: [Size]) -> 
 
   var tallies = List.filled(tops.size, Tally {})
   for at, node in tree.nodes {
-    invariant tallies.size == tops.size and every tally in tallies { tally.bytes == 0 }
-
     (some(file), some(owner)) = (node.file, owners[at]) else continue
     tallies[owner].add_name(standings, at)
     if is_freed[file] and first_owners[file] is some(first) and first != owner {
@@ -163,7 +158,6 @@ fn tallies_of(tree: Tree, standings: [Standing], gone: [Bool], tops: [Size]) -> 
 
   rates = planner.file_rates(tree, standings)
   for at, file in tree.files {
-    invariant tallies.size == tops.size
     invariant tallies.sum(tally => tally.bytes)
       == range_list(0, at).sum(done => bytes_back(tree, gone, done))
 

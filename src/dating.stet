@@ -49,7 +49,6 @@ fn find_data(tree: Tree) -> List<Bool> {
 
   var found = List.filled(tree.nodes.size, false)
   for at, node in reverse tree.nodes {
-    invariant found.size == tree.nodes.size
     invariant every other in 0..tree.nodes.size {
       if found[other] { has_data(tree, other) }
     }
@@ -90,7 +89,6 @@ fn find_newest(tree: Tree) -> List<i128?> {
 
   var newest = List<i128?>.filled(tree.nodes.size, none)
   for at, node in reverse tree.nodes {
-    invariant newest.size == tree.nodes.size
     invariant every other in 0..tree.nodes.size {
       if newest[other] is some(time) {
         any inner in 0..tree.nodes.size {

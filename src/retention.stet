@@ -44,15 +44,9 @@ fn with_insides(tree: Tree, tops: [Size]) -> List<Size> {
   claim every at in 0..tree.nodes.size { result.has(at) == is_under(tree, tops, at) }
 
   var is_covered = List.filled(tree.nodes.size, false), covered = List<Size>()
-  for index, at in tops {
-    invariant is_covered.size == tree.nodes.size
-    invariant every node in 0..tree.nodes.size { is_covered[node] == tops[..index].has(node) }
-
-    is_covered[at] = true
-  }
+  for at in tops { is_covered[at] = true }
 
   for at, node in tree.nodes {
-    invariant is_covered.size == tree.nodes.size
     invariant every done in covered { done < at }
     invariant every later in at..tree.nodes.size { is_covered[later] == tops.has(later) }
     invariant every done in 0..at {
@@ -77,19 +71,12 @@ fn find_matches(tree: Tree, all_rules: [Rule]) -> List<List<Size>> {
 
   var matches = List.filled(all_rules.size, List<Size>())
   for at in 1..tree.nodes.size {
-    invariant matches.size == all_rules.size
     invariant every index, rule in all_rules {
       matches[index] == range_list(1, at).filter(node => is_named(tree, rule, node))
     }
 
     path = system.decode_file_name(tree.nodes[at].path)
     for index, rule in all_rules {
-      invariant matches.size == all_rules.size
-      invariant every other, other_rule in all_rules {
-        matches[other]
-          == range_list(1, at + Int(other < index)).filter(node => is_named(tree, other_rule, node))
-      }
-
       if rule.matches(path, tree.nodes[at].kind == :folder) { matches[index].push(at) }
     }
   }
@@ -105,23 +92,8 @@ fn find_units(tree: Tree, all_rules: [Rule], matches: [List<Size>]) -> List<Unit
 
   var units = List<Unit?>.filled(tree.nodes.size, none)
   for index, rule in all_rules {
-    invariant units.size == tree.nodes.size
-    invariant every at in 0..tree.nodes.size {
-      (units[at] is not none) == is_whole(tree, all_rules[..index], at)
-        and (units[at]?.folder else at) == at
-    }
-
-    prove every at in 0..tree.nodes.size {
-      is_whole(tree, all_rules[..index + 1], at)
-        == (is_whole(tree, all_rules[..index], at)
-          or (rule.action is :whole and is_named(tree, rule, at)))
-    }
-
-    prove every at in 0..tree.nodes.size { matches[index].has(at) == is_named(tree, rule, at) }
-
     if rule.action is not :whole { continue }
     for place, folder in matches[index] {
-      invariant units.size == tree.nodes.size
       invariant every at in 0..tree.nodes.size {
         (units[at] is not none)
             == (is_whole(tree, all_rules[..index], at) or matches[index][..place].has(at))
@@ -133,7 +105,6 @@ fn find_units(tree: Tree, all_rules: [Rule], matches: [List<Size>]) -> List<Unit
   }
 
   for at, node in tree.nodes {
-    invariant units.size == tree.nodes.size
     invariant every done in 0..at { units[done]?.folder == unit_of(tree, all_rules, done) }
     invariant every later in at..tree.nodes.size {
       (units[later] is not none) == is_whole(tree, all_rules, later)
@@ -225,9 +196,6 @@ fn apply_rule(
     :keep(newer_than) => {
       var kept = with_insides(tree, matches)
       if newer_than is some(limit) { kept.retain(at => not standings[at].is_older_than(limit)) }
-      prove every at in 0..tree.nodes.size {
-        kept.has(at) == protects(tree, all_rules, now, all_rules[index], at)
-      }
 
       protect(edit standings, kept, index)
     }
@@ -262,7 +230,6 @@ pub fn apply(tree: Tree, all_rules: [Rule], at_time: Moment) -> Retention {
   })
 
   for index in 0..all_rules.size {
-    invariant are_dated(tree, all_rules, now, standings)
     invariant every at in 0..tree.nodes.size {
       (standings[at].hold is not none)
         == (tree.nodes[at].obstacle is not none

@@ -267,8 +267,4 @@ pub proof fn promise_is_as_reported(
   }
 
   claim bytes_back(tree, gone, file) == entries[name].blocks * 512
-
-  prove gone[name] and tree.nodes[name].obstacle is none
-  prove tree.nodes.count(node => node.file == file)
-    == entries.count(other => is_same_file(entries[name], other))
 }

@@ -69,14 +69,9 @@ pub proof fn paths_agree(tree: Tree, node: Int, top: Int) {
   decreases node
   claim takes(tree.nodes[top].path, tree.nodes[node].path) == is_within(tree, node, top)
 
-  prove not tree.nodes[top].path.is_empty()
-
   if node > 0 and node != top {
     parent = tree.nodes[node].parent
     paths_agree(tree, parent, top)
-    prove tree.nodes[node].path != tree.nodes[top].path
-    prove takes(tree.nodes[top].path, tree.nodes[node].path)
-      == takes(tree.nodes[top].path, tree.nodes[parent].path)
   }
 }
 
@@ -170,9 +165,11 @@ fn number_files(entries: [Entry]) -> (List<File>, List<Size?>) {
 
   var files = List<File>(), of_entry = List<Size?>.filled(entries.size, none)
   var by_inode = Map<(u64, u64), Size>(), total_bytes: Size = 0
-  spec var firsts = List<Size>()  // The first entry of each file.
+  spec var firsts = List<Size>()
   for at, entry in entries {
     invariant of_entry.size == entries.size and firsts.size == files.size
+
+    // Each file was made from its first entry, which `firsts` remembers.
     invariant every file, first in firsts {
       first < at and of_entry[first] == file and is_described(files[file], entries[first])
     }
@@ -228,7 +225,6 @@ fn find_files(entries: [Entry]) -> FileTable {
   (files, of_entry) = number_files(entries)
   var names = List.filled(files.size, 0), disagrees = List.filled(files.size, false)
   for at, entry in entries {
-    invariant names.size == files.size and disagrees.size == files.size
     invariant every file in 0..files.size {
       names[file] == of_entry[..at].count(other => other == file)
     }
@@ -243,12 +239,6 @@ fn find_files(entries: [Entry]) -> FileTable {
     names[file] += 1
     if i128(entry.blocks) * block_bytes != files[file].bytes or entry.links != files[file].links {
       disagrees[file] = true
-    }
-  }
-
-  prove every at, entry in entries {
-    if of_entry[at] is some(file) {
-      of_entry.count(other => other == file) == entries.count(other => is_same_file(entry, other))
     }
   }
 
@@ -341,9 +331,6 @@ fn place_nodes(start: [u8], entries: [Entry], table: FileTable) -> List<Node> {
     }
 
     invariant every done in 1..at { entries[done - 1].path != entries[done].path }
-    invariant every done, node in nodes {
-      is_placed(node, start, entries[done], table.of_entry[done], table.is_changed)
-    }
 
     entry = entries[at]
     if entry.path == entries[at - 1].path { fail BadWalk { path: entry.path, fault: :repeated } }

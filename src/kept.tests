@@ -25,3 +25,11 @@ test "each file that can't be freed has one cause, and each kept path is listed 
   expect found.paths.map(((at, _)) => tree.nodes[at].path.utf8_lossy())
     == ["legal", "logs/new", "vm"]
 }
+
+test "the cause is an obstacle before any rule, and then the first rule" {
+  tree = tree_of([link("a", 4, 1, 1), link("b", 4, 1, 1), file("c", 8)])
+  all_rules = rules.parse("keep *\nkeep c")
+  found = explain(tree, retention.apply(tree, all_rules, now()).standings)
+  expect found.totals.map(total => total.cause.describe(all_rules))
+    == ["line 1: keep *", "its hard links changed during the walk"]
+}

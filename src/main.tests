@@ -2,7 +2,7 @@
 import printf
 import system { FakeDisk, FakeEnv, FakeLog, FakeStdout }
 import ./model { Name, Volume }
-import ./samples { entries_of, file, link }
+import ./samples { Sample, entries_of, file, link }
 import ./walk { Entry }
 
 with Env = FakeEnv { trusts_arguments: true },
@@ -107,6 +107,25 @@ test "there's no plan if a rule is wrong" {
 test "the target has to be a size" {
   expect run([], policy, each("", "--free lots", "--free -1", "--free 65P")) == 2
   expect Stdout.out.is_empty()
+}
+
+test "a plan that the search isn't sure of doesn't say that it's the least" {
+  // Each of 40 snapshots shares a file with the next, which is too many to try every set of.
+  var files = List<Sample>()
+  for at in 0..39 {
+    for snapshot in [at, at + 1] {
+      files.push(link("s{snapshot}/{at}", 4 + at % 7 * 4, u64(at), 2))
+    }
+  }
+
+  expect run(entries_of(files), "whole s*", "--free 201K") == 0
+  expect Stdout.out.utf8_lossy().contains(" points, the least found; no plan can lose under ")
+}
+
+test "a rule can't send control characters to the terminal" {
+  rules_text = "keep 'a\u{1b}'\nkeep 'b\u{1b}'"
+  expect run(entries_of([file("a\u{1b}")]), rules_text, "--free 0 --show-protected") == 0
+  expect Stdout.out.contains("line 2 matches nothing") and not Stdout.out.has(0x1b)
 }
 
 // A candidate's line, as the operator reads it.

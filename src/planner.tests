@@ -47,6 +47,8 @@ test "an empty folder, or a target of nothing, gives an empty plan" {
   expect removed("", [file("a")], 0) == ""
 }
 
+expect data_loss(File { bytes: 512, links: 1 }, 200) == 200  // Half a KiB isn't free.
+
 // What follows is a slow model, which works on paths and tries every set of files.
 const folders: List<Text> = ["", "a/", "a/b/", "c/", "c/d/", "e/"]
 

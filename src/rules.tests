@@ -29,6 +29,7 @@ test "a mistake is reported with its line" {
     ("keep a older-than 1d", :bad_keep),
     ("keep-newest a", :bad_keep_newest),
     ("keep-newest 0 a", :count_range),
+    ("keep-newest all a", :count_range),
     ("whole a b", :bad_whole),
     ("value 5", :bad_value),
     ("value 0 a", :value_range),
@@ -65,4 +66,26 @@ test "a closing slash names only folders, and so does whole" {
 
 test "no text makes it panic" (first: Text, rest: Text) {
   _ = parse("{each("", "keep ", "value 1 ")}{first} {rest}") catch _ {}
+}
+
+test parse_age {
+  "0h" => 0
+  "5h" => 18_000
+  "5d" => 432_000
+  "5w" => 3_024_000
+  "5y" => 157_680_000
+}
+
+test "a pattern is matched as it's written, capitals and all" {
+  expect names("keep Légal", "Légal") and not names("keep Légal", each("légal", "Legal", "Légal2"))
+  expect names("keep 'my logs '", "my logs ") and not names("keep 'my logs '", "my logs")
+  expect names("keep v?.[a-c]", "v1.b") and not names("keep v?.[a-c]", each("v1.d", "v10.b"))
+}
+
+test "no rule is dropped from a long file, or for being like another" {
+  found = parse(List.filled_by(3000, at => "keep /{at / 2}").join("\n"))
+  expect found.size == 3000
+  for at, rule in found {
+    expect rule.line == at + 1 and rule.matches("{at / 2}", false)
+  }
 }

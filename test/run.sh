@@ -93,6 +93,12 @@ chmod 700 closed/above/private
 has out closed/above/open
 has out "closed/above/private/ is left alone: it couldn't be read"
 
+# A plan that couldn't all be written doesn't pass for a good one.
+code=0
+"$PROGRAM" --rules rules volume --free 1 > /dev/full 2> err || code=$?
+test "$code" = 3
+has err 'the plan is incomplete'
+
 plan 2 missing --free 1
 has err 'No such file or directory'
 plan 2 volume/legal/deed --free 1

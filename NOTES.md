@@ -9,6 +9,9 @@
   and a plan says whether its loss is known to be the least, or else how low the least could be.
 - **Which backup is the newest?** The one with the latest modified file in it. Names and folders' own
   times aren't used, so editing a file in an old backup makes it the newest.
+- **What if part of a backup can't be seen?** If it has something unreadable in it, or a folder that's
+  locked or mounted on, it may be newer than it looks. `keep-newest` then keeps all of it, however old
+  the rest is, so backups that each have a private folder are never proposed.
 - **What is a project?** For `keep-newest`, it's the folder that the matches are in. Projects whose
   backups share a folder need a rule each.
 - **Is the target the space to win back, or the free space to end with?** It's the space to win back.

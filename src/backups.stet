@@ -1,7 +1,7 @@
 // Picks the backups that a keep-newest rule keeps. To err toward keeping, matches with the same
 // time use up one place between them, and none is used by a match that has no data or is dated in
-// the future.
-import ./dating { Contents, are_contents, has_data, time_of }
+// the future. A match that the walk couldn't see all of is always kept, since it may be the newest.
+import ./dating { Contents, are_contents, has_data, is_partly_unseen, time_of }
 import ./rules { Count }
 import ./tree { Tree }
 
@@ -32,7 +32,8 @@ pub spec fn is_among_newest(tree: Tree, matches: [Int], count: Int, now: Int, no
 
   matches.has(node)
     and tree.nodes.get(node) is some(found)
-    and not has_newer(tree, matches, now, found.parent, time_of(tree, node), count)
+    and (is_partly_unseen(tree, node)
+      or not has_newer(tree, matches, now, found.parent, time_of(tree, node), count))
 }
 
 // Whether `times` has the time of each of the folder's backups once, newest first.
@@ -142,7 +143,9 @@ pub fn newest_of(
   }
 
   matches.filter(at => {
-    contents[at].modified >= (oldest_kept.get(tree.nodes[at].parent) else contents[at].modified)
+    contents[at].is_partly_unseen
+      or contents[at].modified
+        >= (oldest_kept.get(tree.nodes[at].parent) else contents[at].modified)
   })
 }
 

@@ -1,7 +1,7 @@
 // Works out how new each node is, and whether it could be a backup.
-import ./tree { Tree, is_within, within_is_transitive }
+import ./tree { Node, Tree, is_within, within_is_transitive }
 
-pub data Contents { modified: i128, has_data: Bool }
+pub data Contents { modified: i128, has_data: Bool, is_partly_unseen: Bool }
 
 // Whether `inner` is the node or is in it, and isn't a folder.
 pub spec fn is_file_in(tree: Tree, inner: Int, node: Int) -> Bool {
@@ -37,35 +37,51 @@ pub spec fn has_data(tree: Tree, node: Int) -> Bool {
   any inner in 0..tree.nodes.size { is_data(tree, inner) and is_within(tree, inner, node) }
 }
 
-pub spec fn are_contents(tree: Tree, contents: [Contents]) -> Bool {
-  contents.size == tree.nodes.size and every at in 0..contents.size {
-    contents[at].modified == time_of(tree, at) and contents[at].has_data == has_data(tree, at)
+// The walk doesn't enter a folder that has an obstacle, and may have no time for what's unreadable.
+pub spec fn is_unseen(node: Node) -> Bool {
+  node.obstacle == :unreadable or (node.kind == :folder and node.obstacle is not none)
+}
+
+// Whether the node may be newer than `time_of` says.
+pub spec fn is_partly_unseen(tree: Tree, node: Int) -> Bool {
+  opaque
+  any inner in 0..tree.nodes.size {
+    is_unseen(tree.nodes[inner]) and is_within(tree, inner, node)
   }
 }
 
-fn find_data(tree: Tree) -> List<Bool> {
-  claim result.size == tree.nodes.size
-  claim every at in 0..tree.nodes.size { result[at] == has_data(tree, at) }
+pub spec fn are_contents(tree: Tree, contents: [Contents]) -> Bool {
+  contents.size == tree.nodes.size and every at in 0..contents.size {
+    contents[at].modified == time_of(tree, at)
+      and contents[at].has_data == has_data(tree, at)
+      and contents[at].is_partly_unseen == is_partly_unseen(tree, at)
+  }
+}
 
-  var found = List.filled(tree.nodes.size, false)
+spec fn has_marked(tree: Tree, marks: [Bool], node: Int) -> Bool {
+  any inner in 0..marks.size { marks[inner] and is_within(tree, inner, node) }
+}
+
+// Returns whether each node is marked, or has one that's marked in it.
+fn spread_upward(tree: Tree, marks: [Bool]) -> List<Bool> {
+  require marks.size == tree.nodes.size
+  claim result.size == tree.nodes.size
+  claim every at in 0..tree.nodes.size { result[at] == has_marked(tree, marks, at) }
+
+  var found = copy marks
   for at, node in reverse tree.nodes {
     invariant every other in 0..tree.nodes.size {
-      if found[other] { has_data(tree, other) }
+      (if found[other] { has_marked(tree, marks, other) }) and (if marks[other] { found[other] })
     }
 
     invariant every done in at..tree.nodes.size {
-      (if is_data(tree, done) { found[done] })
-        and (if found[done] { found[tree.nodes[done].parent] })
+      if found[done] { found[tree.nodes[done].parent] }
     }
 
     prove every inner in 0..tree.nodes.size {
       if is_within(tree, inner, at) { is_within(tree, inner, node.parent) }
     } by {
       within_is_transitive(tree, inner, at, node.parent)
-    }
-
-    if node.kind == :file and node.file is some(file) and tree.files[file].bytes > 0 {
-      found[at] = true
     }
 
     if found[at] { found[node.parent] = true }
@@ -131,8 +147,21 @@ pub fn contents_of(tree: Tree) -> List<Contents> {
   claim are_contents(tree, result)
 
   newest = find_newest(tree)
-  data_found = find_data(tree)
+  data_marks = tree.nodes.map(node => {
+    node.kind == :file and node.file is some(file) and tree.files[file].bytes > 0
+  })
+
+  unseen_marks = tree.nodes.map(node => {
+    node.obstacle is some(obstacle) and (obstacle == :unreadable or node.kind == :folder)
+  })
+
+  with_data = spread_upward(tree, data_marks)
+  with_unseen = spread_upward(tree, unseen_marks)
   List.filled_by(tree.nodes.size, at => {
-    Contents { modified: newest[at] else tree.nodes[at].modified, has_data: data_found[at] }
+    Contents {
+      modified: newest[at] else tree.nodes[at].modified,
+      has_data: with_data[at],
+      is_partly_unseen: with_unseen[at],
+    }
   })
 }

@@ -62,7 +62,7 @@ pub fn random_volume(seed: u64) -> Volume {
   for _ in 0..rng.below(24) {
     path = "{folders[rng.below(folders.size)]}{words[rng.below(4)]}"
     if names.any(name => name.path == path or name.path == "{path}/") { continue }
-    obstacle: Obstacle? = if rng.below(25) == 0 { :locked } else { none }
+    obstacle: Obstacle? = if rng.below(25) == 0 { Obstacle.all[rng.below(3)] } else { none }
     if rng.below(5) >= 2 {
       names.push(Name { ..files[rng.below(12)], path, obstacle })
     } else {
@@ -157,7 +157,14 @@ fn Volume.is_among_newest(self, pattern: Pattern, count: Int, backup: Name) -> B
       })
   })
 
-  backup.fits(pattern) and Set.of(newer.map(other => @own_age(other))).size < count
+  is_partly_unseen = @names.any(name => {
+    backup.takes(name)
+      and name.obstacle is some(why)
+      and (name.kind == :folder or why == :unreadable)
+  })
+
+  backup.fits(pattern)
+    and (is_partly_unseen or Set.of(newer.map(other => @own_age(other))).size < count)
 }
 
 pub fn Volume.is_protected(self, name: Name) -> Bool {

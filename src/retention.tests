@@ -99,6 +99,13 @@ test "a backup counts however deep its data is" {
   expect held("keep-newest 1 /*", files) == "new new/a new/a/b new/a/b/c new/a/b/c/data"
 }
 
+test "a backup that the walk couldn't see all of is kept, since it may be the newest" {
+  var entries = entries_of([aged("a/notes", 9), aged("a/in/db/", 0), aged("b", 2), aged("c", 3)])
+  entries[4].obstacle = each(Obstacle.unreadable, :locked, :mount_point)
+  expect held_in(Tree.build(samples.start, entries), "keep-newest 1 /*")
+    == "a a/in a/in/db a/notes b"
+}
+
 test "every standing agrees with the model's" (seed: u64) {
   volume = model.random_volume(seed)
   tree = Tree.build(samples.start, volume.entries(now()))

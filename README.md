@@ -64,22 +64,38 @@ can get under.
   is in their group. What it can't read is left alone, with a warning.
 
 ## How far it's checked
+The proofs begin at the walk's report and the rules once they're read. They end at the list of lines
+and the totals, before those are written as text. src/policy.stet says what the rules mean.
+
 **Proved,** whatever the C code reports:
 - No path in the tree leads out of the folder, or through something reported as a symbolic link.
+- The tree has each reported entry once, with its kind and time, and nothing else. Names with one
+  device and inode are one file, of the size and link count reported, or else they're left alone.
+- Given which paths each pattern matches, what's marked as protected or all or nothing is just what
+  the rules and the walk's obstacles say. That covers ages, nested folders and `keep-newest`.
+- `keep-newest` only lets a backup go if it keeps a newer one in that folder, which has data and
+  isn't dated in the future.
 - The space promised is the sum over the files whose links are all in the folder and all go, with
   each file counted once. The shortfall is the rest of the target.
+- No line's path is repeated or inside another's. Removing those paths takes just what the plan
+  counted on, and the lines' bytes, before rounding, add up to the total.
 
-**Checked on every run,** by a check that's proved right. A plan that fails it isn't printed.
-- Nothing marked as protected goes, even as part of a larger folder.
-- A folder marked as all or nothing goes whole or stays whole.
-- There's a shortfall only if no removal that those marks allow would free more.
+**Checked on every run,** by a check that's proved to follow the rules. A plan that fails it isn't
+printed.
+- Nothing protected goes, even as part of a larger folder.
+- An all-or-nothing folder goes whole or stays whole.
+- There's a shortfall only if no removal that the rules allow would free more.
 
 **Enforced by the compiler and the sandbox:** the program can only read files.
 
 **Only tested:**
-- Reading the rules, and working out from them what to mark.
-- The walk, and telling from its report which names are one file and how large that is.
-- That the loss is the least, or the floor is true, against trying every set on small trees.
-- The printed text. One test carries plans out on real folders and measures what they free.
-
-Finding immutable files was only tried by hand. Finding mount points hasn't been tried on a real mount.
+- Reading the rules, and matching a pattern against a path.
+- The walk. Each field that it reports is compared with `lstat`. Mount points are tried on those
+  already in /dev, and bind mounts and other devices only by staging the kernel's answers. Immutable
+  and append-only files are staged too, and are locked for real if the user is allowed to.
+- That a sound report is accepted, and that the search's plan passes its check.
+- Values and losses. That the loss is the least, or the floor is true, is tested against trying
+  every set on small trees.
+- The printed text, including the reasons, the quoting and which line a file's space is on, and the
+  exit code. One test reads the plans for random volumes against a slow model, one has bash read
+  the paths, and one carries plans out on real folders and measures what they free.

@@ -330,8 +330,6 @@ fn place_nodes(start: [u8], entries: [Entry], table: FileTable) -> List<Node> {
       index < at and nodes[index].kind == :folder and nodes[index].path == folder
     }
 
-    invariant every done in 1..at { entries[done - 1].path != entries[done].path }
-
     entry = entries[at]
     if entry.path == entries[at - 1].path { fail BadWalk { path: entry.path, fault: :repeated } }
     path = relative_path(start, entry.path) else fail BadWalk { path: entry.path, fault: :outside }

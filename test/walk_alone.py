@@ -86,6 +86,15 @@ def check_staged(name, obstacle):
     assert found == expected, found.items() ^ expected.items()
 
 
+def check_failed_listing():
+    """A folder that opens, but then can't be listed, doesn't pass for an empty one."""
+    make_file("listing/staged-failed-listing/deed.pdf")
+    make_file("listing/other/file")
+    found = obstacles_in("listing")
+    assert found == {"listing": "none", "listing/staged-failed-listing": "unreadable",
+                     "listing/other": "none", "listing/other/file": "none"}, found
+
+
 def check_whole_volume():
     """The folder that's asked for is usually a mount point itself."""
     make_file("staged-bind-mount/file")
@@ -113,5 +122,6 @@ check_staged("append-only", "locked")
 check_staged("failure", "unreadable")
 check_staged("no-status", "unreadable")
 check_staged("no-dump", "none")
+check_failed_listing()
 check_whole_volume()
 check_real_mounts()

@@ -6,6 +6,7 @@
 #include <inttypes.h>
 #include <string.h>
 #include <sys/stat.h>
+#include <unistd.h>
 
 static int is_named(const char *path, const char *name) { return strcmp(basename(path), name) == 0; }
 
@@ -18,12 +19,24 @@ static int staged_statx(int at, const char *path, int flags, unsigned mask, stru
   return 0;
 }
 
+// nftw has the folder open by now. Putting something else in its place makes reading it fail.
+static void break_listing(const struct stat *folder) {
+  int other = open("/dev/null", O_RDONLY);
+  for (int fd = 3; fd < 64; fd++) {
+    struct stat status;
+    if (fstat(fd, &status) != 0) continue;
+    if (status.st_dev == folder->st_dev && status.st_ino == folder->st_ino) dup2(other, fd);
+  }
+  close(other);
+}
+
 static int (*real_visit)(const char *, const struct stat *, int, struct FTW *);
 
 static int staged_visit(const char *path, const struct stat *status, int type, struct FTW *place) {
   struct stat staged = *status;
   if (is_named(path, "staged-other-device")) staged.st_dev += 1;
   if (is_named(path, "staged-no-status")) type = FTW_NS;
+  if (is_named(path, "staged-failed-listing")) break_listing(status);
   return real_visit(path, &staged, type, place);
 }
 

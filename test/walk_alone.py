@@ -4,6 +4,7 @@ import os
 import shutil
 import stat
 import subprocess
+import threading
 
 TESTS = os.path.dirname(os.path.abspath(__file__))
 KINDS = {stat.S_IFDIR: "folder", stat.S_IFREG: "file", stat.S_IFLNK: "symlink"}
@@ -95,6 +96,30 @@ def check_failed_listing():
                      "listing/other": "none", "listing/other/file": "none"}, found
 
 
+def check_busy_volume():
+    """Folders that come and go during the walk don't stop it."""
+    make_file("busy/still/file")
+    is_done = threading.Event()
+
+    def run_jobs():
+        first = 0
+        while not is_done.is_set():
+            for job in range(first, first + 20):
+                os.makedirs(f"busy/scratch/{job}/work")
+            for job in range(first, first + 20):
+                shutil.rmtree(f"busy/scratch/{job}")
+            first += 20
+
+    jobs = threading.Thread(target=run_jobs)
+    jobs.start()
+    try:
+        for _ in range(1000):
+            assert obstacles_in("busy")["busy/still/file"] == "none"
+    finally:
+        is_done.set()
+        jobs.join()
+
+
 def check_whole_volume():
     """The folder that's asked for is usually a mount point itself."""
     make_file("staged-bind-mount/file")
@@ -122,6 +147,7 @@ check_staged("append-only", "locked")
 check_staged("failure", "unreadable")
 check_staged("no-status", "unreadable")
 check_staged("no-dump", "none")
+check_busy_volume()
 check_failed_listing()
 check_whole_volume()
 check_real_mounts()

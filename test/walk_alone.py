@@ -3,30 +3,11 @@
 import os
 import shutil
 import stat
-import subprocess
 import threading
 
-TESTS = os.path.dirname(os.path.abspath(__file__))
+from support.walker import build, walk
+
 KINDS = {stat.S_IFDIR: "folder", stat.S_IFREG: "file", stat.S_IFLNK: "symlink"}
-
-
-def build():
-    # The copy is built, so that it doesn't find a generated stet.h beside it.
-    shutil.copy(f"{TESTS}/../src/walk.c", ".")
-    compiler = os.environ.get("CC", "cc").split()
-    subprocess.run([*compiler, "-I.", f"-I{TESTS}/support", f"{TESTS}/support/print_walk.c",
-                    "-o", "print_walk"], check=True)
-
-
-def walk(folder):
-    """Returns each reported path's kind, obstacle and numbers."""
-    printed = subprocess.run(["./print_walk", folder], stdout=subprocess.PIPE, check=True).stdout
-    entries = {}
-    for line in os.fsdecode(printed).split("\0")[:-1]:
-        kind, obstacle, *numbers, path = line.split(" ", 8)
-        assert path not in entries, path
-        entries[path] = (kind, obstacle, *map(int, numbers))
-    return entries
 
 
 def obstacles_in(folder):

@@ -35,6 +35,9 @@
   folder, and frees nothing.
 - What's unreadable, a mount point, on another device, immutable or append-only is protected, with a
   warning. So is a file whose links disagree about its size or their number.
+- A folder is unreadable, with all that's in it, if it's removed or replaced before it's listed, or if
+  three tries at listing it each end in an error. An entry that gives an I/O error does that to the
+  folder that it's in. If that's the folder that was asked for, there's no plan.
 - An age goes by the time a file was modified. All that's in an all-or-nothing folder has the age of
   its newest file. Something exactly at a rule's age counts as newer.
 - For `keep-newest`, matches with the same time count as one. A match that's dated in the future, or

@@ -92,7 +92,8 @@ printed.
 - Reading the rules, and matching a pattern against a path.
 - The walk. Each field that it reports is compared with `lstat`. Mount points are tried on those
   already in /dev, and bind mounts and other devices only by staging the kernel's answers. Immutable
-  and append-only files are staged too, and are locked for real if the user is allowed to.
+  and append-only files are staged too, and are locked for real if the user is allowed to. If strace
+  is installed, each system call is failed in turn, and the walk has to own up to what it misses.
 - That a sound report is accepted, and that the search's plan passes its check.
 - Values and losses. That the loss is the least, or the floor is true, is tested against trying
   every set on small trees.

@@ -68,13 +68,13 @@ def check_staged(name, obstacle):
     assert found == expected, found.items() ^ expected.items()
 
 
-def check_failed_listing():
-    """A folder that opens, but then can't be listed, doesn't pass for an empty one."""
-    make_file("listing/staged-failed-listing/deed.pdf")
-    make_file("listing/other/file")
-    found = obstacles_in("listing")
-    assert found == {"listing": "none", "listing/staged-failed-listing": "unreadable",
-                     "listing/other": "none", "listing/other/file": "none"}, found
+def check_unlisted(name):
+    """A folder that opens, but then can't be listed, doesn't pass for an empty one or another one."""
+    make_file(f"{name}/staged-{name}/deed.pdf")
+    make_file(f"{name}/other/file")
+    found = obstacles_in(name)
+    assert found == {name: "none", f"{name}/staged-{name}": "unreadable",
+                     f"{name}/other": "none", f"{name}/other/file": "none"}, found
 
 
 def check_busy_volume():
@@ -129,6 +129,7 @@ check_staged("failure", "unreadable")
 check_staged("no-status", "unreadable")
 check_staged("no-dump", "none")
 check_busy_volume()
-check_failed_listing()
+check_unlisted("failed-listing")
+check_unlisted("replaced")
 check_whole_volume()
 check_real_mounts()

@@ -35,6 +35,7 @@ static int (*real_visit)(const char *, const struct stat *, int, struct FTW *);
 static int staged_visit(const char *path, const struct stat *status, int type, struct FTW *place) {
   struct stat staged = *status;
   if (is_named(path, "staged-other-device")) staged.st_dev += 1;
+  if (is_named(path, "staged-replaced") && place->level == 0) staged.st_ino += 1;
   if (is_named(path, "staged-no-status")) type = FTW_NS;
   if (is_named(path, "staged-failed-listing")) break_listing(status);
   return real_visit(path, &staged, type, place);

@@ -64,6 +64,12 @@ test "a closing slash names only folders, and so does whole" {
   expect names(rule, "x/a", true) and not names(rule, "x/a", false)
 }
 
+test "a closing ** may stand for no folders at all, as in a shell" {
+  rule = each("whole vm/**", "keep vm/**/")
+  expect names(rule, each("vm", "vm/a", "vm/a/b"), true)
+  expect not names(rule, "x/vm", true) and not names(rule, each("vm", "vm/a"), false)
+}
+
 test "no text makes it panic" (first: Text, rest: Text) {
   _ = parse("{each("", "keep ", "value 1 ")}{first} {rest}") catch _ {}
 }

@@ -41,6 +41,10 @@ test "a mistake is reported with its line" {
     ("keep a//b", :bad_path),
     ("keep .", :bad_path),
     ("keep /", :bad_path),
+    (`keep {legal/.,hr}`, :bad_path),
+    (`keep /{./legal,hr}`, :bad_path),
+    (`keep {../legal,hr}`, :bad_path),
+    (`keep {legal,}`, :bad_path),
   ]
   (text, mistake) = each(cases)
   expect parse("keep x\n{text}") fails BadRule { line: 2, message: mistake.message }

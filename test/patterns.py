@@ -1,0 +1,67 @@
+#!/usr/bin/env python3
+"""Compares what random patterns cover with what they name in bash, as README.md promises."""
+import itertools
+import os
+import random
+import re
+import subprocess
+
+FOLDERS = ["a", "b", ".h", "a/a", "a/b", "a/b/a", "b/.h", "b/.h/b"]
+FILES = [f"{folder}{name}" for folder in [""] + [f"{f}/" for f in FOLDERS] for name in ("x", "y")]
+NAMES = ["a", "b", "x", ".h", "*", "*", "**", "**", "?", "[ab]", "[!a]"]
+
+
+def random_pattern(rng):
+    """Returns a pattern, and those that its braces expand to."""
+    def path():
+        return "/".join(rng.choices(NAMES + ["."] * (rng.random() < 0.3), k=rng.choice([1, 1, 2, 3])))
+
+    parts = [[rng.choice(["", "", "/", "./"])], [path() for _ in range(rng.choice([1, 2]))],
+             rng.choice([[""], [""], ["/**"], ["", "/**"], ["/" + path()]]), [rng.choice(["", "/"])]]
+    written = "".join(part[0] if len(part) == 1 else "{" + ",".join(part) + "}" for part in parts)
+    return written, ["".join(choice) for choice in itertools.product(*parts)]
+
+
+def named_in_bash(patterns):
+    words = [pattern.lstrip("/") if "/" in pattern.rstrip("/") else f"**/{pattern}"
+             for pattern in patterns]
+    script = f"for path in {' '.join(words)}; do if [ -e $path ]; then echo $path; fi; done"
+    printed = subprocess.run(["bash", "-O", "globstar", "-O", "dotglob", "-c", script], cwd="volume",
+                             stdout=subprocess.PIPE, text=True, check=True).stdout
+    return {os.path.normpath(path) for path in printed.split()} - {"."}
+
+
+def files_under(tops):
+    return {file for file in FILES if any(f"{file}/".startswith(f"{top}/") for top in tops)}
+
+
+def kept_by(rules):
+    """Returns the files that are left when all that may go has gone, or none for a refused rule."""
+    with open("rules", "w") as file:
+        file.write(rules)
+    command = [os.environ["PROGRAM"], "volume", "--rules", "rules", "--free", "1G"]
+    run = subprocess.run(command, capture_output=True, text=True)
+    if run.returncode == 2:
+        return None
+    assert run.returncode == 1, run
+    lines = re.findall(r"^ +[\d.]+ \w+ +[\d,.]+  volume/(\S+?)/? ", run.stdout, re.M)
+    return set(FILES) - files_under(lines)
+
+
+for path in FILES:
+    os.makedirs(os.path.dirname(f"volume/{path}"), exist_ok=True)
+    with open(f"volume/{path}", "wb") as file:
+        os.posix_fallocate(file.fileno(), 0, 4096)
+
+for seed in range(400):
+    written, patterns = random_pattern(random.Random(seed))
+    if any("." in pattern.removeprefix("./").split("/") for pattern in patterns):
+        assert kept_by(f"keep {written}") is None, written
+        continue
+
+    named = named_in_bash(patterns)
+    assert kept_by(f"keep {written}") == files_under(named), f"keep {written}"
+
+    # Every folder has an x, so one that's all or nothing stays whole.
+    expected = files_under(named & set(FOLDERS)) | {file for file in FILES if file.endswith("x")}
+    assert kept_by(f"keep x\nwhole {written}") == expected, f"whole {written}"

@@ -43,10 +43,13 @@ Each rule has a line, and `#` begins a comment. A rule that names a folder cover
 | `whole PATTERN` | Each matching folder goes whole or stays whole. |
 | `value NUMBER PATTERN [older-than AGE]` | What it's worth, from 1 to 1000. The default is 100, and the last line that applies wins. |
 
-A pattern with no slash, such as `*.pdf`, matches names at any depth. Any other starts at the top of
-the folder, as `/legal` and `*/backups/*` do. A closing slash matches only folders. `*`, `?`, `[a-z]`,
-`{a,b}` and `**` work as in a shell, and match hidden names too. Put single quotes around a pattern
-that has a space or a backslash. An age is written as `12h`, `30d`, `2w` or `1y`.
+A pattern with no slash before its end, such as `*.pdf` or `tmp/`, matches names at any depth. Any
+other starts at the top of the folder, as `/legal` and `*/backups/*` do. A closing slash matches only
+folders. `*`, `?`, `[a-z]`, `{a,b}` and `**` work as in bash, and match hidden names too. Braces are
+expanded first. For `keep-newest`, `backups/**` doesn't make the folder itself one of the backups.
+
+Put single quotes around a pattern that has a space or a backslash. Quotes don't turn wildcards off,
+so the folder `Photos [2019]` is `'Photos \[2019\]'`. An age is written as `12h`, `30d`, `2w` or `1y`.
 
 ## Loss
 A point is the loss of one very old MiB of value 1. New data counts double, and data that's 30 days
@@ -89,7 +92,7 @@ printed.
 **Enforced by the compiler and the sandbox:** the program can only read files.
 
 **Only tested:**
-- Reading the rules, and matching a pattern against a path.
+- Reading the rules, and matching a pattern against a path. Random patterns are compared with bash.
 - The walk. Each field that it reports is compared with `lstat`. Mount points are tried on those
   already in /dev, and bind mounts and other devices only by staging the kernel's answers. Immutable
   and append-only files are staged too, and are locked for real if the user is allowed to. If strace

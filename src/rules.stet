@@ -18,7 +18,7 @@ pub type Rule {
   pub readonly line: Int,
   pub readonly text: Text,  // The line without its comment, for a plan to quote.
   pub readonly action: Action,
-  pattern: glob.Pattern,
+  globs: List<glob.Pattern>,
   only_folders: Bool,
 }
 
@@ -80,11 +80,29 @@ fn parse_action(words: [Text]) -> (Action, Text) {
   }
 }
 
-// A pattern that could never match would protect nothing, so it's refused.
-fn parse_pattern(pattern: Str) -> glob.Pattern {
-  below = pattern.strip_prefix("./") else pattern.trim_prefix("/")
-  if below.split('/').any(name => name is "" | "." | "..") { fail Mistake.bad_path }
-  glob.Pattern.read(pattern, glob.Options { max_pattern_bytes: system.no_limit })
+const glob_options = glob.Options { max_pattern_bytes: system.no_limit }
+
+// Returns the globs that between them name what the pattern does.
+fn parse_pattern(pattern: Str, only_folders: Bool) -> List<glob.Pattern> {
+  var globs: List<glob.Pattern> = [glob.Pattern.read(pattern, glob_options)]
+  choices = glob.expand_braces(pattern, system.no_limit) else panic("glob has read these braces")
+  for choice in choices {
+    below = choice.strip_prefix("./") else choice.trim_prefix("/")
+    var names = below.split('/').list()
+
+    // A choice that could never match would protect nothing, so it's refused.
+    if names.any(name => name is "" | "." | "..") { fail Mistake.bad_path }
+
+    // In a shell vm/** names the folder vm too, but to glob it's only what's in there.
+    if only_folders and names.last() == "**" {
+      while names.last() == "**" { _ = names.pop() }
+      if not names.is_empty() {
+        globs.push(glob.Pattern.read("/" + names.join("/"), glob_options))
+      }
+    }
+  }
+
+  globs
 }
 
 // Returns none for a blank line or a comment.
@@ -92,9 +110,10 @@ fn parse_line(line: Int, source: Str) -> Rule? {
   words = shlex.split(source, skip_comments: true) else fail Mistake.open_quote
   if words.is_empty() { return none }
   (action, written) = parse_action(words)
-  pattern = parse_pattern(written.trim_suffix("/"))
+  only_folders = written.ends_with("/") or action is :whole
+  globs = parse_pattern(written.trim_suffix("/"), only_folders)
   text = words.map(word => if word.has(' ') { shlex.quote(word) } else { word }).join(" ")
-  Rule { line, text, action, pattern, only_folders: written.ends_with("/") or action is :whole }
+  Rule { line, text, action, globs, only_folders }
 }
 
 pub fn parse(source: Str) -> List<Rule> {
@@ -116,5 +135,5 @@ pub fn parse(source: Str) -> List<Rule> {
 
 // Returns whether the pattern names this very path, whatever it says of the folders above.
 pub fn Rule.matches(self, path: Str, is_folder: Bool) -> Bool {
-  (is_folder or not @only_folders) and @pattern.matches(path)
+  (is_folder or not @only_folders) and @globs.any(pattern => pattern.matches(path))
 }

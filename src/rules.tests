@@ -74,6 +74,9 @@ test "a closing ** may stand for no folders at all, as in a shell" {
   expect not names(rule, "x/vm", true) and not names(rule, each("vm", "vm/a"), false)
 }
 
+// If the folder were a match, it would be the only one in its own folder, and so be kept whole.
+expect not names("keep-newest 2 backups/**", "backups", true)
+
 test "no text makes it panic" (first: Text, rest: Text) {
   _ = parse("{each("", "keep ", "value 1 ")}{first} {rest}") catch _ {}
 }

@@ -20,6 +20,10 @@ test "each kind of rule is read, around comments and blank lines" {
   expect rules[1].text == "keep 'my logs' newer-than 2w"
 }
 
+test "a comment ends at a carriage return" {
+  expect parse("# Rules\rkeep legal\r").map(rule => rule.text) == ["keep legal"]
+}
+
 test "a mistake is reported with its line" {
   cases: List<(Text, Mistake)> = [
     ("keep 'a", :open_quote),

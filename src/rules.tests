@@ -24,6 +24,31 @@ test "a comment ends at a carriage return" {
   expect parse("# Rules\rkeep legal\r").map(rule => rule.text) == ["keep legal"]
 }
 
+type Written = rule | rule_and_comment | comment | spaces
+
+table Ending | text: Str {
+  lf         | "\n"
+  cr_lf      | "\r\n"
+  cr         | "\r"
+}
+
+test "every rule is read, on its own line, however the lines end" (lines: List<(Written, Ending)>) {
+  var source = "", expected = List<(Int, Text)>()
+  for index, (written, ending) in lines {
+    source.add(match written {
+      :rule => "keep {index}"
+      :rule_and_comment => "keep {index} # it's wanted"
+      :comment => "# keep {index}"
+      :spaces => "  "
+    })
+
+    source.add(ending.text)
+    if written is :rule | :rule_and_comment { expected.push((index + 1, "keep {index}")) }
+  }
+
+  expect parse(source).map(rule => (rule.line, copy rule.text)) == expected
+}
+
 test "a mistake is reported with its line" {
   cases: List<(Text, Mistake)> = [
     ("keep 'a", :open_quote),

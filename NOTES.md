@@ -45,7 +45,8 @@
 - Of nested all-or-nothing folders, the outermost decides.
 - An ordinary folder is proposed in place of its contents when they all go and it has two or more
   entries. Empty files and folders only go as part of an all-or-nothing folder.
-- A rule that matches nothing gets a warning. A wrong line in the rules means no plan.
+- A rule that matches nothing gets a warning. A wrong line in the rules means no plan. A line
+  ends with LF, CR LF or CR.
 - There's no plan if the walk reports a path that's outside the folder, repeated or in no reported
   folder, or more than 16 PiB in all.
 - Paths are quoted as bash reads them. A hard-linked file's space is shown on the first line that has

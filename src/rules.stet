@@ -118,7 +118,8 @@ fn parse_line(line: Int, source: Str) -> Rule? {
 
 pub fn parse(source: Str) -> List<Rule> {
   var rules = List<Rule>()
-  for index, text in source.trim_prefix("\u{feff}").lines() {
+  unified = source.trim_prefix("\u{feff}").replace("\r\n", "\n").replace("\r", "\n")
+  for index, text in unified.lines() {
     line = index + 1
     rule = parse_line(line, text) catch e {
       fail match e {

@@ -75,6 +75,18 @@ test "a shortfall doesn't speak for what couldn't be read" {
   expect Stdout.out.ends_with("Shortfall: 1 B. No more can be freed from what could be read.\n")
 }
 
+test "a backup that's locked is one of those that are kept, and its space is accounted for" {
+  var entries = entries_of([file("1.tar", 8, 400), file("2.tar", 12, 300)])
+  for edit entry in entries {
+    entry.modified_seconds += Clock.now().seconds() - samples.now_seconds
+  }
+
+  entries[2].obstacle = :locked
+  expect run(entries, "keep-newest 1 *.tar", "--free 8K") == 0
+  expect Stdout.out.contains("volume/1.tar  newer ones are kept (line 1)")
+  expect Stdout.out.contains("12.0 KiB  1 file, it's immutable or append-only\n")
+}
+
 test "what's protected can be listed" {
   expect run(volume(), policy, "--free 1 --show-protected") == 0
   expect Stdout.out.utf8_lossy().contains(

@@ -1,5 +1,6 @@
 import ./model
 import ./samples { Sample, entries_of, file, now, paths_where, tree_of }
+import ./walk { Entry }
 
 fn held_in(tree: Tree, text: Str) -> Text {
   standings = apply(tree, rules.parse(text), now()).standings
@@ -117,5 +118,29 @@ test "every standing agrees with the model's" (seed: u64) {
     unit = standing.unit.map(found => "{tree.nodes[found.folder].path.utf8_lossy()}/")
     expect (standing.hold is not none) == volume.is_protected(name)
     expect unit == volume.unit_of(name)?.path and standing.rate() == volume.rate(name)
+  }
+}
+
+fn standings_of(entries: [Entry], text: Str) -> List<Standing> {
+  apply(Tree.build(samples.start, entries), rules.parse(text), now()).standings
+}
+
+test "locking a file protects it, and changes nothing for any other" (seed: u64, pick: u8) {
+  volume = model.random_volume(seed)
+  var entries = volume.entries(now()).sorted_by(entry => copy entry.path)
+  before = standings_of(entries, volume.rules_text())
+  inode = entries[Int(pick) % entries.size].inode
+  for edit entry in entries {
+    if entry.inode == inode and entry.kind != :folder and entry.obstacle is none {
+      entry.obstacle = :locked
+    }
+  }
+
+  for at, standing in standings_of(entries, volume.rules_text()) {
+    if entries[at].obstacle == :locked {
+      expect standing.hold == :obstacle(:locked)
+    } else {
+      expect standing == before[at]
+    }
   }
 }

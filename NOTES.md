@@ -41,7 +41,8 @@
 - An age goes by the time a file was modified. All that's in an all-or-nothing folder has the age of
   its newest file. Something exactly at a rule's age counts as newer.
 - For `keep-newest`, matches with the same time count as one. A match that's dated in the future, or
-  has no data, as a symbolic link hasn't, doesn't count, and is kept unless enough newer ones are.
+  has no data, as a symbolic link hasn't, doesn't count, and is kept unless enough newer ones are. A
+  locked file has its data, but a folder that isn't entered and what's mounted on have none.
 - Of nested all-or-nothing folders, the outermost decides.
 - An ordinary folder is proposed in place of its contents when they all go and it has two or more
   entries. Empty files and folders only go as part of an all-or-nothing folder.

@@ -153,7 +153,10 @@ fn Volume.is_among_newest(self, pattern: Pattern, count: Int, backup: Name) -> B
       and other.parent() == backup.parent()
       and 0 <= @own_age(other) < @own_age(backup)
       and @names.any(file => {
-        other.takes(file) and file.kind == :file and file.kib > 0 and file.obstacle is none | some(:locked)
+        other.takes(file)
+          and file.kind == :file
+          and file.kib > 0
+          and file.obstacle is none | some(:locked)
       })
   })
 

@@ -113,7 +113,9 @@ pub fn folder_of(path: [u8]) -> [u8] {
 }
 
 // Whether the walk could tell what the entry takes up. A folder's own blocks are never counted.
-pub spec fn is_measured(entry: Entry) -> Bool { entry.kind != :folder and entry.obstacle is none }
+pub spec fn is_measured(entry: Entry) -> Bool {
+  entry.kind != :folder and entry.obstacle is none | some(:locked)
+}
 
 pub spec fn is_same_file(a: Entry, b: Entry) -> Bool {
   is_measured(a) and is_measured(b) and a.device == b.device and a.inode == b.inode
@@ -185,7 +187,7 @@ fn number_files(entries: [Entry]) -> (List<File>, List<Size?>) {
         })
     }
 
-    if entry.kind == :folder or entry.obstacle is not none { continue }
+    if entry.kind == :folder or (entry.obstacle is some(why) and why != :locked) { continue }
     file = by_inode.get_or_insert((entry.device, entry.inode), files.size)
     of_entry[at] = file
     if file < files.size { continue }
@@ -279,7 +281,7 @@ pub spec fn mirrors(tree: Tree, start: [u8], entries: [Entry]) -> Bool {
   tree.nodes.size == entries.size
     and (every at, node in tree.nodes {
       stands_for(node, start, entries[at], is_disputed(entries, entries[at]))
-        and (if node.file is some(file) and node.obstacle is none {
+        and (if node.file is some(file) and node.obstacle != :changed {
           is_described(tree.files[file], entries[at])
         })
     })

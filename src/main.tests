@@ -87,6 +87,12 @@ test "a backup that's locked is one of those that are kept, and its space is acc
   expect Stdout.out.contains("12.0 KiB  1 file, it's immutable or append-only\n")
 }
 
+test "a line names what must go with it by its whole path, and says if there's more" {
+  files = [link("a", 8, 1, 3), link("b", 8, 1, 3), link("c", 8, 1, 3)]
+  expect run(entries_of(files), "", "--free 1") == 0
+  expect Stdout.out.contains(", hard-linked with volume/b and more, which must go too\n")
+}
+
 test "what's protected can be listed" {
   expect run(volume(), policy, "--free 1 --show-protected") == 0
   expect Stdout.out.utf8_lossy().contains(

@@ -147,7 +147,7 @@ test "a rule can't send control characters to the terminal" {
 }
 
 // A candidate's line, as the operator reads it.
-data Row { size: Text, hundredths: Int, name: Name }
+data Row { size: Text, hundredths: Int, name: Name, text: Text }
 
 fn read_rows(printed: Str, modeled: Volume) -> List<Row> {
   (_, some(table)) = printed.cut_text("REASON\n") else return []
@@ -155,7 +155,8 @@ fn read_rows(printed: Str, modeled: Volume) -> List<Row> {
     [number, unit, loss, path, ..] = line.words().list() else panic("a row has four columns")
     name = modeled.names.first_where(name => "volume/{name.path}" == path)
     hundredths = loss.replace(",", "").replace(".", "").to_int() else panic("a loss is a number")
-    Row { size: "{number} {unit}", hundredths, name: name else panic("{path} doesn't exist") }
+    size = "{number} {unit}"
+    Row { size, hundredths, name: name else panic("{path} doesn't exist"), text: line }
   })
 }
 
@@ -205,5 +206,24 @@ test "acting on the printed lines keeps the rules, and frees what they say" (see
   } else {
     expect exit_code == 1 and has_total(printed, "Shortfall:", target - freed)
     expect freed == bytes_freed_by(modeled.names.filter(name => modeled.may_go(name)))
+  }
+}
+
+test "a line's reason tells of the other lines that it shares freed files with" (seed: u64) {
+  modeled = model.random_volume(seed)
+  _ = run(modeled.entries(Clock.now()), modeled.rules_text(), "--free 1G")
+  rows = read_rows(Stdout.out.utf8_lossy(), modeled)
+  freed = model.files_freed_by(modeled.names.filter(name => rows.any(row => row.name.takes(name))))
+  for row in rows {
+    own = freed.filter(names => names.any(name => row.name.takes(name)))
+    others = rows.filter(other => {
+      other != row and own.any(names => names.any(name => other.name.takes(name)))
+    })
+
+    more = if others.size > 1 { " and more" } else { "" }
+    expect row.text.contains("hard-linked") == not others.is_empty()
+    expect others.is_empty() or others.any(other => {
+      row.text.ends_with("hard-linked with volume/{other.name.path}{more}, which must go too")
+    })
   }
 }

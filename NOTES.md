@@ -51,4 +51,5 @@
 - There's no plan if the walk reports a path that's outside the folder, repeated or in no reported
   folder, or more than 16 PiB in all.
 - Paths are quoted as bash reads them. A hard-linked file's space is shown on the first line that has
-  one of its names. Each line's size and loss are rounded, and the totals in bytes are exact.
+  one of its names. Each such line names one of the others, and says if there are more. Each line's
+  size and loss are rounded, and the totals in bytes are exact.

@@ -1,13 +1,16 @@
 // Lists what a plan removes, with the reason for each.
 import ./planner
-import ./quoting
 import ./retention { Standing }
 import ./rules { Rule }
 import ./safety { bytes_back, is_allowed, space_freed }
 import ./tree { Tree, is_within, paths_agree, takes }
 
+// Another candidate that has a name of a file that this one helps to free, and whether there are
+// more of those.
+pub data Link { node: Size, has_more: Bool = false }
+
 // A file or a folder to remove. A file with names in several candidates counts in the first.
-pub data Candidate { node: Size, bytes: Int, loss: Int, reason: Text }
+pub data Candidate { node: Size, bytes: Int, loss: Int, reason: Text, link: Link? }
 
 // No path in the list is repeated or inside another, and removing them takes just what's `gone`.
 pub spec fn cover_exactly(tree: Tree, gone: [Bool], tops: [Int]) -> Bool {
@@ -82,7 +85,12 @@ data Tally {
   least_valued: Size? = none,
   most_valued: Size? = none,
   newest: Size? = none,
-  linked_to: Size? = none,  // Another candidate, which has a name of a file that this one has.
+  link: Link? = none,
+}
+
+fn Tally.add_link(edit self, node: Size) {
+  link = @link else Link { node }
+  @link = Link { node: link.node, has_more: link.has_more or link.node != node }
 }
 
 fn Tally.add_name(edit self, standings: [Standing], at: Size) {
@@ -147,12 +155,19 @@ fn tallies_of(tree: Tree, standings: [Standing], gone: [Bool], tops: [Size]) -> 
   }
 
   var tallies = List.filled(tops.size, Tally {})
+  var last_owners = List<Size?>.filled(tree.files.size, none)  // These leave out the first owner.
   for at, node in tree.nodes {
     (some(file), some(owner)) = (node.file, owners[at]) else continue
     tallies[owner].add_name(standings, at)
     if is_freed[file] and first_owners[file] is some(first) and first != owner {
-      tallies[owner].linked_to = tops[first]
-      tallies[first].linked_to = tops[owner]
+      // Linking it with the first and the last is enough for each to see if there's more than one.
+      for other in [first, last_owners[file] else first] {
+        if other == owner { continue }
+        tallies[owner].add_link(tops[other])
+        tallies[other].add_link(tops[owner])
+      }
+
+      last_owners[file] = owner
     }
   }
 
@@ -208,10 +223,6 @@ fn reason_for(
   parts.push(
     if is_folder { "newest {age_text(standings[newest])}" } else { age_text(standings[newest]) }
   )
-  if tally.linked_to is some(other) {
-    parts.push("hard-linked with {quoting.quote(tree.nodes[other].path)}, which must go too")
-  }
-
   parts.join(", ")
 }
 
@@ -226,6 +237,6 @@ pub fn list(tree: Tree, all_rules: [Rule], standings: [Standing], gone: [Bool]) 
   List.filled_by(tops.size, index => {
     tally = tallies[index]
     reason = reason_for(tree, all_rules, standings, tops[index], tally)
-    Candidate { node: tops[index], bytes: tally.bytes, loss: tally.loss, reason }
+    Candidate { node: tops[index], bytes: tally.bytes, loss: tally.loss, reason, link: tally.link }
   })
 }

@@ -9,7 +9,10 @@ fn lines(text: Str, files: [Sample]) -> List<Text> {
   found = list(tree, all_rules, standings, plan.removal.gone)
   expect found.sum(candidate => candidate.bytes) == plan.removal.freed
   expect found.sum(candidate => candidate.loss) == plan.loss
-  found.map(item => "{tree.nodes[item.node].path.utf8_lossy()} {item.bytes / 1024}: {item.reason}")
+  found.map(item => {
+    linked = item.link.map(other => ", with {tree.nodes[other.node].path.utf8_lossy()}") else ""
+    "{tree.nodes[item.node].path.utf8_lossy()} {item.bytes / 1024}: {item.reason}{linked}"
+  })
 }
 
 test "a file's reason has its value and its age" {
@@ -42,9 +45,8 @@ test "a hard-linked file counts in one candidate, and each names the other" {
     link("kept", 64, 2, 2),
   ]
   expect lines("whole vm\nkeep kept", files) == [
-    "a 8: default value, 0 days old, hard-linked with vm, which must go too",
-    "vm 0: all or nothing (line 1), 2 files, default value, newest 0 days old, "
-      + "hard-linked with a, which must go too",
+    "a 8: default value, 0 days old, with vm",
+    "vm 0: all or nothing (line 1), 2 files, default value, newest 0 days old, with a",
   ]
 }
 

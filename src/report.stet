@@ -109,6 +109,12 @@ fn Survey.path_text(self, at: Size) -> Text {
   quoting.quote(concat([folder, "/", node.path, if node.kind == :folder { "/" } else { "" }]))
 }
 
+fn Survey.reason_text(self, candidate: Candidate) -> Text {
+  link = candidate.link else return candidate.reason
+  more = if link.has_more { " and more" } else { "" }
+  "{candidate.reason}, hard-linked with {@path_text(link.node)}{more}, which must go too"
+}
+
 fn Survey.add_candidates(self, plan: Plan, found: [Candidate], edit out: Text) {
   if found.is_empty() { return out.add("\nNothing is proposed for removal.\n") }
 
@@ -122,9 +128,8 @@ fn Survey.add_candidates(self, plan: Plan, found: [Candidate], edit out: Text) {
   for candidate in found {
     size = size_text(candidate.bytes).pad_start(10)
     loss = loss_text(candidate.loss).pad_start(loss_width)
-    out.add(
-      "{size}  {loss}  {@path_text(candidate.node).pad_end(path_width)}  {candidate.reason}\n"
-    )
+    path = @path_text(candidate.node).pad_end(path_width)
+    out.add("{size}  {loss}  {path}  {@reason_text(candidate)}\n")
   }
 }
 

@@ -59,12 +59,18 @@ fn read_tree(folder: grants.Readable, name: Str) -> Tree {
 }
 
 fn take_survey(options: Options) -> Survey {
+  // The tree is that of the folder whose name begins each printed path.
   claim if succeeds {
-    any Walk.entries(_, start) returned entries { is_tree_of(result.tree, start, entries) }
+    any Walk.entries(_, start) returned entries {
+      start == walk.start_of(result.folder) and is_tree_of(result.tree, start, entries)
+    }
   }
 
+  // The rules come from all of the text that was read.
   claim if succeeds {
-    any rules.parse(_) returned parsed { identical(result.rules, parsed) }
+    any io.read_text(_, _) returned source {
+      any rules.parse(text) returned parsed { text == source and identical(result.rules, parsed) }
+    }
   }
 
   claim if succeeds { last Clock.now() returned now and result.time == now }

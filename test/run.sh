@@ -63,7 +63,7 @@ lacks out 1.tar
 
 # The folder can be named in any way, and its name needn't be UTF-8.
 ln -s volume named-by-link
-for name in volume/ ./volume/legal/.. "$PWD/volume" named-by-link; do
+for name in volume/ ./volume/legal/.. "$PWD/volume" "../${PWD##*/}/volume" named-by-link; do
   plan 0 "$name" --free 100K
   has out "${name%/}/scratch/old"
 done
@@ -98,6 +98,10 @@ code=0
 "$PROGRAM" --rules rules volume --free 1 > /dev/full 2> err || code=$?
 test "$code" = 3
 has err 'the plan is incomplete'
+
+# The sandbox won't open a folder that has the user's home in it.
+(export HOME="$PWD/volume/alpha"; plan 2 volume --free 1)
+has err 'contains HOME'
 
 plan 2 missing --free 1
 has err 'No such file or directory'

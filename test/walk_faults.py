@@ -46,6 +46,7 @@ def check(truth, fault, may_give_up):
 
     unread = [path for path, entry in found.items() if entry[1] == "unreadable"]
     assert found.keys() <= truth.keys(), fault
+    assert not any(path.startswith(f"{top}/") for path in found for top in unread), fault
     for path, entry in truth.items():
         is_owned_up_to = any(f"{path}/".startswith(f"{top}/") for top in unread)
         assert found.get(path) == entry or is_owned_up_to, (fault, path)

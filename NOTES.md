@@ -2,16 +2,27 @@
 
 ## Open questions about the spec
 - **Should the walk have root's rights?** It's sandboxed, so the kernel keeps it from changing
-  anything, but even root then can't see into other users' private folders, or walk anything in /dev,
-  /proc or /sys. `foreign src/walk trusted` in package.stet would lift the sandbox, and the proofs
-  would then depend on the C code behaving.
-- **What is "least loss" on a large tree?** The problem is NP-hard. The search has a fixed budget,
-  and a plan says whether its loss is known to be the least, or else how low the least could be.
+  anything. But there's then no plan for /, or for a folder that has the user's home in it, as /home
+  may. Even root can't see into other users' private folders, or walk anything in /dev, /proc or /sys.
+  `foreign src/walk trusted` in package.stet would lift the sandbox, and the proofs would then depend
+  on the C code behaving.
 - **Which backup is the newest?** The one with the latest modified file in it. Names and folders' own
-  times aren't used, so editing a file in an old backup makes it the newest.
+  times aren't used, so the real newest can be proposed: editing a file in an old backup makes that the
+  newest, and a new snapshot looks older than the last if its source's newest file was deleted in
+  between. Snapshots with the same newest file are all kept. Also keeping the newest by name, or by
+  the folder's own time, would be safer and would free less.
+- **Is every match a backup?** For `keep-newest` it is, if it has data. So under `*/backups/*`, a
+  checksum file or a half-written copy can take the only place, and every real backup is then
+  proposed. The alternative is to guess, as by not counting a match that's far smaller than the others.
 - **What if part of a backup can't be seen?** If it has something unreadable in it, or a folder that's
   locked or mounted on, it may be newer than it looks. `keep-newest` then keeps all of it, however old
-  the rest is, so backups that each have a private folder are never proposed.
+  the rest is, so backups that each have a private folder are never proposed. A backup that's a locked
+  folder takes no place, so older ones are kept too. The walk could enter those, to date them.
+- **Should a rule that protects nothing stop the plan?** A misspelled `keep` only gets a warning, and
+  the exit code is still 0. One misspelled choice in `{a,b}` gets none, and nor does keeping a symbolic
+  link, whose target may be proposed. Refusing them would also refuse rules shared between volumes.
+- **What is "least loss" on a large tree?** The problem is NP-hard. The search has a fixed budget,
+  and a plan says whether its loss is known to be the least, or else how low the least could be.
 - **What is a project?** For `keep-newest`, it's the folder that the matches are in. Projects whose
   backups share a folder need a rule each.
 - **Is the target the space to win back, or the free space to end with?** It's the space to win back.

@@ -31,7 +31,8 @@ Loss:      534.64 points, the least possible
 
 `--free` is the space to win back, in powers of 1,024. `--show-protected` also lists what the rules
 protect. It exits with 0 if the plan reaches the target, 1 if there's a shortfall, 2 if it can't make
-a plan, and 3 if its output was lost. A million files take about 5 seconds and 600 MB.
+a plan, and 3 if its output was lost. A million files take about 5 seconds and 600 MB, and each
+hundred rules adds a few seconds to that.
 
 ## Rules
 Each rule has a line, and `#` begins a comment. A rule that names a folder covers all that's in it.
@@ -51,33 +52,40 @@ expanded first. For `keep-newest`, `backups/**` doesn't make the folder itself o
 Put single quotes around a pattern that has a space or a backslash. Quotes don't turn wildcards off,
 so the folder `Photos [2019]` is `'Photos \[2019\]'`. An age is written as `12h`, `30d`, `2w` or `1y`.
 
+To `keep-newest`, any match with data is a backup, even a checksum file or a half-written copy. If
+those are in the same folder, name just the backups, as in `*/backups/*.tar`. A folder is as new as
+the newest file in it, whatever its name or its own time.
+
 ## Loss
 A point is the loss of one very old MiB of value 1. New data counts double, and data that's 30 days
 old one and a half times. Each name that goes also counts as a KiB. A hard-linked file's data is lost
 once, with its last name, and is worth what its most valued name is.
 
 The search has a fixed budget. The plan says "the least possible" when nothing better exists. If it
-can't be sure, as when more than about 20 snapshots share hard links, it gives a floor that no plan
-can get under.
+can't be sure, as when more than about 20 snapshots share hard links or many files are worth the
+same, it gives a floor that no plan can get under.
 
 ## What it can't see
 - The plan is for the tree as it was walked. A file that's still open, or whose blocks are shared with
   a reflink or a file system's snapshot, may free less.
 - The walk is sandboxed and has none of root's special rights. Run it as a user who owns the files or
   is in their group. What it can't read is left alone, with a warning.
+- The sandbox won't open `/`, your home folder or a folder above it, so there's no plan for those.
 
 ## How far it's checked
 The proofs begin at the walk's report and the rules once they're read. They end at the list of lines
 and the totals, before those are written as text. src/policy.stet says what the rules mean.
 
 **Proved,** whatever the C code reports:
+- The tree comes from a walk of the folder that the plan names, and the rules from all of the text
+  that was read.
 - No path in the tree leads out of the folder, or through something reported as a symbolic link.
 - The tree has each reported entry once, with its kind and time, and nothing else. Names with one
   device and inode are one file, of the size and link count reported, or else they're left alone.
 - Given which paths each pattern matches, what's marked as protected or all or nothing is just what
   the rules and the walk's obstacles say. That covers ages, nested folders and `keep-newest`.
-- `keep-newest` only lets a backup go if it keeps a newer one in that folder, which has data and
-  isn't dated in the future.
+- `keep-newest` only lets a match go if it keeps another in that folder, which has data, has a newer
+  file and isn't dated in the future.
 - The space promised is the sum over the files whose links are all in the folder and all go, with
   each file counted once. The shortfall is the rest of the target.
 - No line's path is repeated or inside another's. Removing those paths takes just what the plan

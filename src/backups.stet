@@ -149,8 +149,8 @@ pub fn newest_of(
   })
 }
 
-// No project is left with nothing to restore: a match is only let go for a newer one in its folder
-// that has data, isn't dated in the future and is kept.
+// A match is only let go for a newer one in its folder that has data, isn't dated in the future and
+// is kept. Whether that one can be restored from is up to the rule's pattern.
 pub proof fn a_newer_backup_stays(tree: Tree, matches: [Int], count: Int, now: Int, node: Int) {
   require count >= 1, 0 <= node < tree.nodes.size, matches.has(node)
   require not is_among_newest(tree, matches, count, now, node)

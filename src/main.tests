@@ -146,6 +146,60 @@ test "a rule can't send control characters to the terminal" {
   expect Stdout.out.contains("line 2 matches nothing") and not Stdout.out.has(0x1b)
 }
 
+// Plans for a folder v, whose files of 4 KiB have just been written in the order given.
+fn run_on_new_files(paths: Str, rules_text: Str, target: Str) -> u8 {
+  var entries = entries_of(paths.words().map(path => file(path)))
+  first_written = Clock.now().seconds() - entries.size
+  for at, edit entry in entries {
+    entry.path = entry.path.replace(samples.start, "v/.")
+    entry.modified_seconds = first_written + at
+  }
+
+  Fs.files["rules"] = rules_text.bytes
+  Env.arguments = ["v", "--free", target, "--rules", "rules"]
+  Walk.entries.answer_next(entries)
+  main()
+}
+
+test "a checksum or a half-written copy doesn't push out the only backup" {
+  paths = "p/backups/1.tar p/backups/1.tar.sha256 p/backups/2.tar.part scratch"
+  expect run_on_new_files(paths, "keep-newest 1 */backups/*", "8K") == 1
+  expect Stdout.out.utf8_lossy() == """
+    Plan for v. Nothing has been deleted.
+
+         FREES  LOSS  PATH       REASON
+       4.0 KiB  0.98  v/scratch  default value, 0 days old
+
+    Can't be freed:
+      12.0 KiB  3 files, line 1: keep-newest 1 */backups/*
+
+    Target:    8.0 KiB (8,192 bytes)
+    Frees:     4.0 KiB (4,096 bytes)
+    Loss:      0.98 points, the least possible
+    Shortfall: 4.0 KiB (4,096 bytes). No more can be freed.
+
+    """
+}
+
+test "a folder's matches are all kept if none is a backup" {
+  paths = "in/a.md5 in/b.sha1 in/c.sha512 in/d.sig in/e.partial/data in/f.tmp"
+  expect run_on_new_files(paths, "keep-newest 1 in/*", "4K") == 1
+  expect Stdout.out.utf8_lossy() == """
+    Plan for v. Nothing has been deleted.
+
+    Nothing is proposed for removal.
+
+    Can't be freed:
+      24.0 KiB  6 files, line 1: keep-newest 1 in/*
+
+    Target:    4.0 KiB (4,096 bytes)
+    Frees:     0 B
+    Loss:      0.00 points, the least possible
+    Shortfall: 4.0 KiB (4,096 bytes). No more can be freed.
+
+    """
+}
+
 // A candidate's line, as the operator reads it.
 data Row { size: Text, hundredths: Int, name: Name, text: Text }
 

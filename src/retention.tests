@@ -67,6 +67,15 @@ test "a future date, an empty file or a symbolic link doesn't push out the newes
     == "empty future latest real"
 }
 
+test "a newer checksum doesn't take the place of the newest backup" {
+  files = [
+    aged("p/backups/1.tar", 9),
+    aged("p/backups/2.tar", 2),
+    aged("p/backups/2.tar.sha256", 1),
+  ]
+  expect held("keep-newest 1 */backups/*", files) == "p/backups/2.tar p/backups/2.tar.sha256"
+}
+
 test "an obstacle is protected with no rule" {
   var entries = entries_of([file("a"), file("b")])
   entries[1].obstacle = each(Obstacle.all)

@@ -5,8 +5,26 @@ import ./dating { Contents, are_contents, has_data, is_partly_unseen, time_of }
 import ./rules { Count }
 import ./tree { Tree }
 
+// Whether the path's last name is that of a checksum, a signature or a half-written copy.
+pub spec fn is_byproduct(path: [u8]) -> Bool {
+  opaque
+
+  path.ends_with(".md5")
+    or path.ends_with(".sha1")
+    or path.ends_with(".sha256")
+    or path.ends_with(".sha512")
+    or path.ends_with(".sig")
+    or path.ends_with(".part")
+    or path.ends_with(".partial")
+    or path.ends_with(".tmp")
+}
+
 pub spec fn is_backup_in(tree: Tree, now: Int, node: Int, folder: Int) -> Bool {
-  tree.nodes.get(node)?.parent == folder and has_data(tree, node) and time_of(tree, node) <= now
+  tree.nodes.get(node) is some(found)
+    and found.parent == folder
+    and not is_byproduct(found.path)
+    and has_data(tree, node)
+    and time_of(tree, node) <= now
 }
 
 // Whether the folder has `count` backups that are newer than `time`, each newer than the last.
@@ -149,8 +167,9 @@ pub fn newest_of(
   })
 }
 
-// A match is only let go for a newer one in its folder that has data, isn't dated in the future and
-// is kept. Whether that one can be restored from is up to the rule's pattern.
+// A match is only let go for a newer one in its folder that has data, isn't a byproduct, isn't
+// dated in the future and is kept. Whether that one can be restored from is up to the rule's
+// pattern.
 pub proof fn a_newer_backup_stays(tree: Tree, matches: [Int], count: Int, now: Int, node: Int) {
   require count >= 1, 0 <= node < tree.nodes.size, matches.has(node)
   require not is_among_newest(tree, matches, count, now, node)

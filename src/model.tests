@@ -40,6 +40,18 @@ pub type Volume { pub readonly names: List<Name>, lines: List<Line> }
 const words: List<Text> = ["a", "a-1", "b", "c"]
 const ages_in_hours: List<Int> = [-50, 1, 25, 49, 49, 745]
 
+pub const not_backups: List<Text> = [
+  ".md5", ".sha1", ".sha256", ".sha512", ".sig", ".part", ".partial", ".tmp",
+]
+
+const near_misses: List<Text> = [".TMP", "tmp", ".sha", ".part1", ".sig.tar"]
+
+fn random_word(edit rng: random.Rng) -> Text {
+  word = words[rng.below(4)]
+  endings = not_backups + near_misses
+  if rng.below(4) == 0 { word + endings[rng.below(endings.size)] } else { word }
+}
+
 fn random_line(edit rng: random.Rng) -> Line {
   pattern = Pattern.all[rng.below(Pattern.all.size)]
   match rng.below(9) {
@@ -60,7 +72,7 @@ pub fn random_volume(seed: u64) -> Volume {
   })
 
   for _ in 0..rng.below(24) {
-    path = "{folders[rng.below(folders.size)]}{words[rng.below(4)]}"
+    path = "{folders[rng.below(folders.size)]}{random_word(edit rng)}"
     if names.any(name => name.path == path or name.path == "{path}/") { continue }
     obstacle: Obstacle? = if rng.below(25) == 0 { Obstacle.all[rng.below(3)] } else { none }
     if rng.below(5) >= 2 {
@@ -151,6 +163,7 @@ fn Volume.is_among_newest(self, pattern: Pattern, count: Int, backup: Name) -> B
   newer = @names.filter(other => {
     other.fits(pattern)
       and other.parent() == backup.parent()
+      and not not_backups.any(ending => other.path.trim_suffix("/").ends_with(ending))
       and 0 <= @own_age(other) < @own_age(backup)
       and @names.any(file => {
         other.takes(file)

@@ -153,3 +153,26 @@ test "locking a file protects it, and changes nothing for any other" (seed: u64,
     }
   }
 }
+
+// A match in the top folder. If it's a folder, `inner` is the ending of the file in it.
+data Drawn { days_old: u8, ending: u8, inner: u8? }
+
+fn ending_at(pick: u8) -> Text { model.not_backups[Int(pick) % model.not_backups.size] }
+
+fn Drawn.sample(self, name: Str) -> Sample {
+  path = if @inner is some(pick) { "{name}/data{ending_at(pick)}" } else { copy name }
+  aged(path, Int(@days_old) % 6)
+}
+
+test "byproducts never cost a backup its place, and go only as empty files would" (
+  real: List<Drawn>,
+  others: List<Drawn>,
+) {
+  rule = "keep-newest {each(1, 2)} /*"
+  tars = List.filled_by(real.size, at => real[at].sample("{at}.tar"))
+  byproducts =
+    List.filled_by(others.size, at => others[at].sample("x{at}{ending_at(others[at].ending)}"))
+  kept = held(rule, tars + byproducts)
+  expect kept.words().filter(path => not path.starts_with("x")).join(" ") == held(rule, tars)
+  expect kept == held(rule, tars + byproducts.map(sample => Sample { ..sample, kib: 0 }))
+}

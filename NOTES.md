@@ -11,9 +11,6 @@
   newest, and a new snapshot looks older than the last if its source's newest file was deleted in
   between. Snapshots with the same newest file are all kept. Also keeping the newest by name, or by
   the folder's own time, would be safer and would free less.
-- **Is every match a backup?** For `keep-newest` it is, if it has data. So under `*/backups/*`, a
-  checksum file or a half-written copy can take the only place, and every real backup is then
-  proposed. The alternative is to guess, as by not counting a match that's far smaller than the others.
 - **What if part of a backup can't be seen?** If it has something unreadable in it, or a folder that's
   locked or mounted on, it may be newer than it looks. `keep-newest` then keeps all of it, however old
   the rest is, so backups that each have a private folder are never proposed. A backup that's a locked
@@ -37,6 +34,9 @@
 5. Nothing outside the folder is ever proposed, whatever the walk reports.
 6. The plan reaches the target if the rules allow it, and otherwise shows the shortfall.
 7. No other plan reaches the target with less loss, unless the plan says that one might.
+8. `keep-newest` only lets a match go if it keeps a newer real backup in that folder, and never just a
+   checksum or a half-written copy with one of the endings in README.md. Those endings only ever add
+   to what's protected.
 
 ## Other rules that a user would notice
 - A file's space is its blocks on disk, so holes don't count. Folders' own blocks are never promised.

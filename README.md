@@ -52,9 +52,12 @@ expanded first. For `keep-newest`, `backups/**` doesn't make the folder itself o
 Put single quotes around a pattern that has a space or a backslash. Quotes don't turn wildcards off,
 so the folder `Photos [2019]` is `'Photos \[2019\]'`. An age is written as `12h`, `30d`, `2w` or `1y`.
 
-To `keep-newest`, any match with data is a backup, even a checksum file or a half-written copy. If
-those are in the same folder, name just the backups, as in `*/backups/*.tar`. A folder is as new as
-the newest file in it, whatever its name or its own time.
+To `keep-newest`, a file or folder isn't a backup if its own name ends in `.md5`, `.sha1`, `.sha256`,
+`.sha512`, `.sig`, `.part`, `.partial` or `.tmp`, in lower case. It takes no place, and is kept unless
+enough newer backups are. Any other match with data is a backup, even a log, a `2.tar.asc` or a
+half-written `3.tar`, and can take the only place. If those are in the same folder, name just the
+backups, as in `*/backups/*.tar`. A folder is as new as the newest file in it, whatever its name or
+its own time.
 
 ## Loss
 A point is the loss of one very old MiB of value 1. New data counts double, and data that's 30 days
@@ -85,7 +88,7 @@ and the totals, before those are written as text. src/policy.stet says what the 
 - Given which paths each pattern matches, what's marked as protected or all or nothing is just what
   the rules and the walk's obstacles say. That covers ages, nested folders and `keep-newest`.
 - `keep-newest` only lets a match go if it keeps another in that folder, which has data, has a newer
-  file and isn't dated in the future.
+  file, isn't dated in the future and has none of the eight endings above.
 - The space promised is the sum over the files whose links are all in the folder and all go, with
   each file counted once. The shortfall is the rest of the target.
 - No line's path is repeated or inside another's. Removing those paths takes just what the plan

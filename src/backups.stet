@@ -1,6 +1,7 @@
 // Picks the backups that a keep-newest rule keeps. To err toward keeping, matches with the same
-// time use up one place between them, and none is used by a match that has no data or is dated in
-// the future. A match that the walk couldn't see all of is always kept, since it may be the newest.
+// time use up one place between them, and none is used by a match that has no data, is a byproduct
+// or is dated in the future. A match that the walk couldn't see all of is always kept, since it may
+// be the newest.
 import ./dating { Contents, are_contents, has_data, is_partly_unseen, time_of }
 import ./rules { Count }
 import ./tree { Tree }
@@ -91,6 +92,16 @@ proof fn newer_by_place(
   }
 }
 
+const byproduct_endings: List<Text> = [
+  ".md5", ".sha1", ".sha256", ".sha512", ".sig", ".part", ".partial", ".tmp",
+]
+
+fn has_byproduct_ending(path: [u8]) -> Bool {
+  claim result == is_byproduct(path)
+
+  byproduct_endings.any(ending => path.ends_with(ending))
+}
+
 // Returns the times of the siblings that use up a place, newest first and with no repeats.
 fn backup_times(contents: [Contents], siblings: [Size], now: i128) -> List<i128> {
   proved require every at in siblings { at < contents.size }
@@ -140,7 +151,8 @@ pub fn newest_of(
       }
     }
 
-    times = backup_times(contents, siblings, now)
+    rivals = siblings.filter(at => not has_byproduct_ending(tree.nodes[at].path))
+    times = backup_times(contents, rivals, now)
     prove every at in matches {
       if tree.nodes[at].parent == folder { siblings.has(at) }
     }

@@ -200,6 +200,36 @@ test "a folder's matches are all kept if none is a backup" {
     """
 }
 
+fn warnings_printed() -> List<Text> {
+  printed = Stdout.out.utf8_lossy()
+  (_, some(rest)) = printed.cut_text("\nWarnings:\n") else return []
+  rest.cut_text("\n\n").0.lines().map(line => copy line.trim_prefix("  "))
+}
+
+// The paths with "link" in them are symbolic links.
+fn with_links(paths: [Text]) -> List<Entry> {
+  entries_of(paths.map(path => file(path))).map(entry => {
+    Entry { ..entry, kind: if entry.path.contains("link") { :symlink } else { entry.kind } }
+  })
+}
+
+const names_link = "names a symbolic link, which isn't followed:"
+
+test "a keep rule that names symbolic links tells of the first, and counts the rest" {
+  entries = with_links(["b/link", "a/link", "a b/link", "a/file"])
+  expect run(entries, "keep b/link\nkeep link newer-than 0h\nkeep a/*", "--free 0") == 0
+  expect warnings_printed() == [
+    "line 1 {names_link} volume/b/link",
+    "line 2 {names_link} 'volume/a b/link' and 2 more",
+    "line 3 {names_link} volume/a/link",
+  ]
+}
+
+test "a link gets no warning for being in a kept folder, or from another kind of rule" {
+  rule = each("keep a", "keep-newest 1 a/*", "whole *", "value 1 link")
+  expect run(with_links(["a/link"]), rule, "--free 0") == 0 and warnings_printed().is_empty()
+}
+
 // A candidate's line, as the operator reads it.
 data Row { size: Text, hundredths: Int, name: Name, text: Text }
 

@@ -61,6 +61,14 @@ plan 1 times --free 1M
 has out times/alpha/backups/2.tar
 lacks out 1.tar
 
+# Keeping a symbolic link doesn't keep its target, and the plan says so.
+make_file v/app/releases/r1/bin 8 1
+ln -s releases/r1 v/app/current
+echo 'keep app/current' > link-rules
+"$PROGRAM" --rules link-rules v --free 1 > out
+has out v/app/releases/r1/bin
+has out "  line 1 names a symbolic link, which isn't followed: v/app/current"
+
 # The folder can be named in any way, and its name needn't be UTF-8.
 ln -s volume named-by-link
 for name in volume/ ./volume/legal/.. "$PWD/volume" "../${PWD##*/}/volume" named-by-link; do

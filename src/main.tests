@@ -311,3 +311,9 @@ test "a line's reason tells of the other lines that it shares freed files with" 
     })
   }
 }
+
+test "a plan has just the warnings that the model gives, in its order" (seed: u64) {
+  modeled = model.random_volume(seed)
+  expect run(modeled.entries(Clock.now()), modeled.rules_text(), "--free 0") == 0
+  expect warnings_printed() == modeled.warnings()
+}

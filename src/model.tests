@@ -104,18 +104,18 @@ pub fn Volume.entries(self, now: Moment) -> List<Entry> {
   })
 }
 
-pub fn Volume.rules_text(self) -> Text {
-  @lines
-    .map(line => match line {
-      :keep(pattern) => "keep {pattern.text}"
-      :keep_newer(pattern, days) => "keep {pattern.text} newer-than {days}d"
-      :keep_newest(pattern, count) => "keep-newest {count} {pattern.text}"
-      :whole(pattern) => "whole {pattern.text}"
-      :value(pattern, value) => "value {value} {pattern.text}"
-      :value_older(pattern, value, days) => "value {value} {pattern.text} older-than {days}d"
-    })
-    .join("\n")
+fn Line.written(self) -> Text {
+  match self {
+    :keep(pattern) => "keep {pattern.text}"
+    :keep_newer(pattern, days) => "keep {pattern.text} newer-than {days}d"
+    :keep_newest(pattern, count) => "keep-newest {count} {pattern.text}"
+    :whole(pattern) => "whole {pattern.text}"
+    :value(pattern, value) => "value {value} {pattern.text}"
+    :value_older(pattern, value, days) => "value {value} {pattern.text} older-than {days}d"
+  }
 }
+
+pub fn Volume.rules_text(self) -> Text { @lines.map(line => line.written()).join("\n") }
 
 fn Name.parts(self) -> List<Text> { @path.trim_suffix("/").split('/').map(part => copy part) }
 
@@ -216,4 +216,37 @@ pub fn Volume.may_go(self, name: Name) -> Bool {
 pub fn files_freed_by(gone: [Name]) -> List<List<Name>> {
   by_inode = gone.filter(name => name.kind != :folder).group_by(name => name.inode)
   by_inode.values().filter(names => names.size == names[0].links)
+}
+
+fn Line.pattern(self) -> Pattern {
+  match self {
+    :keep(pattern) | :keep_newer(pattern, _) | :keep_newest(pattern, _) | :whole(pattern) => pattern
+    :value(pattern, _) | :value_older(pattern, _, _) => pattern
+  }
+}
+
+// Returns all that a plan should warn of, in order.
+pub fn Volume.warnings(self) -> List<Text> {
+  in_order = @names.sorted_by(name => copy name.path.trim_suffix("/"))
+  var warnings = List<Text>()
+  for index, line in @lines {
+    start_text = "line {index + 1}"
+    eligible = in_order.filter(name => name.kind == :folder or line is not :whole(_))
+    named = eligible.filter(name => name.fits(line.pattern()))
+    if named.is_empty() {
+      warnings.push("{start_text} matches nothing: {line.written()}")
+    }
+
+    links = named.filter(name => name.kind == :symlink)
+    if line is :keep(_) | :keep_newer(_, _) and links.first() is some(first) {
+      more = if links.size > 1 { " and {links.size - 1} more" } else { "" }
+      warnings.push(
+        "{start_text} names a symbolic link, which isn't followed: volume/{first.path}{more}"
+      )
+    }
+  }
+
+  warnings + in_order.filter_map(name => {
+    name.obstacle.map(obstacle => "volume/{name.path} is left alone: {obstacle.reason}")
+  })
 }

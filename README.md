@@ -59,6 +59,17 @@ half-written `3.tar`, and can take the only place. If those are in the same fold
 backups, as in `*/backups/*.tar`. A folder is as new as the newest file in it, whatever its name or
 its own time.
 
+## Warnings
+Warnings don't change the plan or the exit code, so read them before you act on a plan. Those about
+rules come first, in line order, and then those about what's left alone.
+
+    line 2 matches nothing: keep /gone
+    line 3 names a symbolic link, which isn't followed: v/app/current
+
+Keeping a symbolic link doesn't keep its target, which needs a rule of its own. So a `keep` whose
+pattern itself matches a link gets a warning, whatever the link's age. If there are several, it names
+the first in byte order and counts the rest. A link that's merely inside a matched folder gets none.
+
 ## Loss
 A point is the loss of one very old MiB of value 1. New data counts double, and data that's 30 days
 old one and a half times. Each name that goes also counts as a KiB. A hard-linked file's data is lost
@@ -89,6 +100,8 @@ and the totals, before those are written as text. src/policy.stet says what the 
   the rules and the walk's obstacles say. That covers ages, nested folders and `keep-newest`.
 - `keep-newest` only lets a match go if it keeps another in that folder, which has data, has a newer
   file, isn't dated in the future and has none of the eight endings above.
+- Given which paths each pattern matches, what's noted for a warning is just each rule that matches
+  nothing, and each symbolic link that a `keep` names.
 - The space promised is the sum over the files whose links are all in the folder and all go, with
   each file counted once. The shortfall is the rest of the target.
 - No line's path is repeated or inside another's. Removing those paths takes just what the plan
@@ -111,6 +124,6 @@ printed.
 - That a sound report is accepted, and that the search's plan passes its check.
 - Values and losses. That the loss is the least, or the floor is true, is tested against trying
   every set on small trees.
-- The printed text, including the reasons, the quoting and which line a file's space is on, and the
+- The printed text, including the reasons, the warnings, the quoting and which line a file's space is on, and the
   exit code. One test reads the plans for random volumes against a slow model, one has bash read
   the paths, and one carries plans out on real folders and measures what they free.

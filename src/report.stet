@@ -2,11 +2,12 @@
 import printf
 import system
 import ./candidates { Candidate, cover_exactly }
+import ./doubts { Doubts }
 import ./kept
 import ./planner { Plan }
 import ./policy { is_protected, keeps_rules }
 import ./quoting
-import ./retention { Retention, follow_rules }
+import ./retention { Retention, are_all_doubts, follow_rules }
 import ./rules { Rule }
 import ./safety { is_allowed, marks_are_rules, space_freed }
 import ./tree { Tree, takes }
@@ -26,6 +27,7 @@ pub type Survey {
   retention: Retention,
 }
   claim follow_rules(@tree, @rules, @time.micros() * 1000, @retention.standings)
+  claim are_all_doubts(@tree, @rules, @retention.doubts)
 
 pub fn Survey.new(
   take folder: Text,
@@ -149,12 +151,19 @@ fn Survey.add_kept(self, lists_paths: Bool, edit out: Text) {
   }
 }
 
+fn Survey.add_doubts(self, rule: Rule, doubts: Doubts, edit out: Text) {
+  text = printf.replace_control_chars(rule.text)
+  if doubts.matches_nothing { out.add("  line {rule.line} matches nothing: {text}\n") }
+  if doubts.links.first() is some(first) {
+    more = if doubts.links.size > 1 { " and {doubts.links.size - 1} more" } else { "" }
+    links = "{@path_text(first)}{more}"
+    out.add("  line {rule.line} names a symbolic link, which isn't followed: {links}\n")
+  }
+}
+
 fn Survey.add_warnings(self, edit out: Text) {
   var warnings = ""
-  for index in @retention.unmatched_rules {
-    rule = @rules[index]
-    warnings.add("  line {rule.line} matches nothing: {printf.replace_control_chars(rule.text)}\n")
-  }
+  for index, rule in @rules { @add_doubts(rule, @retention.doubts[index], edit warnings) }
 
   for at, node in @tree.nodes {
     obstacle = node.obstacle else continue

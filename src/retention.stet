@@ -3,6 +3,7 @@
 import system
 import ./backups
 import ./dating { Contents, are_contents, contents_of }
+import ./doubts { Doubts, are_doubts }
 import ./policy {
   age_of, is_named, is_protected, is_under, is_whole, matches_of, protects, unit_of,
 }
@@ -29,7 +30,8 @@ pub data Standing {
   age: i128 = 0,  // In nanoseconds. It's negative for a date in the future.
 }
 
-pub data Retention { standings: List<Standing>, unmatched_rules: List<Size> }
+// There's a standing for each node, and there are doubts for each rule.
+pub data Retention { standings: List<Standing>, doubts: List<Doubts> }
 
 // A date in the future is as new as can be.
 pub fn Standing.days_old(self) -> Int { Int(max(@age, 0) / day) }
@@ -132,6 +134,11 @@ pub spec fn follow_rules(tree: Tree, all_rules: [Rule], now: Int, standings: [St
   }
 }
 
+pub spec fn are_all_doubts(tree: Tree, all_rules: [Rule], found: [Doubts]) -> Bool {
+  found.size == all_rules.size
+    and every index, rule in all_rules { are_doubts(tree, rule, found[index]) }
+}
+
 // Whether the two lists agree on all that decides what may go.
 spec fn have_same_marks(a: [Standing], b: [Standing]) -> Bool {
   a.size == b.size and every at in 0..a.size {
@@ -218,6 +225,7 @@ fn apply_rule(
 
 pub fn apply(tree: Tree, all_rules: [Rule], at_time: Moment) -> Retention {
   claim follow_rules(tree, all_rules, at_time.micros() * 1000, result.standings)
+  claim are_all_doubts(tree, all_rules, result.doubts)
 
   now = i128(at_time.micros()) * 1000
   contents = contents_of(tree)
@@ -239,10 +247,7 @@ pub fn apply(tree: Tree, all_rules: [Rule], at_time: Moment) -> Retention {
     apply_rule(tree, contents, all_rules, index, matches[index], now, edit standings)
   }
 
-  var unmatched_rules = List<Size>()
-  for index, found in matches {
-    if found.is_empty() { unmatched_rules.push(index) }
-  }
-
-  Retention { standings, unmatched_rules }
+  found =
+    List.filled_by(all_rules.size, index => doubts.about(tree, all_rules[index], matches[index]))
+  Retention { standings, doubts: found }
 }

@@ -101,7 +101,7 @@ test "age takes at most half off the rate" {
 
 test "rules that name nothing are found" {
   found = apply(tree_of([file("a")]), rules.parse("keep b\nkeep a\nwhole a"), now())
-  expect found.unmatched_rules == [0, 2]
+  expect found.doubts.map(about => about.matches_nothing) == [true, false, true]
 }
 
 test "a backup counts however deep its data is" {

@@ -230,6 +230,114 @@ test "a link gets no warning for being in a kept folder, or from another kind of
   expect run(with_links(["a/link"]), rule, "--free 0") == 0 and warnings_printed().is_empty()
 }
 
+test "a misspelled choice gets a warning" {
+  paths = "hr/a.pdf legal/a.pdf"
+  expect run_on_new_files(paths, `keep /{leagl,hr}`, "4K") == 0
+  expect Stdout.out.utf8_lossy() == """
+    Plan for v. Nothing has been deleted.
+
+         FREES  LOSS  PATH           REASON
+       4.0 KiB  0.98  v/legal/a.pdf  default value, 0 days old
+
+    Can't be freed:
+       4.0 KiB  1 file, line 1: keep /\{leagl,hr}
+
+    Warnings:
+      line 1 matches nothing for /leagl: keep /\{leagl,hr}
+
+    Target:    4.0 KiB (4,096 bytes)
+    Frees:     4.0 KiB (4,096 bytes)
+    Loss:      0.98 points, the least possible
+
+    """
+}
+
+test "each choice that matches nothing is told once, in order, with its closing slash" {
+  paths = "db/1.tar notes vm/disk"
+  expect run_on_new_files(
+    paths,
+    "whole \{vm,notes,img,img}/\nkeep /gone\nkeep-newest 1 \{db,web}/*.\{tar,zip}",
+    "12K",
+  ) == 1
+  expect Stdout.out.utf8_lossy() == """
+    Plan for v. Nothing has been deleted.
+
+         FREES  LOSS  PATH     REASON
+       4.0 KiB  0.98  v/notes  default value, 0 days old
+       4.0 KiB  0.98  v/vm/    all or nothing (line 1), 1 file, default value, newest 0 days old
+
+    Can't be freed:
+       4.0 KiB  1 file, line 3: keep-newest 1 \{db,web}/*.\{tar,zip}
+
+    Warnings:
+      line 1 matches nothing for notes/: whole \{vm,notes,img,img}/
+      line 1 matches nothing for img/: whole \{vm,notes,img,img}/
+      line 2 matches nothing: keep /gone
+      line 3 matches nothing for db/*.zip: keep-newest 1 \{db,web}/*.\{tar,zip}
+      line 3 matches nothing for web/*.tar: keep-newest 1 \{db,web}/*.\{tar,zip}
+      line 3 matches nothing for web/*.zip: keep-newest 1 \{db,web}/*.\{tar,zip}
+
+    Target:    12.0 KiB (12,288 bytes)
+    Frees:     8.0 KiB (8,192 bytes)
+    Loss:      1.96 points, the least possible
+    Shortfall: 4.0 KiB (4,096 bytes). No more can be freed.
+
+    """
+}
+
+test "there's one warning if no choice matches, and none for a value's choices" {
+  paths = "a.log"
+  expect run_on_new_files(paths, "keep /\{legal,hr}\nvalue 1 *.\{log,bak}", "4K") == 0
+  expect Stdout.out.utf8_lossy() == """
+    Plan for v. Nothing has been deleted.
+
+         FREES  LOSS  PATH     REASON
+       4.0 KiB  0.01  v/a.log  value 1 (line 2), 0 days old
+
+    Warnings:
+      line 1 matches nothing: keep /\{legal,hr}
+
+    Target:    4.0 KiB (4,096 bytes)
+    Frees:     4.0 KiB (4,096 bytes)
+    Loss:      0.01 points, the least possible
+
+    """
+}
+
+test "a choice counts even if another matches all that it does" {
+  paths = "a.pdf b.log"
+  expect run_on_new_files(paths, `keep {*.pdf,a.*}`, "4K") == 0
+  expect Stdout.out.utf8_lossy() == """
+    Plan for v. Nothing has been deleted.
+
+         FREES  LOSS  PATH     REASON
+       4.0 KiB  0.98  v/b.log  default value, 0 days old
+
+    Can't be freed:
+       4.0 KiB  1 file, line 1: keep \{*.pdf,a.*}
+
+    Target:    4.0 KiB (4,096 bytes)
+    Frees:     4.0 KiB (4,096 bytes)
+    Loss:      0.98 points, the least possible
+
+    """
+}
+
+test "a line's choices come before its link, and what's left alone comes last" {
+  var entries = with_links(["a", "link"])
+  entries[1].obstacle = :locked
+  expect run(entries, "keep '\{link,x y,\u{1b}}'\nvalue 1 \{a,x}\nkeep x", "--free 0") == 0
+  warnings = warnings_printed()
+  [spaced, escaped, ..] = warnings else panic("too few warnings")
+  expect spaced.starts_with("line 1 matches nothing for x y: keep '")
+  expect escaped.starts_with("line 1 matches nothing for ") and not Stdout.out.has(0x1b)
+  expect warnings[2..] == [
+    "line 1 {names_link} volume/link",
+    "line 3 matches nothing: keep x",
+    "volume/a is left alone: it's immutable or append-only",
+  ]
+}
+
 // A candidate's line, as the operator reads it.
 data Row { size: Text, hundredths: Int, name: Name, text: Text }
 

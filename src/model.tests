@@ -23,6 +23,7 @@ table Pattern | text: Str {
   named_b     | "b"
   folders     | "*/"
   dashed      | "*-1"
+  b_or_a      | `{b,a,b}`
 }
 
 type Line =
@@ -131,6 +132,7 @@ fn Name.fits(self, pattern: Pattern) -> Bool {
     :named_b => parts.last() == "b"
     :folders => @kind == :folder
     :dashed => parts.last() == "a-1"
+    :b_or_a => parts.last() == "a" or parts.last() == "b"
   }
 }
 
@@ -235,6 +237,14 @@ pub fn Volume.warnings(self) -> List<Text> {
     named = eligible.filter(name => name.fits(line.pattern()))
     if named.is_empty() {
       warnings.push("{start_text} matches nothing: {line.written()}")
+    }
+
+    is_protecting = line is not :value(_, _) | :value_older(_, _, _)
+    if is_protecting and line.pattern() == :b_or_a and not named.is_empty() {
+      for choice in [Pattern.named_b, :named_a] {
+        if eligible.any(name => name.fits(choice)) { continue }
+        warnings.push("{start_text} matches nothing for {choice.text}: {line.written()}")
+      }
     }
 
     links = named.filter(name => name.kind == :symlink)

@@ -1,5 +1,6 @@
 #!/usr/bin/env python3
-"""Compares what random patterns cover with what they name in bash, as README.md promises."""
+"""Compares what random patterns cover with what they name in bash, as README.md promises, and
+checks that each of their choices is warned of just when it would be as a rule of its own."""
 import itertools
 import os
 import random
@@ -35,17 +36,33 @@ def files_under(tops):
     return {file for file in FILES if any(f"{file}/".startswith(f"{top}/") for top in tops)}
 
 
-def kept_by(rules):
-    """Returns the files that are left when all that may go has gone, or none for a refused rule."""
+def plan_with(rules):
     with open("rules", "w") as file:
         file.write(rules)
     command = [os.environ["PROGRAM"], "volume", "--rules", "rules", "--free", "1G"]
-    run = subprocess.run(command, capture_output=True, text=True)
+    return subprocess.run(command, capture_output=True, text=True)
+
+
+def kept_by(rules):
+    """Returns the files that are left when all that may go has gone, or none for a refused rule."""
+    run = plan_with(rules)
     if run.returncode == 2:
         return None
     assert run.returncode == 1, run
     lines = re.findall(r"^ +[\d.]+ \w+ +[\d,.]+  volume/(\S+?)/? ", run.stdout, re.M)
     return set(FILES) - files_under(lines)
+
+
+def check_choices(action, written):
+    expanded = subprocess.run(["bash", "-fc", f"echo {written}"], stdout=subprocess.PIPE, text=True)
+    choices = list(dict.fromkeys(expanded.stdout.split()))
+    rule = f"{action} {written}"
+    printed = plan_with("\n".join([rule] + [f"{action} {choice}" for choice in choices])).stdout
+    idle = [choice for choice in choices if f" matches nothing: {action} {choice}\n" in printed]
+    expected = [f"nothing for {choice}: {rule}" for choice in idle]
+    if idle == choices:
+        expected = [f"nothing: {rule}"]
+    assert printed and re.findall(r"^  line 1 matches (.*)", printed, re.M) == expected, rule
 
 
 for path in FILES:
@@ -65,3 +82,7 @@ for seed in range(400):
     # Every folder has an x, so one that's all or nothing stays whole.
     expected = files_under(named & set(FOLDERS)) | {file for file in FILES if file.endswith("x")}
     assert kept_by(f"keep x\nwhole {written}") == expected, f"whole {written}"
+
+    check_choices(["keep", "keep-newest 1", "whole"][seed % 3], written)
+
+check_choices("whole", "{z,{a,x{,y}},z}{/**,}/")

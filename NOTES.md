@@ -16,8 +16,7 @@
   the rest is, so backups that each have a private folder are never proposed. A backup that's a locked
   folder takes no place, so older ones are kept too. The walk could enter those, to date them.
 - **Should a rule that protects nothing stop the plan?** A misspelled `keep` only gets a warning, and
-  the exit code is still 0. One misspelled choice in `{a,b}` gets none. Refusing them would also
-  refuse rules shared between volumes.
+  the exit code is still 0. Refusing it would also refuse rules shared between volumes.
 - **What is "least loss" on a large tree?** The problem is NP-hard. The search has a fixed budget,
   and a plan says whether its loss is known to be the least, or else how low the least could be.
 - **What is a project?** For `keep-newest`, it's the folder that the matches are in. Projects whose
@@ -37,8 +36,8 @@
 8. `keep-newest` only lets a match go if it keeps a newer real backup in that folder, and never just a
    checksum or a half-written copy with one of the endings in README.md. Those endings only ever add
    to what's protected.
-9. There's a warning whenever a protecting rule matches nothing, and whenever a `keep` names a
-   symbolic link.
+9. There's a warning whenever a protecting rule, or one of its choices, matches nothing, and whenever
+   a `keep` names a symbolic link.
 
 ## Other rules that a user would notice
 - A file's space is its blocks on disk, so holes don't count. Folders' own blocks are never promised.
@@ -59,6 +58,8 @@
 - Of nested all-or-nothing folders, the outermost decides.
 - An ordinary folder is proposed in place of its contents when they all go and it has two or more
   entries. Empty files and folders only go as part of an all-or-nothing folder.
+- A warning shows a choice without quotes. A choice that would be refused on its own line but not in
+  braces, as in `{!a,b}`, gets a warning only if it matches nothing.
 - A wrong line in the rules means no plan. A line ends with LF, CR LF or CR.
 - There's no plan if the walk reports a path that's outside the folder, repeated or in no reported
   folder, or more than 16 PiB in all.

@@ -63,8 +63,13 @@ its own time.
 Warnings don't change the plan or the exit code, so read them before you act on a plan. Those about
 rules come first, in line order, and then those about what's left alone.
 
+    line 1 matches nothing for /leagl: keep /{leagl,hr}
     line 2 matches nothing: keep /gone
     line 3 names a symbolic link, which isn't followed: v/app/current
+
+A `keep`, `keep-newest` or `whole` gets a warning for each choice in its braces that would match
+nothing as a rule of its own, unless the whole rule matches nothing. They come in the order that bash
+expands them, before any about a link, and a repeated choice is told once.
 
 Keeping a symbolic link doesn't keep its target, which needs a rule of its own. So a `keep` whose
 pattern itself matches a link gets a warning, whatever the link's age. If there are several, it names
@@ -100,8 +105,10 @@ and the totals, before those are written as text. src/policy.stet says what the 
   the rules and the walk's obstacles say. That covers ages, nested folders and `keep-newest`.
 - `keep-newest` only lets a match go if it keeps another in that folder, which has data, has a newer
   file, isn't dated in the future and has none of the eight endings above.
-- Given which paths each pattern matches, what's noted for a warning is just each rule that matches
-  nothing, and each symbolic link that a `keep` names.
+- Given which paths each pattern and choice matches, what's noted for a warning is just each rule
+  that matches nothing, each choice of another `keep`, `keep-newest` or `whole` that matches none of
+  what its rule does, and each symbolic link that a `keep` names. Their order and the count of links
+  are only tested.
 - The space promised is the sum over the files whose links are all in the folder and all go, with
   each file counted once. The shortfall is the rest of the target.
 - No line's path is repeated or inside another's. Removing those paths takes just what the plan
@@ -116,7 +123,8 @@ printed.
 **Enforced by the compiler and the sandbox:** the program can only read files.
 
 **Only tested:**
-- Reading the rules, and matching a pattern against a path. Random patterns are compared with bash.
+- Reading the rules, listing a pattern's choices, and matching either against a path. Random patterns
+  are compared with bash.
 - The walk. Each field that it reports is compared with `lstat`. Mount points are tried on those
   already in /dev, and bind mounts and other devices only by staging the kernel's answers. Immutable
   and append-only files are staged too, and are locked for real if the user is allowed to. If strace

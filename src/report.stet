@@ -154,6 +154,11 @@ fn Survey.add_kept(self, lists_paths: Bool, edit out: Text) {
 fn Survey.add_doubts(self, rule: Rule, doubts: Doubts, edit out: Text) {
   text = printf.replace_control_chars(rule.text)
   if doubts.matches_nothing { out.add("  line {rule.line} matches nothing: {text}\n") }
+  for place in doubts.idle_choices {
+    choice = printf.replace_control_chars(rule.choices[place].text)
+    out.add("  line {rule.line} matches nothing for {choice}: {text}\n")
+  }
+
   if doubts.links.first() is some(first) {
     more = if doubts.links.size > 1 { " and {doubts.links.size - 1} more" } else { "" }
     links = "{@path_text(first)}{more}"

@@ -14,12 +14,18 @@ pub type Action =
   | whole
   | value(Value, older_than: Int?)
 
+// What a path is tested against.
+type Matcher { globs: List<glob.Pattern>, only_folders: Bool }
+
+// One of the patterns that a rule's braces expand to, with any closing slash.
+pub type Choice { pub readonly text: Text, matcher: Matcher }
+
 pub type Rule {
   pub readonly line: Int,
   pub readonly text: Text,  // The line without its comment, for a plan to quote.
   pub readonly action: Action,
-  globs: List<glob.Pattern>,
-  only_folders: Bool,
+  pub readonly choices: List<Choice>,  // In the order that bash gives them, with no repeats.
+  matcher: Matcher,
 }
 
 pub table Mistake | message: Str {
@@ -82,27 +88,49 @@ fn parse_action(words: [Text]) -> (Action, Text) {
 
 const glob_options = glob.Options { max_pattern_bytes: system.no_limit }
 
-// Returns the globs that between them name what the pattern does.
-fn parse_pattern(pattern: Str, only_folders: Bool) -> List<glob.Pattern> {
+// glob takes !a, a\* and +(a) for other tools' syntax and refuses them, though it lets braces
+// expand to them. So a choice is given its start, and has its parentheses and spaces escaped.
+fn read_choice(start: Str, below: Str) -> glob.Pattern {
+  var spelled = copy start, is_escaped = false
+  for char in below.chars {
+    if char is '(' | ' ' and not is_escaped { spelled.push('\\') }
+    spelled.push_char(char)
+    is_escaped = char == '\\' and not is_escaped
+  }
+
+  glob.Pattern.read(spelled, glob_options)
+}
+
+// Returns what the whole pattern names, and its choices.
+fn parse_pattern(written: Str, only_folders: Bool) -> (Matcher, List<Choice>) {
+  pattern = written.trim_suffix("/")
   var globs: List<glob.Pattern> = [glob.Pattern.read(pattern, glob_options)]
-  choices = glob.expand_braces(pattern, system.no_limit) else panic("glob has read these braces")
-  for choice in choices {
+  var choices = List<Choice>()
+  expanded = glob.expand_braces(pattern, system.no_limit) else panic("glob has read these braces")
+  for choice in Set.of(expanded) {
     below = choice.strip_prefix("./") else choice.trim_prefix("/")
     var names = below.split('/').list()
 
     // A choice that could never match would protect nothing, so it's refused.
     if names.any(name => name is "" | "." | "..") { fail Mistake.bad_path }
 
+    var own: List<glob.Pattern> = [read_choice(if choice.has('/') { "/" } else { "**/" }, below)]
+
     // In a shell vm/** names the folder vm too, but to glob it's only what's in there.
     if only_folders and names.last() == "**" {
       while names.last() == "**" { _ = names.pop() }
       if not names.is_empty() {
-        globs.push(glob.Pattern.read("/" + names.join("/"), glob_options))
+        top = glob.Pattern.read("/" + names.join("/"), glob_options)
+        globs.push(top)
+        own.push(top)
       }
     }
+
+    text = if written.ends_with("/") { "{choice}/" } else { copy choice }
+    choices.push(Choice { text, matcher: Matcher { globs: own, only_folders } })
   }
 
-  globs
+  (Matcher { globs, only_folders }, choices)
 }
 
 // Returns none for a blank line or a comment.
@@ -111,9 +139,9 @@ fn parse_line(line: Int, source: Str) -> Rule? {
   if words.is_empty() { return none }
   (action, written) = parse_action(words)
   only_folders = written.ends_with("/") or action is :whole
-  globs = parse_pattern(written.trim_suffix("/"), only_folders)
+  (matcher, choices) = parse_pattern(written, only_folders)
   text = words.map(word => if word.has(' ') { shlex.quote(word) } else { word }).join(" ")
-  Rule { line, text, action, globs, only_folders }
+  Rule { line, text, action, choices, matcher }
 }
 
 pub fn parse(source: Str) -> List<Rule> {
@@ -134,7 +162,14 @@ pub fn parse(source: Str) -> List<Rule> {
   rules
 }
 
-// Returns whether the pattern names this very path, whatever it says of the folders above.
-pub fn Rule.matches(self, path: Str, is_folder: Bool) -> Bool {
+fn Matcher.matches(self, path: Str, is_folder: Bool) -> Bool {
   (is_folder or not @only_folders) and @globs.any(pattern => pattern.matches(path))
+}
+
+// Returns whether the pattern names this very path, whatever it says of the folders above.
+pub fn Rule.matches(self, path: Str, is_folder: Bool) -> Bool { @matcher.matches(path, is_folder) }
+
+// Returns whether the choice would name the path, as a rule of its own.
+pub fn Choice.matches(self, path: Str, is_folder: Bool) -> Bool {
+  @matcher.matches(path, is_folder)
 }

@@ -1,3 +1,5 @@
+import random
+
 fn names(rule: Str, path: Str, is_folder: Bool = false) -> Bool {
   parse(rule)[0].matches(path, is_folder)
 }
@@ -80,6 +82,52 @@ test "a mistake is reported with its line" {
 }
 
 expect parse("keep !a") fails BadRule { line: 1, .. }
+
+test "a choice that would be refused on its own line still names its path" {
+  (rule, path) =
+    each((`keep {!a,b}`, "x/!a"), (`keep '{a\*,b/c}'`, "a*"), (`keep '{a+,b}(1)'`, "a+(1)"))
+  expect names(rule, path)
+  expect parse(rule)[0].choices.map(choice => choice.matches(path, false)) == [true, false]
+}
+
+const pieces: List<Text> = [
+  `{`,
+  `{a,`,
+  `}`,
+  `}`,
+  `,`,
+  ` `,
+  `\`,
+  `[`,
+  `]`,
+  `!`,
+  `*`,
+  `**`,
+  `?`,
+  `a`,
+  `/`,
+  `(`,
+  `+`,
+]
+
+test "each choice that glob accepts is read, and between them they name what the rule does" (
+  seed: u64,
+) {
+  var rng = random.new(seed)
+  for _ in 0..200 {
+    pattern = List.filled_by(1 + rng.below(10), _ => copy pieces[rng.below(pieces.size)]).join("")
+    _ = glob.Pattern.read(pattern, glob_options) catch _ { continue }
+    rule = parse("keep '{pattern}'") catch e {
+      expect e.message == Mistake.bad_path.message
+      continue
+    }
+
+    for path in ["a", "a/a", "a/a/a", "!a", "a/!", "*", "a+(", "a ", ",", `\`] {
+      expect rule[0].matches(path, false)
+        == rule[0].choices.any(choice => choice.matches(path, false))
+    }
+  }
+}
 
 test "a pattern with no slash names things at any depth, and any other starts at the top" {
   expect names("keep *.pdf", "a/b/c.pdf") and names("keep *.pdf", ".hidden.pdf")

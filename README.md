@@ -31,8 +31,9 @@ Loss:      534.64 points, the least possible
 
 `--free` is the space to win back, in powers of 1,024. `--show-protected` also lists what the rules
 protect. It exits with 0 if the plan reaches the target, 1 if there's a shortfall, 2 if it can't make
-a plan, and 3 if its output was lost. A million files take about 5 seconds and 600 MB, and each
-hundred rules adds a few seconds to that.
+a plan, and 3 if its output was lost. If the walk's process is killed, there's no plan, and it exits
+with 101. A million files take about 5 seconds and 600 MB, and each hundred rules or choices adds a
+few seconds to that.
 
 ## Rules
 Each rule has a line, and `#` begins a comment. A rule that names a folder covers all that's in it.
@@ -56,12 +57,17 @@ To `keep-newest`, a file or folder isn't a backup if its own name ends in `.md5`
 `.sha512`, `.sig`, `.part`, `.partial` or `.tmp`, in lower case. It takes no place, and is kept unless
 enough newer backups are. Any other match with data is a backup, even a log, a `2.tar.asc` or a
 half-written `3.tar`, and can take the only place. If those are in the same folder, name just the
-backups, as in `*/backups/*.tar`. A folder is as new as the newest file in it, whatever its name or
-its own time.
+backups, as in `*/backups/*.tar`.
+
+`keep-newest` goes by the times of files. A folder is as new as the newest file in it, whatever its
+name or its own time, so the backup that was made last can be proposed. Editing a file in an old
+backup makes that the newest, and a new snapshot looks older than the last if its source's newest file
+was deleted in between. Snapshots with the same newest file count as one.
 
 ## Warnings
-Warnings don't change the plan or the exit code, so read them before you act on a plan. Those about
-rules come first, in line order, and then those about what's left alone.
+A rule that matches nothing only warns, so that volumes can share their rules. Warnings don't change
+the plan or the exit code, so read them before you act on a plan. Those about rules come first, in
+line order, and then those about what's left alone.
 
     line 1 matches nothing for /leagl: keep /{leagl,hr}
     line 2 matches nothing: keep /gone
@@ -88,8 +94,10 @@ same, it gives a floor that no plan can get under.
 - The plan is for the tree as it was walked. A file that's still open, or whose blocks are shared with
   a reflink or a file system's snapshot, may free less.
 - The walk is sandboxed and has none of root's special rights. Run it as a user who owns the files or
-  is in their group. What it can't read is left alone, with a warning.
-- The sandbox won't open `/`, your home folder or a folder above it, so there's no plan for those.
+  is in their group. What it can't read is left alone, with a warning. Even root can't see into other
+  users' private folders.
+- The sandbox won't open `/`, your home folder or a folder above it, or anything in /dev, /proc or
+  /sys, so there's no plan for those.
 
 ## How far it's checked
 The proofs begin at the walk's report and the rules once they're read. They end at the list of lines
@@ -105,10 +113,10 @@ and the totals, before those are written as text. src/policy.stet says what the 
   the rules and the walk's obstacles say. That covers ages, nested folders and `keep-newest`.
 - `keep-newest` only lets a match go if it keeps another in that folder, which has data, has a newer
   file, isn't dated in the future and has none of the eight endings above.
-- Given which paths each pattern and choice matches, what's noted for a warning is just each rule
-  that matches nothing, each choice of another `keep`, `keep-newest` or `whole` that matches none of
-  what its rule does, and each symbolic link that a `keep` names. Their order and the count of links
-  are only tested.
+- Given which paths each pattern and choice matches, these are noted for a warning, and no other rule,
+  choice or link is: a rule that matches nothing; a choice that matches none of what its `keep`,
+  `keep-newest` or `whole` does, if that matches anything; and a symbolic link that a `keep` names.
+  Their order and the count of links are only tested.
 - The space promised is the sum over the files whose links are all in the folder and all go, with
   each file counted once. The shortfall is the rest of the target.
 - No line's path is repeated or inside another's. Removing those paths takes just what the plan
@@ -132,6 +140,6 @@ printed.
 - That a sound report is accepted, and that the search's plan passes its check.
 - Values and losses. That the loss is the least, or the floor is true, is tested against trying
   every set on small trees.
-- The printed text, including the reasons, the warnings, the quoting and which line a file's space is on, and the
-  exit code. One test reads the plans for random volumes against a slow model, one has bash read
-  the paths, and one carries plans out on real folders and measures what they free.
+- The printed text, including the reasons, the warnings, the quoting and which line a file's space is
+  on, and the exit code. Tests read the plans for random volumes against a slow model, one has bash
+  read the paths, and one carries plans out on real folders and measures what they free.

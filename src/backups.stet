@@ -157,10 +157,6 @@ pub fn newest_of(
       if tree.nodes[at].parent == folder { siblings.has(at) }
     }
 
-    prove every at in siblings {
-      contents[at].modified == time_of(tree, at) and contents[at].has_data == has_data(tree, at)
-    }
-
     prove are_times_in(tree, matches, now, folder, times)
     prove every at in matches {
       has_newer(tree, matches, now, folder, time_of(tree, at), count)

@@ -1,7 +1,10 @@
 # Notes
 
 ## Open questions about the spec
-None.
+Should a folder count as a backup when its data, or its newest file, is a `dated` match with no date?
+With `dated db/*/*` and `keep-newest 1 db/*`, the file db/b/latest.tar is no backup, but the folder
+db/b is one, and is as new as that file. It's built that way because such a match "keeps its files'
+times", and because the eight endings also go only by a backup's own name.
 
 ## Rules that must always hold
 1. Nothing is ever deleted or changed. The walk keeps its sandbox, so the kernel sees to that too.
@@ -11,11 +14,15 @@ None.
 5. Nothing outside the folder is ever proposed, whatever the walk reports.
 6. The plan reaches the target if the rules allow it, and otherwise shows the shortfall.
 7. No other plan reaches the target with less loss, unless the plan says that one might.
-8. `keep-newest` only lets a match go if it keeps a newer real backup in that folder, and never just a
-   checksum or a half-written copy with one of the endings in README.md. Those endings only ever add
-   to what's protected.
-9. There's a warning whenever a protecting rule, or one of its choices, matches nothing, and whenever
-   a `keep` names a symbolic link.
+8. `keep-newest`, `keep-daily`, `keep-weekly`, `keep-monthly` and `keep-yearly` only let a match go if
+   they keep a newer real backup in that folder, and never just a checksum or a half-written copy with
+   one of the endings in README.md. Those endings only ever add to what's protected.
+9. There's a warning whenever a rule other than `value`, or one of its choices, matches nothing,
+   whenever a `keep` names a symbolic link, and whenever `dated` finds no date in a match that counts.
+10. After any plan, each of a rule's latest COUNT periods that had a backup still has its newest one.
+11. A `dated` match whose name has no date is never proposed, and never takes a backup's place. Of
+    nested matches, only the outermost counts as one.
+12. `keep … newer-than` protects all that it would without any `dated` line.
 
 ## Other rules that a user would notice
 - A file's space is its blocks on disk, so holes don't count. Folders' own blocks are never promised.
@@ -28,8 +35,17 @@ None.
 - A folder is unreadable, with all that's in it, if it's removed or replaced before it's listed, or if
   three tries at listing it each end in an error. An entry that gives an I/O error does that to the
   folder that it's in. If that's the folder that was asked for, there's no plan.
-- An age goes by the time a file was modified. All that's in an all-or-nothing folder has the age of
-  its newest file. Something exactly at a rule's age counts as newer.
+- An age goes by the time a file was modified, or by the name that dates it. All that's in an
+  all-or-nothing folder has the age of its newest file. Something exactly at a rule's age counts as
+  newer.
+- A name dates only itself and what's in it, and not a file's other hard links. A folder above `dated`
+  matches is as new as its newest file, by their dates. If a name's date ties with a file's own time
+  for the newest, the reason gives the date.
+- A time of day runs from 00:00:00 to 23:59:59. Digits that follow a date directly and aren't such a
+  time spoil the date, so `20160105250000` has none, while `20160105_250000` is at midnight.
+- If several `dated` lines name one match with no date, each warns of it. A line whose matches are all
+  inside other `dated` matches gets no warning.
+- The next three lines also hold for the daily, weekly, monthly and yearly rules.
 - For `keep-newest`, matches with the same time count as one. A match that's dated in the future, or
   has no data, as a symbolic link hasn't, doesn't count, and is kept unless enough newer ones are. A
   locked file has its data, but a folder that isn't entered and what's mounted on have none.

@@ -1,0 +1,64 @@
+// Numbers the calendar's periods, in UTC. Times are in nanoseconds since 1970.
+import time
+
+// keep-newest goes by instants, so each different time is a period of its own.
+pub type Period = instant | day | week | month | year
+
+const day_nanoseconds = 86_400 * 1_000_000_000
+
+// January 1, 1970 was a Thursday, three days into its week.
+const days_since_monday = 3
+
+// A file's time can be far outside the years that std has dates for. The calendar repeats every 400
+// years, so any day can be looked up in the 400 years from 1970.
+const cycle_days = 146_097
+const cycle_months = 400 * 12
+
+// Counts months from January of the year 0.
+spec fn month_of(day: Int) -> Int {
+  opaque
+
+  date = time.date_of_epoch_day(day.floor_mod(cycle_days))
+  day.floor_div(cycle_days) * cycle_months + date.year * 12 + date.month - 1
+}
+
+// The number of the period that the time is in.
+pub spec fn period_of(period: Period, at_time: Int) -> Int {
+  opaque
+
+  day = at_time.floor_div(day_nanoseconds)
+  match period {
+    :instant => at_time
+    :day => day
+    :week => (day + days_since_monday).floor_div(7)
+    :month => month_of(day)
+    :year => month_of(day).floor_div(12)
+  }
+}
+
+fn month_number(day: i128) -> i128 {
+  claim result == month_of(day)
+
+  date = time.Date.from_day_number(Int(day.floor_mod(cycle_days)))
+  day.floor_div(cycle_days) * cycle_months + date.year * 12 + date.month - 1
+}
+
+fn day_number(at_time: i128) -> i128 { at_time.floor_div(day_nanoseconds) }
+
+pub fn Period.number(self, at_time: i128) -> i128 {
+  claim result == period_of(self, at_time)
+
+  match self {
+    :instant => at_time
+    :day => day_number(at_time)
+    :week => (day_number(at_time) + days_since_monday).floor_div(7)
+    :month => month_number(day_number(at_time))
+    :year => month_number(day_number(at_time)).floor_div(12)
+  }
+}
+
+// A later time is never in an earlier period.
+pub proof fn periods_are_in_order(period: Period, earlier: Int, later: Int) {
+  require earlier <= later
+  claim period_of(period, earlier) <= period_of(period, later)
+}

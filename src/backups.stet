@@ -1,8 +1,9 @@
-// Picks the backups that a keep-newest rule keeps. To err toward keeping, matches with the same
-// time use up one place between them, and none is used by a match that has no data, is a byproduct
-// or is dated in the future. A match that the walk couldn't see all of is always kept, since it may
-// be the newest.
+// Picks the backups that keep-newest, keep-daily and the like keep: the newest of each of the
+// latest periods that have one. To err toward keeping, matches with the same time stay together,
+// and no period is used up by a match that has no data, is a byproduct or is dated in the future. A
+// match that the walk couldn't see all of is always kept, since it may be the newest.
 import ./dating { Contents, are_contents, has_data, is_partly_unseen, time_of }
+import ./periods { Period, period_of, periods_are_in_order }
 import ./rules { Count }
 import ./tree { Tree }
 
@@ -28,66 +29,119 @@ pub spec fn is_backup_in(tree: Tree, now: Int, node: Int, folder: Int) -> Bool {
     and time_of(tree, node) <= now
 }
 
-// Whether the folder has `count` backups that are newer than `time`, each newer than the last.
-pub spec fn has_newer(
+// Whether the folder has backups in `count` different periods after the one with this number.
+pub spec fn has_later(
   tree: Tree,
   matches: [Int],
+  period: Period,
   now: Int,
   folder: Int,
-  time: Int,
+  number: Int,
   count: Int,
 ) -> Bool {
   decreases count
 
   count <= 0 or any other in matches {
+    later = period_of(period, time_of(tree, other))
     is_backup_in(tree, now, other, folder)
-      and time_of(tree, other) > time
-      and has_newer(tree, matches, now, folder, time_of(tree, other), count - 1)
+      and later > number
+      and has_later(tree, matches, period, now, folder, later, count - 1)
   }
 }
 
-pub spec fn is_among_newest(tree: Tree, matches: [Int], count: Int, now: Int, node: Int) -> Bool {
+// Whether the folder has a backup that's newer than `time`, and is in the same period.
+pub spec fn has_newer_in_period(
+  tree: Tree,
+  matches: [Int],
+  period: Period,
+  now: Int,
+  folder: Int,
+  time: Int,
+) -> Bool {
+  any other in matches {
+    is_backup_in(tree, now, other, folder)
+      and time_of(tree, other) > time
+      and period_of(period, time_of(tree, other)) == period_of(period, time)
+  }
+}
+
+pub spec fn is_among_newest(
+  tree: Tree,
+  matches: [Int],
+  count: Int,
+  period: Period,
+  now: Int,
+  node: Int,
+) -> Bool {
   opaque
 
+  time = time_of(tree, node)
   matches.has(node)
     and tree.nodes.get(node) is some(found)
     and (is_partly_unseen(tree, node)
-      or not has_newer(tree, matches, now, found.parent, time_of(tree, node), count))
+      or not (has_newer_in_period(tree, matches, period, now, found.parent, time)
+        or has_later(tree, matches, period, now, found.parent, period_of(period, time), count)))
 }
 
-// Whether `times` has the time of each of the folder's backups once, newest first.
-spec fn are_times_in(tree: Tree, matches: [Int], now: Int, folder: Int, times: [Int]) -> Bool {
-  times.strictly_sorted((a, b) => a > b)
+// Whether `numbers` has each period that the folder has a backup in once, latest first.
+spec fn are_periods_in(
+  tree: Tree,
+  matches: [Int],
+  period: Period,
+  now: Int,
+  folder: Int,
+  numbers: [Int],
+) -> Bool {
+  numbers.strictly_sorted((a, b) => a > b)
     and (every at in matches {
-      if is_backup_in(tree, now, at, folder) { times.has(time_of(tree, at)) }
+      if is_backup_in(tree, now, at, folder) { numbers.has(period_of(period, time_of(tree, at))) }
     })
-    and (every time in times {
+    and (every number in numbers {
       any at in matches {
-        is_backup_in(tree, now, at, folder) and time_of(tree, at) == time
+        is_backup_in(tree, now, at, folder) and period_of(period, time_of(tree, at)) == number
       }
     })
 }
 
-proof fn newer_by_place(
+proof fn later_by_place(
   tree: Tree,
   matches: [Int],
+  period: Period,
   now: Int,
   folder: Int,
-  times: [Int],
-  time: Int,
+  numbers: [Int],
+  number: Int,
   count: Int,
 ) {
-  require are_times_in(tree, matches, now, folder, times), count >= 1
+  require are_periods_in(tree, matches, period, now, folder, numbers), count >= 1
   decreases count
-  claim has_newer(tree, matches, now, folder, time, count)
-    == (count <= times.size and times[count - 1] > time)
+  claim has_later(tree, matches, period, now, folder, number, count)
+    == (count <= numbers.size and numbers[count - 1] > number)
 
   if count > 1 {
     prove every other in matches {
-      has_newer(tree, matches, now, folder, time_of(tree, other), count - 1)
-        == (count - 1 <= times.size and times[count - 2] > time_of(tree, other))
+      has_later(
+        tree,
+        matches,
+        period,
+        now,
+        folder,
+        period_of(period, time_of(tree, other)),
+        count - 1,
+      )
+        == (count - 1 <= numbers.size
+          and numbers[count - 2] > period_of(period, time_of(tree, other)))
     } by {
-      newer_by_place(tree, matches, now, folder, times, time_of(tree, other), count - 1)
+      later_by_place(
+        tree,
+        matches,
+        period,
+        now,
+        folder,
+        numbers,
+        period_of(period, time_of(tree, other)),
+        count - 1,
+      )
     }
   }
 }
@@ -102,90 +156,173 @@ fn has_byproduct_ending(path: [u8]) -> Bool {
   byproduct_endings.any(ending => path.ends_with(ending))
 }
 
-// Returns the times of the siblings that use up a place, newest first and with no repeats.
-fn backup_times(contents: [Contents], siblings: [Size], now: i128) -> List<i128> {
-  proved require every at in siblings { at < contents.size }
-  claim result.strictly_sorted((a, b) => a > b)
-  claim every at in siblings {
-    if contents[at].has_data and contents[at].modified <= now { result.has(contents[at].modified) }
-  }
+fn is_backup(tree: Tree, contents: [Contents], now: i128, at: Size) -> Bool {
+  proved require are_contents(tree, contents), at < tree.nodes.size
+  claim result == is_backup_in(tree, now, at, tree.nodes[at].parent)
 
-  claim every time in result {
-    any at in siblings {
-      contents[at].has_data and contents[at].modified == time and time <= now
-    }
-  }
-
-  backups = siblings.filter(at => contents[at].has_data and contents[at].modified <= now)
-  var times = backups.map(at => contents[at].modified)
-  times.sort_with((a, b) => a > b)
-  times.dedup()
-  times
+  contents[at].has_data
+    and contents[at].modified <= now
+    and not has_byproduct_ending(tree.nodes[at].path)
 }
 
-// Returns the matches that are among the `count` newest in their folders.
+// Returns the periods that the backups are in, latest first and with no repeats.
+fn periods_with(contents: [Contents], backups: [Size], period: Period) -> List<i128> {
+  proved require every at in backups { at < contents.size }
+  claim result.strictly_sorted((a, b) => a > b)
+  claim every at in backups { result.has(period_of(period, contents[at].modified)) }
+  claim every number in result {
+    any at in backups { period_of(period, contents[at].modified) == number }
+  }
+
+  var numbers = backups.map(at => period.number(contents[at].modified))
+  numbers.sort_with((a, b) => a > b)
+  numbers.dedup()
+  numbers
+}
+
+// Returns the earliest period that each folder keeps. One with too few isn't there, and keeps all.
+fn find_earliest_kept(
+  tree: Tree,
+  contents: [Contents],
+  matches: [Size],
+  count: Count,
+  period: Period,
+  now: i128,
+) -> Map<Size, i128> {
+  proved require are_contents(tree, contents)
+  proved require every at in matches { at < tree.nodes.size }
+  claim every at in matches {
+    number = period_of(period, time_of(tree, at))
+    has_later(tree, matches, period, now, tree.nodes[at].parent, number, count)
+      == (result.get(tree.nodes[at].parent) is some(earliest) and earliest > number)
+  }
+
+  var earliest_kept = Map<Size, i128>()
+  by_folder = matches.group_by(at => tree.nodes[at].parent)
+  for folder, siblings in by_folder {
+    invariant every at in matches {
+      parent = tree.nodes[at].parent
+      number = period_of(period, time_of(tree, at))
+      if _rest.has(parent) {
+        not earliest_kept.has(parent)
+      } else {
+        has_later(tree, matches, period, now, parent, number, count)
+          == (earliest_kept.get(parent) is some(earliest) and earliest > number)
+      }
+    }
+
+    backups = siblings.filter(at => is_backup(tree, contents, now, at))
+    numbers = periods_with(contents, backups, period)
+    prove every at in matches {
+      if tree.nodes[at].parent == folder { siblings.has(at) }
+    }
+
+    prove are_periods_in(tree, matches, period, now, folder, numbers)
+    prove every at in matches {
+      has_later(tree, matches, period, now, folder, period_of(period, time_of(tree, at)), count)
+        == (count <= numbers.size and numbers[count - 1] > period_of(period, time_of(tree, at)))
+    } by {
+      later_by_place(
+        tree,
+        matches,
+        period,
+        now,
+        folder,
+        numbers,
+        period_of(period, time_of(tree, at)),
+        count,
+      )
+    }
+
+    if numbers.get(count - 1) is some(earliest) { earliest_kept[folder] = earliest }
+  }
+
+  earliest_kept
+}
+
+// Returns the time of the newest backup, for each folder and the number of each of its periods.
+fn find_newest_times(
+  tree: Tree,
+  contents: [Contents],
+  matches: [Size],
+  period: Period,
+  now: i128,
+) -> Map<(Size, i128), i128> {
+  proved require are_contents(tree, contents)
+  proved require every at in matches { at < tree.nodes.size }
+  claim every at in matches {
+    folder = tree.nodes[at].parent
+    time = contents[at].modified
+    has_newer_in_period(tree, matches, period, now, folder, time)
+      == (result.get((folder, period.number(time))) is some(newest) and newest > time)
+  }
+
+  var newest_times = Map<(Size, i128), i128>()
+  if period == :instant { return newest_times }  // Nothing is newer within one instant.
+  for at in matches {
+    if not is_backup(tree, contents, now, at) { continue }
+    time = contents[at].modified
+    key = (tree.nodes[at].parent, period.number(time))
+    newest_times[key] = max(time, newest_times.get(key) else time)
+  }
+
+  newest_times
+}
+
+// Returns the matches that are the newest of the `count` latest periods in their folders.
 pub fn newest_of(
   tree: Tree,
   contents: [Contents],
   matches: [Size],
   count: Count,
+  period: Period,
   now: i128,
 ) -> List<Size> {
   proved require are_contents(tree, contents)
   proved require every at in matches { at < tree.nodes.size }
   claim every at in result { at < tree.nodes.size }
   claim every at in 0..tree.nodes.size {
-    result.has(at) == is_among_newest(tree, matches, count, now, at)
+    result.has(at) == is_among_newest(tree, matches, count, period, now, at)
   }
 
-  var oldest_kept = Map<Size, i128>()  // A folder with too few backups isn't here, and keeps all.
-  by_folder = matches.group_by(at => tree.nodes[at].parent)
-  for folder, siblings in by_folder {
-    invariant every at in matches {
-      parent = tree.nodes[at].parent
-      if _rest.has(parent) {
-        not oldest_kept.has(parent)
-      } else {
-        has_newer(tree, matches, now, parent, time_of(tree, at), count)
-          == (oldest_kept.get(parent) is some(time) and time > time_of(tree, at))
-      }
-    }
-
-    rivals = siblings.filter(at => not has_byproduct_ending(tree.nodes[at].path))
-    times = backup_times(contents, rivals, now)
-    prove every at in matches {
-      if tree.nodes[at].parent == folder { siblings.has(at) }
-    }
-
-    prove are_times_in(tree, matches, now, folder, times)
-    prove every at in matches {
-      has_newer(tree, matches, now, folder, time_of(tree, at), count)
-        == (count <= times.size and times[count - 1] > time_of(tree, at))
-    } by {
-      newer_by_place(tree, matches, now, folder, times, time_of(tree, at), count)
-    }
-
-    if times.get(count - 1) is some(time) { oldest_kept[folder] = time }
-  }
-
+  earliest_kept = find_earliest_kept(tree, contents, matches, count, period, now)
+  newest_times = find_newest_times(tree, contents, matches, period, now)
   matches.filter(at => {
-    contents[at].is_partly_unseen
-      or contents[at].modified
-        >= (oldest_kept.get(tree.nodes[at].parent) else contents[at].modified)
+    folder = tree.nodes[at].parent
+    time = contents[at].modified
+    number = period.number(time)
+    is_too_old = earliest_kept.get(folder) is some(earliest) and earliest > number
+    is_outdone = newest_times.get((folder, number)) is some(newest) and newest > time
+    contents[at].is_partly_unseen or not (is_too_old or is_outdone)
   })
 }
 
 // A match is only let go for a newer one in its folder that has data, isn't a byproduct, isn't
 // dated in the future and is kept. Whether that one can be restored from is up to the rule's
 // pattern.
-pub proof fn a_newer_backup_stays(tree: Tree, matches: [Int], count: Int, now: Int, node: Int) {
+pub proof fn a_newer_backup_stays(
+  tree: Tree,
+  matches: [Int],
+  count: Int,
+  period: Period,
+  now: Int,
+  node: Int,
+) {
   require count >= 1, 0 <= node < tree.nodes.size, matches.has(node)
-  require not is_among_newest(tree, matches, count, now, node)
+  require not is_among_newest(tree, matches, count, period, now, node)
   decreases max(now - time_of(tree, node), 0)
   claim any other in matches {
     is_backup_in(tree, now, other, tree.nodes[node].parent)
       and time_of(tree, other) > time_of(tree, node)
-      and is_among_newest(tree, matches, count, now, other)
+      and is_among_newest(tree, matches, count, period, now, other)
+  }
+
+  prove every other in matches {
+    if time_of(tree, other) <= time_of(tree, node) {
+      period_of(period, time_of(tree, other)) <= period_of(period, time_of(tree, node))
+    }
+  } by {
+    periods_are_in_order(period, time_of(tree, other), time_of(tree, node))
   }
 
   folder = tree.nodes[node].parent
@@ -193,7 +330,7 @@ pub proof fn a_newer_backup_stays(tree: Tree, matches: [Int], count: Int, now: I
     is_backup_in(tree, now, other, folder) and time_of(tree, other) > time_of(tree, node)
   })
 
-  if place is some(at) and not is_among_newest(tree, matches, count, now, matches[at]) {
-    a_newer_backup_stays(tree, matches, count, now, matches[at])
+  if place is some(at) and not is_among_newest(tree, matches, count, period, now, matches[at]) {
+    a_newer_backup_stays(tree, matches, count, period, now, matches[at])
   }
 }

@@ -62,8 +62,8 @@ pub spec fn protects(tree: Tree, all_rules: [Rule], now: Int, rule: Rule, node: 
     :keep(none) => is_under(tree, matches, node)
     :keep(some(limit)) =>
       is_under(tree, matches, node) and not is_older(age_of(tree, all_rules, now, node), limit)
-    :keep_newest(count) => any backup in 0..tree.nodes.size {
-      is_among_newest(tree, matches, count, now, backup) and is_within(tree, node, backup)
+    :keep_newest(count, period) => any backup in 0..tree.nodes.size {
+      is_among_newest(tree, matches, count, period, now, backup) and is_within(tree, node, backup)
     }
     :whole | :value(_, _) => false
   }

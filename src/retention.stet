@@ -24,7 +24,7 @@ pub data Unit { folder: Size, rule: Size }
 pub data Standing {
   hold: Hold? = none,
   unit: Unit? = none,        // The outermost one that the node is, or is in.
-  superseded: Size? = none,  // The keep-newest rule that names it, if that keeps only newer ones.
+  superseded: Size? = none,  // The last rule that names it and keeps only newer ones.
   value: Value = rules.default_value,
   value_rule: Size? = none,
   age: i128 = 0,  // In nanoseconds. It's negative for a date in the future.
@@ -206,8 +206,8 @@ fn apply_rule(
 
       protect(edit standings, kept, index)
     }
-    :keep_newest(count) => {
-      kept = with_insides(tree, backups.newest_of(tree, contents, matches, count, now))
+    :keep_newest(count, period) => {
+      kept = with_insides(tree, backups.newest_of(tree, contents, matches, count, period, now))
       prove every at in 0..tree.nodes.size {
         kept.has(at) == protects(tree, all_rules, now, all_rules[index], at)
       }

@@ -76,6 +76,33 @@ test "a newer checksum doesn't take the place of the newest backup" {
   expect held("keep-newest 1 */backups/*", files) == "p/backups/2.tar p/backups/2.tar.sha256"
 }
 
+// These tests run at 08:00 on Friday, January 15, 2027.
+test "a week runs from Monday to Sunday, even across New Year" {
+  files = [aged("dec27", 19), aged("dec28", 18), aged("jan03", 12), aged("jan04", 11)]
+  expect held("keep-weekly 9 *", files) == "dec27 jan03 jan04"
+  expect held("keep-weekly 2 *", files) == "jan03 jan04"
+  expect held(each("keep-monthly 9 *", "keep-yearly 9 *"), files) == "dec28 jan04"
+}
+
+test "a period with no backup uses up nothing, and each folder has its own periods" {
+  files = [aged("p/1", 30_000), aged("p/2", 9000), aged("p/3", 900), aged("q/1", 1)]
+  expect held("keep-{each("daily", "weekly", "monthly", "yearly")} 2 */*", files) == "p/2 p/3 q/1"
+}
+
+test "what isn't a backup uses up no period, and stays unless a newer backup replaces it" {
+  files = [
+    aged("future", -400),
+    file("empty", 0),
+    aged("dec.part", 20),
+    aged("nov", 50),
+    aged("nov.md5", 50),
+    aged("nov-early.md5", 51),
+    aged("oct.md5", 80),
+  ]
+  expect held("keep-monthly 1 *", files) == "dec.part empty future nov nov.md5"
+  expect held("keep-monthly 2 *", files) == "dec.part empty future nov nov.md5 oct.md5"
+}
+
 test "an obstacle is protected with no rule" {
   var entries = entries_of([file("a"), file("b")])
   entries[1].obstacle = each(Obstacle.all)
@@ -112,8 +139,8 @@ test "a backup counts however deep its data is" {
 test "a backup that the walk couldn't see all of is kept, since it may be the newest" {
   var entries = entries_of([aged("a/notes", 9), aged("a/in/db/", 0), aged("b", 2), aged("c", 3)])
   entries[4].obstacle = each(Obstacle.unreadable, :locked, :mount_point)
-  expect held_in(Tree.build(samples.start, entries), "keep-newest 1 /*")
-    == "a a/in a/in/db a/notes b"
+  rule = each("keep-newest 1 /*", "keep-daily 1 /*", "keep-yearly 5 /*")
+  expect held_in(Tree.build(samples.start, entries), rule) == "a a/in a/in/db a/notes b"
 }
 
 test "every standing agrees with the model's" (seed: u64) {

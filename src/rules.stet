@@ -2,15 +2,16 @@
 import glob
 import shlex
 import system
+import ./periods { Period }
 
 pub type Value = Int where 1 <= it <= 1000
 pub type Count = Int where it >= 1
 pub const default_value = 100
 
-// Ages are in seconds.
+// Ages are in seconds. keep-daily and the like are keep-newest with longer periods.
 pub type Action =
   | keep(newer_than: Int?)
-  | keep_newest(Count)
+  | keep_newest(Count, Period)
   | whole
   | value(Value, older_than: Int?)
 
@@ -28,17 +29,21 @@ pub type Rule {
   matcher: Matcher,
 }
 
-pub table Mistake | message: Str {
-  open_quote      | "a quote isn't closed, or the line ends with a backslash"
-  unknown_rule    | "a rule begins with keep, keep-newest, whole or value"
-  bad_keep        | "expected keep PATTERN [newer-than AGE]"
-  bad_keep_newest | "expected keep-newest COUNT PATTERN"
-  bad_whole       | "expected whole PATTERN"
-  bad_value       | "expected value NUMBER PATTERN [older-than AGE]"
-  count_range     | "a count is a whole number, from 1 up"
-  value_range     | "a value is a whole number from 1 to 1000"
-  bad_age         | "an age is a number of hours, days, weeks or years, such as 12h, 30d, 2w or 1y"
-  bad_path        | "a pattern names something below the folder, so no name in it can be empty, . or .."
+pub table Mistake  | message: Str {
+  open_quote       | "a quote isn't closed, or the line ends with a backslash"
+  unknown_rule     | "a rule begins with keep, keep-newest, keep-daily, keep-weekly, keep-monthly, keep-yearly, whole or value"
+  bad_keep         | "expected keep PATTERN [newer-than AGE]"
+  bad_keep_newest  | "expected keep-newest COUNT PATTERN"
+  bad_keep_daily   | "expected keep-daily COUNT PATTERN"
+  bad_keep_weekly  | "expected keep-weekly COUNT PATTERN"
+  bad_keep_monthly | "expected keep-monthly COUNT PATTERN"
+  bad_keep_yearly  | "expected keep-yearly COUNT PATTERN"
+  bad_whole        | "expected whole PATTERN"
+  bad_value        | "expected value NUMBER PATTERN [older-than AGE]"
+  count_range      | "a count is a whole number, from 1 up"
+  value_range      | "a value is a whole number from 1 to 1000"
+  bad_age          | "an age is a number of hours, days, weeks or years, such as 12h, 30d, 2w or 1y"
+  bad_path         | "a pattern names something below the folder, so no name in it can be empty, . or .."
 }
 
 pub data BadRule { line: Int, message: Text }
@@ -74,8 +79,16 @@ fn parse_action(words: [Text]) -> (Action, Text) {
     ["keep", pattern] => (:keep(none), pattern)
     ["keep", pattern, "newer-than", age] => (:keep(parse_age(age)), pattern)
     ["keep", ..] => fail Mistake.bad_keep
-    ["keep-newest", count, pattern] => (:keep_newest(parse_count(count)), pattern)
+    ["keep-newest", count, pattern] => (:keep_newest(parse_count(count), :instant), pattern)
     ["keep-newest", ..] => fail Mistake.bad_keep_newest
+    ["keep-daily", count, pattern] => (:keep_newest(parse_count(count), :day), pattern)
+    ["keep-daily", ..] => fail Mistake.bad_keep_daily
+    ["keep-weekly", count, pattern] => (:keep_newest(parse_count(count), :week), pattern)
+    ["keep-weekly", ..] => fail Mistake.bad_keep_weekly
+    ["keep-monthly", count, pattern] => (:keep_newest(parse_count(count), :month), pattern)
+    ["keep-monthly", ..] => fail Mistake.bad_keep_monthly
+    ["keep-yearly", count, pattern] => (:keep_newest(parse_count(count), :year), pattern)
+    ["keep-yearly", ..] => fail Mistake.bad_keep_yearly
     ["whole", pattern] => (:whole, pattern)
     ["whole", ..] => fail Mistake.bad_whole
     ["value", value, pattern] => (:value(parse_value(value), none), pattern)

@@ -12,7 +12,7 @@ test "each kind of rule is read, around comments and blank lines" {
   expected: List<Action> = [
     :keep(none),
     :keep(1_209_600),
-    :keep_newest(3),
+    :keep_newest(3, :instant),
     :whole,
     :value(1000, none),
     :value(1, 129_600),
@@ -20,6 +20,17 @@ test "each kind of rule is read, around comments and blank lines" {
   expect rules.map(rule => rule.action) == expected
   expect rules.map(rule => rule.line) == [2, 4, 5, 6, 7, 8]
   expect rules[1].text == "keep 'my logs' newer-than 2w"
+}
+
+test "each calendar rule is read with its period" {
+  rules = parse("keep-daily 7 a\nkeep-weekly 4 a\nkeep-monthly 12 a\nkeep-yearly 5 a")
+  expected: List<Action> = [
+    :keep_newest(7, :day),
+    :keep_newest(4, :week),
+    :keep_newest(12, :month),
+    :keep_newest(5, :year),
+  ]
+  expect rules.map(rule => rule.action) == expected
 }
 
 test "a comment ends at a carriage return" {
@@ -61,6 +72,12 @@ test "a mistake is reported with its line" {
     ("keep-newest a", :bad_keep_newest),
     ("keep-newest 0 a", :count_range),
     ("keep-newest all a", :count_range),
+    ("keep-daily a", :bad_keep_daily),
+    ("keep-weekly 1 a b", :bad_keep_weekly),
+    ("keep-monthly", :bad_keep_monthly),
+    ("keep-yearly 1 a newer-than 1y", :bad_keep_yearly),
+    ("keep-daily 0 a", :count_range),
+    ("keep-hourly 1 a", :unknown_rule),
     ("whole a b", :bad_whole),
     ("value 5", :bad_value),
     ("value 0 a", :value_range),

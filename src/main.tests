@@ -1,7 +1,7 @@
 // These run the real main, with a walk that reports what each test chooses.
 import printf
 import system { FakeDisk, FakeEnv, FakeLog, FakeStdout }
-import ./model { Name, Volume }
+import ./model { Name, Shape, Volume }
 import ./samples { Sample, entries_of, file, link }
 import ./walk { Entry }
 
@@ -362,9 +362,9 @@ fn has_total(printed: Str, label: Str, bytes: Int) -> Bool {
 }
 
 test "acting on the printed lines keeps the rules, and frees what they say" (seed: u64, kib: u8) {
-  modeled = model.random_volume(seed)
+  modeled = model.random_volume(seed, each(Shape.all), Clock.now())
   target = Int(kib) % 64 * 1024
-  exit_code = run(modeled.entries(Clock.now()), modeled.rules_text(), "--free {target}")
+  exit_code = run(modeled.entries(), modeled.rules_text(), "--free {target}")
   printed = Stdout.out.utf8_lossy()
   rows = read_rows(printed, modeled)
   gone = modeled.names.filter(name => rows.any(row => row.name.takes(name)))
@@ -402,8 +402,8 @@ test "acting on the printed lines keeps the rules, and frees what they say" (see
 }
 
 test "a line's reason tells of the other lines that it shares freed files with" (seed: u64) {
-  modeled = model.random_volume(seed)
-  _ = run(modeled.entries(Clock.now()), modeled.rules_text(), "--free 1G")
+  modeled = model.random_volume(seed, each(Shape.all), Clock.now())
+  _ = run(modeled.entries(), modeled.rules_text(), "--free 1G")
   rows = read_rows(Stdout.out.utf8_lossy(), modeled)
   freed = model.files_freed_by(modeled.names.filter(name => rows.any(row => row.name.takes(name))))
   for row in rows {
@@ -421,7 +421,16 @@ test "a line's reason tells of the other lines that it shares freed files with" 
 }
 
 test "a plan has just the warnings that the model gives, in its order" (seed: u64) {
-  modeled = model.random_volume(seed)
-  expect run(modeled.entries(Clock.now()), modeled.rules_text(), "--free 0") == 0
+  modeled = model.random_volume(seed, each(Shape.all), Clock.now())
+  expect run(modeled.entries(), modeled.rules_text(), "--free 0") == 0
   expect warnings_printed() == modeled.warnings()
+}
+
+test "freeing all that may go leaves the newest backup of each of the latest periods" (seed: u64) {
+  modeled = model.random_volume(seed, :history, Clock.now())
+  expect run(modeled.entries(), modeled.rules_text(), "--free 1G") == 1
+  rows = read_rows(Stdout.out.utf8_lossy(), modeled)
+  for backup in modeled.history() {
+    expect not rows.any(row => row.name.takes(backup) or backup.takes(row.name))
+  }
 }

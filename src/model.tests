@@ -1,6 +1,7 @@
 // A slow model of the rules, written from README.md and NOTES.md, and random volumes to try it on.
 // It works on paths, and shares no code with the program.
 import random
+import time
 import ./samples { start }
 import ./walk { Entry, Kind, Obstacle }
 
@@ -24,22 +25,35 @@ table Pattern | text: Str {
   folders     | "*/"
   dashed      | "*-1"
   b_or_a      | `{b,a,b}`
+  anything    | "*"
 }
+
+type Calendar = daily | weekly | monthly | yearly
 
 type Line =
   | keep(Pattern)
   | keep_newer(Pattern, days: Int)
   | keep_newest(Pattern, count: Int)
+  | keep_each(Pattern, Calendar, count: Int)
   | whole(Pattern)
   | value(Pattern, value: Int)
   | value_older(Pattern, value: Int, days: Int)
 
-pub type Volume { pub readonly names: List<Name>, lines: List<Line> }
+pub type Volume { pub readonly names: List<Name>, lines: List<Line>, now: Moment }
+
+// A history has many backups side by side, made over some years, and rules that thin them out.
+pub type Shape = tangled | history
 
 // "a-1" sorts between "a" and what's in it. There are few ages, so that some tie, and none is a
 // whole number of days.
 const words: List<Text> = ["a", "a-1", "b", "c"]
 const ages_in_hours: List<Int> = [-50, 1, 25, 49, 49, 745]
+const history_in_hours: List<Int> = [-50, 1, 3, 13, 25, 100, 130, 190, 350, 745, 1500, 1600, 12_001]
+
+fn random_age(edit rng: random.Rng, shape: Shape) -> Int {
+  ages = if shape == :history { history_in_hours } else { ages_in_hours }
+  ages[rng.below(ages.size)]
+}
 
 pub const not_backups: List<Text> = [
   ".md5", ".sha1", ".sha256", ".sha512", ".sig", ".part", ".partial", ".tmp",
@@ -47,14 +61,24 @@ pub const not_backups: List<Text> = [
 
 const near_misses: List<Text> = [".TMP", "tmp", ".sha", ".part1", ".sig.tar"]
 
-fn random_word(edit rng: random.Rng) -> Text {
-  word = words[rng.below(4)]
+fn random_word(edit rng: random.Rng, shape: Shape) -> Text {
+  word = if shape == :history { "n{rng.below(30)}" } else { copy words[rng.below(4)] }
   endings = not_backups + near_misses
   if rng.below(4) == 0 { word + endings[rng.below(endings.size)] } else { word }
 }
 
-fn random_line(edit rng: random.Rng) -> Line {
-  pattern = Pattern.all[rng.below(Pattern.all.size)]
+fn random_line(edit rng: random.Rng, shape: Shape) -> Line {
+  patterns: List<Pattern> = if shape == :history {
+    [:top, :top, :second, :folders, :anything]
+  } else {
+    copy Pattern.all
+  }
+
+  pattern = patterns[rng.below(patterns.size)]
+  if rng.below(10) < (if shape == :history { 6 } else { 1 }) {
+    return :keep_each(pattern, Calendar.all[rng.below(4)], 1 + rng.below(3))
+  }
+
   match rng.below(9) {
     0 => :keep(pattern)
     1 => :keep_newer(pattern, rng.below(3))
@@ -65,21 +89,21 @@ fn random_line(edit rng: random.Rng) -> Line {
   }
 }
 
-pub fn random_volume(seed: u64) -> Volume {
+pub fn random_volume(seed: u64, shape: Shape, now: Moment) -> Volume {
   var rng = random.new(seed), names = List<Name>(), folders: List<Text> = [""]
   files = List.filled_by(12, inode => {
     kind: Kind = if rng.below(8) == 0 { :symlink } else { :file }
-    Name { path: "", kind, hours_old: ages_in_hours[rng.below(6)], inode, kib: 4 * rng.below(5) }
+    Name { path: "", kind, hours_old: random_age(edit rng, shape), inode, kib: 4 * rng.below(5) }
   })
 
   for _ in 0..rng.below(24) {
-    path = "{folders[rng.below(folders.size)]}{random_word(edit rng)}"
+    path = "{folders[rng.below(folders.size)]}{random_word(edit rng, shape)}"
     if names.any(name => name.path == path or name.path == "{path}/") { continue }
     obstacle: Obstacle? = if rng.below(25) == 0 { Obstacle.all[rng.below(3)] } else { none }
-    if rng.below(5) >= 2 {
+    if rng.below(if shape == :history { 12 } else { 5 }) >= 2 {
       names.push(Name { ..files[rng.below(12)], path, obstacle })
     } else {
-      hours_old = ages_in_hours[rng.below(6)]
+      hours_old = random_age(edit rng, shape)
       names.push(Name { path: "{path}/", kind: :folder, hours_old, inode: -1, obstacle })
       if obstacle is none { folders.push("{path}/") }
     }
@@ -90,10 +114,11 @@ pub fn random_volume(seed: u64) -> Volume {
     Name { ..name, links: names.count(other => other.inode == name.inode) + Int(name.inode == 0) }
   })
 
-  Volume { names: linked, lines: List.filled_by(rng.below(4), _ => random_line(edit rng)) }
+  lines = List.filled_by(rng.below(4), _ => random_line(edit rng, shape))
+  Volume { names: linked, lines, now }
 }
 
-pub fn Volume.entries(self, now: Moment) -> List<Entry> {
+pub fn Volume.entries(self) -> List<Entry> {
   samples.entries_of([]) + @names.map(name => Entry {
     path: concat([start, "/", name.path.trim_suffix("/")]),
     kind: name.kind,
@@ -101,7 +126,7 @@ pub fn Volume.entries(self, now: Moment) -> List<Entry> {
     inode: u64(name.inode + 1),
     links: u64(name.links),
     blocks: u64(name.kib * 2),
-    modified_seconds: now.seconds() - name.hours_old * 3600,
+    modified_seconds: @now.seconds() - name.hours_old * 3600,
   })
 }
 
@@ -110,6 +135,7 @@ fn Line.written(self) -> Text {
     :keep(pattern) => "keep {pattern.text}"
     :keep_newer(pattern, days) => "keep {pattern.text} newer-than {days}d"
     :keep_newest(pattern, count) => "keep-newest {count} {pattern.text}"
+    :keep_each(pattern, calendar, count) => "keep-{calendar.name} {count} {pattern.text}"
     :whole(pattern) => "whole {pattern.text}"
     :value(pattern, value) => "value {value} {pattern.text}"
     :value_older(pattern, value, days) => "value {value} {pattern.text} older-than {days}d"
@@ -133,6 +159,7 @@ fn Name.fits(self, pattern: Pattern) -> Bool {
     :folders => @kind == :folder
     :dashed => parts.last() == "a-1"
     :b_or_a => parts.last() == "a" or parts.last() == "b"
+    :anything => true
   }
 }
 
@@ -161,12 +188,13 @@ pub fn Volume.unit_of(self, name: Name) -> Name? {
 
 fn Volume.age(self, name: Name) -> Int { @own_age(@unit_of(name) else name) }
 
-fn Volume.is_among_newest(self, pattern: Pattern, count: Int, backup: Name) -> Bool {
-  newer = @names.filter(other => {
+// Returns the backups among the matches that are in the same folder as `name`.
+fn Volume.backups_beside(self, pattern: Pattern, name: Name) -> List<Name> {
+  @names.filter(other => {
     other.fits(pattern)
-      and other.parent() == backup.parent()
+      and other.parent() == name.parent()
       and not not_backups.any(ending => other.path.trim_suffix("/").ends_with(ending))
-      and 0 <= @own_age(other) < @own_age(backup)
+      and @own_age(other) >= 0
       and @names.any(file => {
         other.takes(file)
           and file.kind == :file
@@ -174,15 +202,62 @@ fn Volume.is_among_newest(self, pattern: Pattern, count: Int, backup: Name) -> B
           and file.obstacle is none | some(:locked)
       })
   })
+}
 
-  is_partly_unseen = @names.any(name => {
-    backup.takes(name)
-      and name.obstacle is some(why)
-      and (name.kind == :folder or why == :unreadable)
+fn Volume.is_partly_unseen(self, top: Name) -> Bool {
+  @names.any(name => {
+    top.takes(name) and name.obstacle is some(why) and (name.kind == :folder or why == :unreadable)
+  })
+}
+
+fn Volume.is_among_newest(self, pattern: Pattern, count: Int, backup: Name) -> Bool {
+  if not backup.fits(pattern) { return false }
+  newer = @backups_beside(pattern, backup).filter(other => @own_age(other) < @own_age(backup))
+  @is_partly_unseen(backup) or Set.of(newer.map(other => @own_age(other))).size < count
+}
+
+// Returns the first day of the period that the name is in, such as 2027-01-01.
+fn Volume.period_of(self, calendar: Calendar, name: Name) -> Text {
+  date = time.date(@now - 1h * @own_age(name))
+  match calendar {
+    :daily => "{date}"
+    :weekly => "{date.monday()}"
+    :monthly => "{date.with_day(1)}"
+    :yearly => "{date.year}-01-01"
+  }
+}
+
+fn Volume.is_kept_for_period(
+  self,
+  pattern: Pattern,
+  calendar: Calendar,
+  count: Int,
+  name: Name,
+) -> Bool {
+  if not name.fits(pattern) { return false }
+  backups = @backups_beside(pattern, name)
+  period = @period_of(calendar, name)
+  has_newer = backups.any(other => {
+    @period_of(calendar, other) == period and @own_age(other) < @own_age(name)
   })
 
-  backup.fits(pattern)
-    and (is_partly_unseen or Set.of(newer.map(other => @own_age(other))).size < count)
+  later = Set.of(backups.map(other => @period_of(calendar, other)).filter(other => other > period))
+  @is_partly_unseen(name) or not (has_newer or later.size >= count)
+}
+
+// Returns the newest backup of each of the latest periods, for every calendar rule and folder.
+pub fn Volume.history(self) -> List<Name> {
+  var promised = List<Name>()
+  for line in @lines {
+    :keep_each(pattern, calendar, count) = line else continue
+    for _, siblings in @names.group_by(name => name.parent()) {
+      var backups = @backups_beside(pattern, siblings[0]).sorted_by(name => @own_age(name))
+      backups.dedup_by(name => @period_of(calendar, name))
+      promised.extend(backups.first_items(count))
+    }
+  }
+
+  promised
 }
 
 pub fn Volume.is_protected(self, name: Name) -> Bool {
@@ -191,6 +266,8 @@ pub fn Volume.is_protected(self, name: Name) -> Bool {
     :keep_newer(pattern, days) => @covers(pattern, name) and @age(name) <= days * 24
     :keep_newest(pattern, count) =>
       @names.any(backup => backup.takes(name) and @is_among_newest(pattern, count, backup))
+    :keep_each(pattern, calendar, count) =>
+      @names.any(top => top.takes(name) and @is_kept_for_period(pattern, calendar, count, top))
     else => false
   })
 }
@@ -223,7 +300,7 @@ pub fn files_freed_by(gone: [Name]) -> List<List<Name>> {
 fn Line.pattern(self) -> Pattern {
   match self {
     :keep(pattern) | :keep_newer(pattern, _) | :keep_newest(pattern, _) | :whole(pattern) => pattern
-    :value(pattern, _) | :value_older(pattern, _, _) => pattern
+    :value(pattern, _) | :value_older(pattern, _, _) | :keep_each(pattern, _, _) => pattern
   }
 }
 

@@ -1,4 +1,4 @@
-import ./model
+import ./model { Shape }
 import ./samples { Sample, entries_of, file, now, paths_where, tree_of }
 import ./walk { Entry }
 
@@ -144,8 +144,8 @@ test "a backup that the walk couldn't see all of is kept, since it may be the ne
 }
 
 test "every standing agrees with the model's" (seed: u64) {
-  volume = model.random_volume(seed)
-  tree = Tree.build(samples.start, volume.entries(now()))
+  volume = model.random_volume(seed, each(Shape.all), now())
+  tree = Tree.build(samples.start, volume.entries())
   standings = apply(tree, rules.parse(volume.rules_text()), now()).standings
   for name in volume.names {
     path = name.path.trim_suffix("/")
@@ -162,8 +162,8 @@ fn standings_of(entries: [Entry], text: Str) -> List<Standing> {
 }
 
 test "locking a file protects it, and changes nothing for any other" (seed: u64, pick: u8) {
-  volume = model.random_volume(seed)
-  var entries = volume.entries(now()).sorted_by(entry => copy entry.path)
+  volume = model.random_volume(seed, each(Shape.all), now())
+  var entries = volume.entries().sorted_by(entry => copy entry.path)
   before = standings_of(entries, volume.rules_text())
   inode = entries[Int(pick) % entries.size].inode
   for edit entry in entries {

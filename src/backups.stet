@@ -1,8 +1,9 @@
 // Picks the backups that keep-newest, keep-daily and the like keep: the newest of each of the
 // latest periods that have one. To err toward keeping, matches with the same time stay together,
-// and no period is used up by a match that has no data, is a byproduct or is dated in the future. A
-// match that the walk couldn't see all of is always kept, since it may be the newest.
-import ./dating { Contents, are_contents, has_data, is_partly_unseen, time_of }
+// and no period is used up by a match that has no data, is a byproduct, is dated in the future or
+// lacks the date that its name should have. A match that the walk couldn't see all of is always
+// kept, since it may be the newest.
+import ./dating { Contents, Dating, are_contents, has_data, is_partly_unseen, time_of }
 import ./periods { Period, period_of, periods_are_in_order }
 import ./rules { Count }
 import ./tree { Tree }
@@ -21,17 +22,19 @@ pub spec fn is_byproduct(path: [u8]) -> Bool {
     or path.ends_with(".tmp")
 }
 
-pub spec fn is_backup_in(tree: Tree, now: Int, node: Int, folder: Int) -> Bool {
+pub spec fn is_backup_in(tree: Tree, datings: [Dating], now: Int, node: Int, folder: Int) -> Bool {
   tree.nodes.get(node) is some(found)
     and found.parent == folder
     and not is_byproduct(found.path)
+    and datings.get(node) != :dateless
     and has_data(tree, node)
-    and time_of(tree, node) <= now
+    and time_of(tree, datings, node) <= now
 }
 
 // Whether the folder has backups in `count` different periods after the one with this number.
 pub spec fn has_later(
   tree: Tree,
+  datings: [Dating],
   matches: [Int],
   period: Period,
   now: Int,
@@ -42,16 +45,17 @@ pub spec fn has_later(
   decreases count
 
   count <= 0 or any other in matches {
-    later = period_of(period, time_of(tree, other))
-    is_backup_in(tree, now, other, folder)
+    later = period_of(period, time_of(tree, datings, other))
+    is_backup_in(tree, datings, now, other, folder)
       and later > number
-      and has_later(tree, matches, period, now, folder, later, count - 1)
+      and has_later(tree, datings, matches, period, now, folder, later, count - 1)
   }
 }
 
 // Whether the folder has a backup that's newer than `time`, and is in the same period.
 pub spec fn has_newer_in_period(
   tree: Tree,
+  datings: [Dating],
   matches: [Int],
   period: Period,
   now: Int,
@@ -59,14 +63,15 @@ pub spec fn has_newer_in_period(
   time: Int,
 ) -> Bool {
   any other in matches {
-    is_backup_in(tree, now, other, folder)
-      and time_of(tree, other) > time
-      and period_of(period, time_of(tree, other)) == period_of(period, time)
+    is_backup_in(tree, datings, now, other, folder)
+      and time_of(tree, datings, other) > time
+      and period_of(period, time_of(tree, datings, other)) == period_of(period, time)
   }
 }
 
 pub spec fn is_among_newest(
   tree: Tree,
+  datings: [Dating],
   matches: [Int],
   count: Int,
   period: Period,
@@ -75,17 +80,27 @@ pub spec fn is_among_newest(
 ) -> Bool {
   opaque
 
-  time = time_of(tree, node)
+  time = time_of(tree, datings, node)
   matches.has(node)
     and tree.nodes.get(node) is some(found)
     and (is_partly_unseen(tree, node)
-      or not (has_newer_in_period(tree, matches, period, now, found.parent, time)
-        or has_later(tree, matches, period, now, found.parent, period_of(period, time), count)))
+      or not (has_newer_in_period(tree, datings, matches, period, now, found.parent, time)
+        or has_later(
+          tree,
+          datings,
+          matches,
+          period,
+          now,
+          found.parent,
+          period_of(period, time),
+          count,
+        )))
 }
 
 // Whether `numbers` has each period that the folder has a backup in once, latest first.
 spec fn are_periods_in(
   tree: Tree,
+  datings: [Dating],
   matches: [Int],
   period: Period,
   now: Int,
@@ -94,17 +109,21 @@ spec fn are_periods_in(
 ) -> Bool {
   numbers.strictly_sorted((a, b) => a > b)
     and (every at in matches {
-      if is_backup_in(tree, now, at, folder) { numbers.has(period_of(period, time_of(tree, at))) }
+      if is_backup_in(tree, datings, now, at, folder) {
+        numbers.has(period_of(period, time_of(tree, datings, at)))
+      }
     })
     and (every number in numbers {
       any at in matches {
-        is_backup_in(tree, now, at, folder) and period_of(period, time_of(tree, at)) == number
+        is_backup_in(tree, datings, now, at, folder)
+          and period_of(period, time_of(tree, datings, at)) == number
       }
     })
 }
 
 proof fn later_by_place(
   tree: Tree,
+  datings: [Dating],
   matches: [Int],
   period: Period,
   now: Int,
@@ -113,33 +132,35 @@ proof fn later_by_place(
   number: Int,
   count: Int,
 ) {
-  require are_periods_in(tree, matches, period, now, folder, numbers), count >= 1
+  require are_periods_in(tree, datings, matches, period, now, folder, numbers), count >= 1
   decreases count
-  claim has_later(tree, matches, period, now, folder, number, count)
+  claim has_later(tree, datings, matches, period, now, folder, number, count)
     == (count <= numbers.size and numbers[count - 1] > number)
 
   if count > 1 {
     prove every other in matches {
       has_later(
         tree,
+        datings,
         matches,
         period,
         now,
         folder,
-        period_of(period, time_of(tree, other)),
+        period_of(period, time_of(tree, datings, other)),
         count - 1,
       )
         == (count - 1 <= numbers.size
-          and numbers[count - 2] > period_of(period, time_of(tree, other)))
+          and numbers[count - 2] > period_of(period, time_of(tree, datings, other)))
     } by {
       later_by_place(
         tree,
+        datings,
         matches,
         period,
         now,
         folder,
         numbers,
-        period_of(period, time_of(tree, other)),
+        period_of(period, time_of(tree, datings, other)),
         count - 1,
       )
     }
@@ -156,12 +177,13 @@ fn has_byproduct_ending(path: [u8]) -> Bool {
   byproduct_endings.any(ending => path.ends_with(ending))
 }
 
-fn is_backup(tree: Tree, contents: [Contents], now: i128, at: Size) -> Bool {
-  proved require are_contents(tree, contents), at < tree.nodes.size
-  claim result == is_backup_in(tree, now, at, tree.nodes[at].parent)
+fn is_backup(tree: Tree, datings: [Dating], contents: [Contents], now: i128, at: Size) -> Bool {
+  proved require are_contents(tree, datings, contents), at < tree.nodes.size
+  claim result == is_backup_in(tree, datings, now, at, tree.nodes[at].parent)
 
   contents[at].has_data
     and contents[at].modified <= now
+    and datings.get(at) != :dateless
     and not has_byproduct_ending(tree.nodes[at].path)
 }
 
@@ -183,17 +205,18 @@ fn periods_with(contents: [Contents], backups: [Size], period: Period) -> List<i
 // Returns the earliest period that each folder keeps. One with too few isn't there, and keeps all.
 fn find_earliest_kept(
   tree: Tree,
+  datings: [Dating],
   contents: [Contents],
   matches: [Size],
   count: Count,
   period: Period,
   now: i128,
 ) -> Map<Size, i128> {
-  proved require are_contents(tree, contents)
+  proved require are_contents(tree, datings, contents)
   proved require every at in matches { at < tree.nodes.size }
   claim every at in matches {
-    number = period_of(period, time_of(tree, at))
-    has_later(tree, matches, period, now, tree.nodes[at].parent, number, count)
+    number = period_of(period, time_of(tree, datings, at))
+    has_later(tree, datings, matches, period, now, tree.nodes[at].parent, number, count)
       == (result.get(tree.nodes[at].parent) is some(earliest) and earliest > number)
   }
 
@@ -202,34 +225,45 @@ fn find_earliest_kept(
   for folder, siblings in by_folder {
     invariant every at in matches {
       parent = tree.nodes[at].parent
-      number = period_of(period, time_of(tree, at))
+      number = period_of(period, time_of(tree, datings, at))
       if _rest.has(parent) {
         not earliest_kept.has(parent)
       } else {
-        has_later(tree, matches, period, now, parent, number, count)
+        has_later(tree, datings, matches, period, now, parent, number, count)
           == (earliest_kept.get(parent) is some(earliest) and earliest > number)
       }
     }
 
-    backups = siblings.filter(at => is_backup(tree, contents, now, at))
+    backups = siblings.filter(at => is_backup(tree, datings, contents, now, at))
     numbers = periods_with(contents, backups, period)
     prove every at in matches {
       if tree.nodes[at].parent == folder { siblings.has(at) }
     }
 
-    prove are_periods_in(tree, matches, period, now, folder, numbers)
+    prove are_periods_in(tree, datings, matches, period, now, folder, numbers)
     prove every at in matches {
-      has_later(tree, matches, period, now, folder, period_of(period, time_of(tree, at)), count)
-        == (count <= numbers.size and numbers[count - 1] > period_of(period, time_of(tree, at)))
+      has_later(
+        tree,
+        datings,
+        matches,
+        period,
+        now,
+        folder,
+        period_of(period, time_of(tree, datings, at)),
+        count,
+      )
+        == (count <= numbers.size
+          and numbers[count - 1] > period_of(period, time_of(tree, datings, at)))
     } by {
       later_by_place(
         tree,
+        datings,
         matches,
         period,
         now,
         folder,
         numbers,
-        period_of(period, time_of(tree, at)),
+        period_of(period, time_of(tree, datings, at)),
         count,
       )
     }
@@ -243,24 +277,25 @@ fn find_earliest_kept(
 // Returns the time of the newest backup, for each folder and the number of each of its periods.
 fn find_newest_times(
   tree: Tree,
+  datings: [Dating],
   contents: [Contents],
   matches: [Size],
   period: Period,
   now: i128,
 ) -> Map<(Size, i128), i128> {
-  proved require are_contents(tree, contents)
+  proved require are_contents(tree, datings, contents)
   proved require every at in matches { at < tree.nodes.size }
   claim every at in matches {
     folder = tree.nodes[at].parent
     time = contents[at].modified
-    has_newer_in_period(tree, matches, period, now, folder, time)
+    has_newer_in_period(tree, datings, matches, period, now, folder, time)
       == (result.get((folder, period.number(time))) is some(newest) and newest > time)
   }
 
   var newest_times = Map<(Size, i128), i128>()
   if period == :instant { return newest_times }  // Nothing is newer within one instant.
   for at in matches {
-    if not is_backup(tree, contents, now, at) { continue }
+    if not is_backup(tree, datings, contents, now, at) { continue }
     time = contents[at].modified
     key = (tree.nodes[at].parent, period.number(time))
     newest_times[key] = max(time, newest_times.get(key) else time)
@@ -272,21 +307,22 @@ fn find_newest_times(
 // Returns the matches that are the newest of the `count` latest periods in their folders.
 pub fn newest_of(
   tree: Tree,
+  datings: [Dating],
   contents: [Contents],
   matches: [Size],
   count: Count,
   period: Period,
   now: i128,
 ) -> List<Size> {
-  proved require are_contents(tree, contents)
+  proved require are_contents(tree, datings, contents)
   proved require every at in matches { at < tree.nodes.size }
   claim every at in result { at < tree.nodes.size }
   claim every at in 0..tree.nodes.size {
-    result.has(at) == is_among_newest(tree, matches, count, period, now, at)
+    result.has(at) == is_among_newest(tree, datings, matches, count, period, now, at)
   }
 
-  earliest_kept = find_earliest_kept(tree, contents, matches, count, period, now)
-  newest_times = find_newest_times(tree, contents, matches, period, now)
+  earliest_kept = find_earliest_kept(tree, datings, contents, matches, count, period, now)
+  newest_times = find_newest_times(tree, datings, contents, matches, period, now)
   matches.filter(at => {
     folder = tree.nodes[at].parent
     time = contents[at].modified
@@ -302,6 +338,7 @@ pub fn newest_of(
 // pattern.
 pub proof fn a_newer_backup_stays(
   tree: Tree,
+  datings: [Dating],
   matches: [Int],
   count: Int,
   period: Period,
@@ -309,28 +346,31 @@ pub proof fn a_newer_backup_stays(
   node: Int,
 ) {
   require count >= 1, 0 <= node < tree.nodes.size, matches.has(node)
-  require not is_among_newest(tree, matches, count, period, now, node)
-  decreases max(now - time_of(tree, node), 0)
+  require not is_among_newest(tree, datings, matches, count, period, now, node)
+  decreases max(now - time_of(tree, datings, node), 0)
   claim any other in matches {
-    is_backup_in(tree, now, other, tree.nodes[node].parent)
-      and time_of(tree, other) > time_of(tree, node)
-      and is_among_newest(tree, matches, count, period, now, other)
+    is_backup_in(tree, datings, now, other, tree.nodes[node].parent)
+      and time_of(tree, datings, other) > time_of(tree, datings, node)
+      and is_among_newest(tree, datings, matches, count, period, now, other)
   }
 
   prove every other in matches {
-    if time_of(tree, other) <= time_of(tree, node) {
-      period_of(period, time_of(tree, other)) <= period_of(period, time_of(tree, node))
+    if time_of(tree, datings, other) <= time_of(tree, datings, node) {
+      period_of(period, time_of(tree, datings, other))
+        <= period_of(period, time_of(tree, datings, node))
     }
   } by {
-    periods_are_in_order(period, time_of(tree, other), time_of(tree, node))
+    periods_are_in_order(period, time_of(tree, datings, other), time_of(tree, datings, node))
   }
 
   folder = tree.nodes[node].parent
   place = matches.find_where(other => {
-    is_backup_in(tree, now, other, folder) and time_of(tree, other) > time_of(tree, node)
+    is_backup_in(tree, datings, now, other, folder)
+      and time_of(tree, datings, other) > time_of(tree, datings, node)
   })
 
-  if place is some(at) and not is_among_newest(tree, matches, count, period, now, matches[at]) {
-    a_newer_backup_stays(tree, matches, count, period, now, matches[at])
+  if place is some(at)
+      and not is_among_newest(tree, datings, matches, count, period, now, matches[at]) {
+    a_newer_backup_stays(tree, datings, matches, count, period, now, matches[at])
   }
 }

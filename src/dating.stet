@@ -1,7 +1,25 @@
 // Works out how new each node is, and whether it could be a backup.
 import ./tree { Node, Tree, is_within, within_is_transitive }
 
-pub data Contents { modified: i128, has_data: Bool, is_partly_unseen: Bool }
+// What the `dated` rules say of a node. Only the outermost match counts.
+pub type Dating =
+  | unmatched
+  | named(Moment)  // It's a match with this date in its name, or is in one.
+  | dateless       // It's a match with no date in its name.
+  | in_dateless
+
+pub data Contents {
+  modified: i128,
+  modified_on_disk: i128,  // What `modified` would be with no `dated` rules.
+  has_data: Bool,
+  is_partly_unseen: Bool,
+}
+
+// When the node itself counts as modified. With no datings, that's the time on disk.
+pub spec fn own_time(tree: Tree, datings: [Dating], node: Int) -> Int {
+  if datings.get(node) is some(:named(stamp)) { return stamp.micros() * 1000 }
+  tree.nodes.get(node)?.modified else 0
+}
 
 // Whether `inner` is the node or is in it, and isn't a folder.
 pub spec fn is_file_in(tree: Tree, inner: Int, node: Int) -> Bool {
@@ -12,16 +30,15 @@ pub spec fn is_file_in(tree: Tree, inner: Int, node: Int) -> Bool {
 
 // A folder is as new as the newest file in it. Its own time counts only if it has none, since that
 // changes when a file is removed, and a half-cleared backup would then pass for the newest.
-pub spec fn time_of(tree: Tree, node: Int) -> Int {
+pub spec fn time_of(tree: Tree, datings: [Dating], node: Int) -> Int {
   opaque
 
   claim every inner in 0..tree.nodes.size {
-    if is_file_in(tree, inner, node) { tree.nodes[inner].modified <= result }
+    if is_file_in(tree, inner, node) { own_time(tree, datings, inner) <= result }
   }
 
   files = range_list(0, tree.nodes.size).filter(inner => is_file_in(tree, inner, node))
-  own = tree.nodes.get(node)?.modified else 0
-  files.map(inner => tree.nodes.get(inner)?.modified else 0).max() else own
+  files.map(inner => own_time(tree, datings, inner)).max() else own_time(tree, datings, node)
 }
 
 pub spec fn is_data(tree: Tree, node: Int) -> Bool {
@@ -50,9 +67,10 @@ pub spec fn is_partly_unseen(tree: Tree, node: Int) -> Bool {
   }
 }
 
-pub spec fn are_contents(tree: Tree, contents: [Contents]) -> Bool {
+pub spec fn are_contents(tree: Tree, datings: [Dating], contents: [Contents]) -> Bool {
   contents.size == tree.nodes.size and every at in 0..contents.size {
-    contents[at].modified == time_of(tree, at)
+    contents[at].modified == time_of(tree, datings, at)
+      and contents[at].modified_on_disk == time_of(tree, [], at)
       and contents[at].has_data == has_data(tree, at)
       and contents[at].is_partly_unseen == is_partly_unseen(tree, at)
   }
@@ -96,11 +114,18 @@ fn spread_upward(tree: Tree, marks: [Bool]) -> List<Bool> {
   found
 }
 
+fn modified_at(tree: Tree, datings: [Dating], at: Size) -> i128 {
+  claim result == own_time(tree, datings, at)
+
+  if datings.get(at) is some(:named(stamp)) { return i128(stamp.micros()) * 1000 }
+  tree.nodes[at].modified
+}
+
 // Returns the time of the newest file in each node.
-fn find_newest(tree: Tree) -> List<i128?> {
+fn find_newest(tree: Tree, datings: [Dating]) -> List<i128?> {
   claim result.size == tree.nodes.size
   claim every at in 0..tree.nodes.size {
-    (result[at] else tree.nodes[at].modified) == time_of(tree, at)
+    (result[at] else own_time(tree, datings, at)) == time_of(tree, datings, at)
   }
 
   var newest = List<i128?>.filled(tree.nodes.size, none)
@@ -108,13 +133,15 @@ fn find_newest(tree: Tree) -> List<i128?> {
     invariant every other in 0..tree.nodes.size {
       if newest[other] is some(time) {
         any inner in 0..tree.nodes.size {
-          is_file_in(tree, inner, other) and tree.nodes[inner].modified == time
+          is_file_in(tree, inner, other) and own_time(tree, datings, inner) == time
         }
       }
     }
 
     invariant every done in at..tree.nodes.size {
-      (if tree.nodes[done].kind != :folder { newest[done] == tree.nodes[done].modified })
+      (if tree.nodes[done].kind != :folder {
+        newest[done] is some(time) and time == own_time(tree, datings, done)
+      })
         and (if newest[done] is some(time) {
           newest[tree.nodes[done].parent] is some(above) and above >= time
         })
@@ -126,7 +153,7 @@ fn find_newest(tree: Tree) -> List<i128?> {
       within_is_transitive(tree, inner, at, node.parent)
     }
 
-    if node.kind != :folder { newest[at] = node.modified }
+    if node.kind != :folder { newest[at] = modified_at(tree, datings, at) }
     if newest[at] is some(time) {
       newest[node.parent] = max(time, newest[node.parent] else time)
     }
@@ -143,10 +170,11 @@ fn find_newest(tree: Tree) -> List<i128?> {
   newest
 }
 
-pub fn contents_of(tree: Tree) -> List<Contents> {
-  claim are_contents(tree, result)
+pub fn contents_of(tree: Tree, datings: [Dating]) -> List<Contents> {
+  claim are_contents(tree, datings, result)
 
-  newest = find_newest(tree)
+  newest = find_newest(tree, datings)
+  newest_on_disk = find_newest(tree, [])
   data_marks = tree.nodes.map(node => {
     node.kind == :file and node.file is some(file) and tree.files[file].bytes > 0
   })
@@ -159,7 +187,8 @@ pub fn contents_of(tree: Tree) -> List<Contents> {
   with_unseen = spread_upward(tree, unseen_marks)
   List.filled_by(tree.nodes.size, at => {
     Contents {
-      modified: newest[at] else tree.nodes[at].modified,
+      modified: newest[at] else modified_at(tree, datings, at),
+      modified_on_disk: newest_on_disk[at] else tree.nodes[at].modified,
       has_data: with_data[at],
       is_partly_unseen: with_unseen[at],
     }

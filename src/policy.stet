@@ -2,8 +2,9 @@
 // nanoseconds since 1970.
 import system
 import ./backups { is_among_newest }
-import ./dating { time_of }
+import ./dating { Dating, time_of }
 import ./rules { Rule }
+import ./stamps { stamp_of }
 import ./tree { Tree, is_within }
 
 // Whether the rule's pattern names this very node. No pattern names the folder itself.
@@ -46,9 +47,44 @@ pub spec fn unit_of(tree: Tree, all_rules: [Rule], node: Int) -> Int? {
   if is_whole(tree, all_rules, node) { node } else { none }
 }
 
+pub spec fn is_dated_match(tree: Tree, all_rules: [Rule], node: Int) -> Bool {
+  any rule in all_rules { rule.action is :dated and is_named(tree, rule, node) }
+}
+
+// The outermost match of any `dated` rule decides for all that's in it.
+pub spec fn dating_of(tree: Tree, all_rules: [Rule], node: Int) -> Dating {
+  decreases node
+
+  if not 0 < node < tree.nodes.size { return :unmatched }
+  match dating_of(tree, all_rules, tree.nodes[node].parent) {
+    :named(stamp) => :named(stamp)
+    :dateless | :in_dateless => :in_dateless
+    :unmatched if not is_dated_match(tree, all_rules, node) => :unmatched
+    :unmatched => if stamp_of(tree.nodes[node].path) is some(stamp) {
+      :named(stamp)
+    } else {
+      :dateless
+    }
+  }
+}
+
+pub spec fn datings_of(tree: Tree, all_rules: [Rule]) -> [Dating] {
+  opaque
+
+  claim result.size == tree.nodes.size
+  claim every node in 0..tree.nodes.size { result[node] == dating_of(tree, all_rules, node) }
+
+  range_list(0, tree.nodes.size).map(node => dating_of(tree, all_rules, node))
+}
+
 // All that's in an all-or-nothing folder has the age of its newest file.
 pub spec fn age_of(tree: Tree, all_rules: [Rule], now: Int, node: Int) -> Int {
-  now - time_of(tree, unit_of(tree, all_rules, node) else node)
+  now - time_of(tree, datings_of(tree, all_rules), unit_of(tree, all_rules, node) else node)
+}
+
+// The age that the node would have with no `dated` rules.
+pub spec fn age_on_disk(tree: Tree, all_rules: [Rule], now: Int, node: Int) -> Int {
+  now - time_of(tree, [], unit_of(tree, all_rules, node) else node)
 }
 
 // Something that's exactly `seconds` old counts as newer.
@@ -58,12 +94,18 @@ pub spec fn protects(tree: Tree, all_rules: [Rule], now: Int, rule: Rule, node: 
   opaque
 
   matches = matches_of(tree, rule)
+  datings = datings_of(tree, all_rules)
   match rule.action {
     :keep(none) => is_under(tree, matches, node)
-    :keep(some(limit)) =>
-      is_under(tree, matches, node) and not is_older(age_of(tree, all_rules, now, node), limit)
+    :keep(some(limit)) => is_under(tree, matches, node)
+      and not (is_older(age_of(tree, all_rules, now, node), limit)
+        and is_older(age_on_disk(tree, all_rules, now, node), limit))
     :keep_newest(count, period) => any backup in 0..tree.nodes.size {
-      is_among_newest(tree, matches, count, period, now, backup) and is_within(tree, node, backup)
+      is_among_newest(tree, datings, matches, count, period, now, backup)
+        and is_within(tree, node, backup)
+    }
+    :dated => any top in matches {
+      dating_of(tree, all_rules, top) == :dateless and is_within(tree, node, top)
     }
     :whole | :value(_, _) => false
   }

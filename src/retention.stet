@@ -2,12 +2,14 @@
 // worth.
 import system
 import ./backups
-import ./dating { Contents, are_contents, contents_of }
+import ./dating { Contents, Dating, are_contents, contents_of }
 import ./doubts { Doubts, are_doubts }
 import ./policy {
-  age_of, is_named, is_protected, is_under, is_whole, matches_of, protects, unit_of,
+  age_of, dating_of, datings_of, is_dated_match, is_named, is_protected, is_under, is_whole,
+  matches_of, protects, unit_of,
 }
 import ./rules { Rule, Value }
+import ./stamps { stamp_of }
 import ./tree { Tree }
 import ./walk { Obstacle }
 
@@ -119,6 +121,33 @@ fn find_units(tree: Tree, all_rules: [Rule], matches: [List<Size>]) -> List<Unit
   units
 }
 
+// Returns what the `dated` rules say of each node.
+fn find_datings(tree: Tree, all_rules: [Rule], matches: [List<Size>]) -> List<Dating> {
+  proved require are_matches(tree, all_rules, matches)
+  claim result == datings_of(tree, all_rules)
+
+  var is_match = List.filled(tree.nodes.size, false)
+  for index, rule in all_rules {
+    if rule.action is not :dated { continue }
+    for at in matches[index] { is_match[at] = true }
+  }
+
+  var datings = List<Dating>.filled(tree.nodes.size, :unmatched)
+  for at in 1..tree.nodes.size {
+    invariant every done in 0..at { datings[done] == dating_of(tree, all_rules, done) }
+
+    node = tree.nodes[at]
+    datings[at] = match datings[node.parent] {
+      :named(stamp) => :named(stamp)
+      :dateless | :in_dateless => :in_dateless
+      :unmatched if not is_match[at] => :unmatched
+      :unmatched => if stamp_of(node.path) is some(stamp) { :named(stamp) } else { :dateless }
+    }
+  }
+
+  datings
+}
+
 // Whether the standings have each node's all-or-nothing folder and age.
 spec fn are_dated(tree: Tree, all_rules: [Rule], now: Int, standings: [Standing]) -> Bool {
   standings.size == tree.nodes.size and every at, standing in standings {
@@ -178,10 +207,11 @@ fn set_value(edit standings: List<Standing>, nodes: [Size], value: Value, rule: 
   }
 }
 
-fn Standing.is_older_than(self, seconds: Int) -> Bool { @age > i128(seconds) * second }
+fn is_older_than(age: i128, seconds: Int) -> Bool { age > i128(seconds) * second }
 
 fn apply_rule(
   tree: Tree,
+  datings: [Dating],
   contents: [Contents],
   all_rules: [Rule],
   index: Size,
@@ -190,7 +220,8 @@ fn apply_rule(
   edit standings: List<Standing>,
 ) {
   proved require index < all_rules.size and matches == matches_of(tree, all_rules[index])
-  proved require are_contents(tree, contents), are_dated(tree, all_rules, now, standings)
+  proved require datings == datings_of(tree, all_rules), are_contents(tree, datings, contents)
+  proved require are_dated(tree, all_rules, now, standings)
   claim are_dated(tree, all_rules, now, standings)
   claim every at in 0..tree.nodes.size {
     (standings[at].hold is not none)
@@ -200,14 +231,25 @@ fn apply_rule(
 
   match all_rules[index].action {
     :whole => {}
+    :dated => {
+      dateless = matches.filter(at => datings[at] == :dateless)
+      protect(edit standings, with_insides(tree, dateless), index)
+    }
     :keep(newer_than) => {
       var kept = with_insides(tree, matches)
-      if newer_than is some(limit) { kept.retain(at => not standings[at].is_older_than(limit)) }
+      if newer_than is some(limit) {
+        // A date in a name only ever adds to what this protects.
+        kept.retain(at => {
+          age_on_disk = now - contents[standings[at].unit?.folder else at].modified_on_disk
+          not is_older_than(min(standings[at].age, age_on_disk), limit)
+        })
+      }
 
       protect(edit standings, kept, index)
     }
     :keep_newest(count, period) => {
-      kept = with_insides(tree, backups.newest_of(tree, contents, matches, count, period, now))
+      kept =
+        with_insides(tree, backups.newest_of(tree, datings, contents, matches, count, period, now))
       prove every at in 0..tree.nodes.size {
         kept.has(at) == protects(tree, all_rules, now, all_rules[index], at)
       }
@@ -217,7 +259,7 @@ fn apply_rule(
     }
     :value(value, older_than) => {
       var valued = with_insides(tree, matches)
-      if older_than is some(limit) { valued.retain(at => standings[at].is_older_than(limit)) }
+      if older_than is some(limit) { valued.retain(at => is_older_than(standings[at].age, limit)) }
       set_value(edit standings, valued, value, index)
     }
   }
@@ -228,8 +270,9 @@ pub fn apply(tree: Tree, all_rules: [Rule], at_time: Moment) -> Retention {
   claim are_all_doubts(tree, all_rules, result.doubts)
 
   now = i128(at_time.micros()) * 1000
-  contents = contents_of(tree)
   matches = find_matches(tree, all_rules)
+  datings = find_datings(tree, all_rules, matches)
+  contents = contents_of(tree, datings)
   units = find_units(tree, all_rules, matches)
   var standings = List.filled_by(tree.nodes.size, at => Standing {
     hold: tree.nodes[at].obstacle.map(obstacle => Hold.obstacle(obstacle)),
@@ -244,7 +287,7 @@ pub fn apply(tree: Tree, all_rules: [Rule], at_time: Moment) -> Retention {
           or any earlier in 0..index { protects(tree, all_rules, now, all_rules[earlier], at) })
     }
 
-    apply_rule(tree, contents, all_rules, index, matches[index], now, edit standings)
+    apply_rule(tree, datings, contents, all_rules, index, matches[index], now, edit standings)
   }
 
   found =

@@ -103,6 +103,44 @@ test "what isn't a backup uses up no period, and stays unless a newer backup rep
   expect held("keep-monthly 2 *", files) == "dec.part empty future nov nov.md5 oct.md5"
 }
 
+test "a name's date counts in place of its files' times, wherever the line stands" {
+  files = [aged("20160101/x", 1), aged("20160102/x", 90), aged("20160102_000000", 5)]
+  rules_text = each("dated /*\nkeep-newest 1 /*", "keep-newest 1 /*\ndated /*")
+  expect held(rules_text, files) == "20160102 20160102/x 20160102_000000"
+  expect values("value 1 * older-than 1y\ndated /*/", files) == [1, 1, 100]
+}
+
+test "a folder above dated matches is as new as the newest of them" {
+  files = [aged("a/20160101", 1), aged("a/20160103", 9), aged("b/20160102", 0)]
+  expect held("dated */*\nkeep-newest 1 /*", files) == "a a/20160101 a/20160103"
+}
+
+test "newer-than protects what's new by its name, and what's new on disk" {
+  files = [aged("20160101", 1), aged("20160102", 90), aged("20270114", 90)]
+  expect held("dated *\nkeep * newer-than 1w", files) == "20160101 20270114"
+
+  in_whole = [aged("vm/20160101", 1), aged("vm/20160102", 90)]
+  expect held("dated vm/*\nwhole vm\nkeep 20160102 newer-than 1w", in_whole) == "vm/20160102"
+}
+
+test "a match with no date is protected with all that's in it, and takes no backup's place" {
+  files = [file("20150101"), file("20160101"), aged("latest/x", 1), aged("stale", 9000)]
+  rule = each("keep-newest 1 /*", "keep-yearly 1 /*")
+  expect held("dated /*\n{rule}", files) == "20160101 latest latest/x stale"
+}
+
+test "of nested matches only the outermost counts, with a date or without" {
+  files = [file("20160101/20990101"), file("20160101/x"), file("latest/20160101")]
+  rules_text = each("dated *", "dated */*\ndated /*")
+  expect held(rules_text, files) == "latest latest/20160101"
+  expect values("{rules_text}\nvalue 1 * older-than 1y", files) == [1, 1, 100]
+}
+
+test "a name doesn't date its file's other hard links" {
+  files = [samples.link("20160101", 4, 1, 2), samples.link("other", 4, 1, 2)]
+  expect values("dated 2*\nvalue 1 * older-than 1y", files) == [1, 100]
+}
+
 test "an obstacle is protected with no rule" {
   var entries = entries_of([file("a"), file("b")])
   entries[1].obstacle = each(Obstacle.all)

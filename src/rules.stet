@@ -12,6 +12,7 @@ pub const default_value = 100
 pub type Action =
   | keep(newer_than: Int?)
   | keep_newest(Count, Period)
+  | dated
   | whole
   | value(Value, older_than: Int?)
 
@@ -31,13 +32,14 @@ pub type Rule {
 
 pub table Mistake  | message: Str {
   open_quote       | "a quote isn't closed, or the line ends with a backslash"
-  unknown_rule     | "a rule begins with keep, keep-newest, keep-daily, keep-weekly, keep-monthly, keep-yearly, whole or value"
+  unknown_rule     | "a rule begins with keep, keep-newest, keep-daily, keep-weekly, keep-monthly, keep-yearly, dated, whole or value"
   bad_keep         | "expected keep PATTERN [newer-than AGE]"
   bad_keep_newest  | "expected keep-newest COUNT PATTERN"
   bad_keep_daily   | "expected keep-daily COUNT PATTERN"
   bad_keep_weekly  | "expected keep-weekly COUNT PATTERN"
   bad_keep_monthly | "expected keep-monthly COUNT PATTERN"
   bad_keep_yearly  | "expected keep-yearly COUNT PATTERN"
+  bad_dated        | "expected dated PATTERN"
   bad_whole        | "expected whole PATTERN"
   bad_value        | "expected value NUMBER PATTERN [older-than AGE]"
   count_range      | "a count is a whole number, from 1 up"
@@ -89,6 +91,8 @@ fn parse_action(words: [Text]) -> (Action, Text) {
     ["keep-monthly", ..] => fail Mistake.bad_keep_monthly
     ["keep-yearly", count, pattern] => (:keep_newest(parse_count(count), :year), pattern)
     ["keep-yearly", ..] => fail Mistake.bad_keep_yearly
+    ["dated", pattern] => (:dated, pattern)
+    ["dated", ..] => fail Mistake.bad_dated
     ["whole", pattern] => (:whole, pattern)
     ["whole", ..] => fail Mistake.bad_whole
     ["value", value, pattern] => (:value(parse_value(value), none), pattern)

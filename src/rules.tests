@@ -8,6 +8,7 @@ test "each kind of rule is read, around comments and blank lines" {
   rules = parse(
     "\u{feff}# Rules\r\nkeep legal\r\n\nkeep 'my logs' newer-than 2w  # for audits\n"
       + "keep-newest 3 */backups/*\nwhole vm\nvalue 1000 a\nvalue 1 scratch older-than 36h"
+      + "\ndated db/*"
   )
   expected: List<Action> = [
     :keep(none),
@@ -16,9 +17,10 @@ test "each kind of rule is read, around comments and blank lines" {
     :whole,
     :value(1000, none),
     :value(1, 129_600),
+    :dated,
   ]
   expect rules.map(rule => rule.action) == expected
-  expect rules.map(rule => rule.line) == [2, 4, 5, 6, 7, 8]
+  expect rules.map(rule => rule.line) == [2, 4, 5, 6, 7, 8, 9]
   expect rules[1].text == "keep 'my logs' newer-than 2w"
 }
 
@@ -78,6 +80,8 @@ test "a mistake is reported with its line" {
     ("keep-yearly 1 a newer-than 1y", :bad_keep_yearly),
     ("keep-daily 0 a", :count_range),
     ("keep-hourly 1 a", :unknown_rule),
+    ("dated", :bad_dated),
+    ("dated a b", :bad_dated),
     ("whole a b", :bad_whole),
     ("value 5", :bad_value),
     ("value 0 a", :value_range),

@@ -1,5 +1,6 @@
 // Finds the signs that a rule does less than it seems to, for a plan to warn of.
 import system
+import ./dating { Dating }
 import ./policy { is_named, matches_of }
 import ./rules { Choice, Rule }
 import ./tree { Tree }
@@ -8,6 +9,7 @@ pub data Doubts {
   matches_nothing: Bool,
   idle_choices: List<Size>,  // The places of the choices that match nothing, if others do match.
   links: List<Size>,         // The symbolic links that a keep rule names, in order of their paths.
+  dateless: List<Size>,      // The matches in which a dated rule finds no date, in the same order.
 }
 
 // Whether the choice names any of what its rule does.
@@ -19,7 +21,7 @@ spec fn is_used(tree: Tree, matches: [Int], choice: Choice) -> Bool {
 }
 
 // Whether these are all of the doubts about the rule, and no others.
-pub spec fn are_doubts(tree: Tree, rule: Rule, doubts: Doubts) -> Bool {
+pub spec fn are_doubts(tree: Tree, datings: [Dating], rule: Rule, doubts: Doubts) -> Bool {
   opaque
 
   doubts.matches_nothing == (every node in 0..tree.nodes.size { not is_named(tree, rule, node) })
@@ -31,7 +33,9 @@ pub spec fn are_doubts(tree: Tree, rule: Rule, doubts: Doubts) -> Bool {
     })
     and every at, node in tree.nodes {
       doubts.links.has(at)
-        == (rule.action is :keep(_) and node.kind == :symlink and is_named(tree, rule, at))
+          == (rule.action is :keep(_) and node.kind == :symlink and is_named(tree, rule, at))
+        and doubts.dateless.has(at)
+          == (rule.action is :dated and datings.get(at) == :dateless and is_named(tree, rule, at))
     }
 }
 
@@ -53,14 +57,15 @@ fn find_idle(tree: Tree, choices: [Choice], matches: [Size]) -> List<Size> {
   idle
 }
 
-pub fn about(tree: Tree, rule: Rule, matches: [Size]) -> Doubts {
+pub fn about(tree: Tree, datings: [Dating], rule: Rule, matches: [Size]) -> Doubts {
   proved require matches == matches_of(tree, rule)
-  claim are_doubts(tree, rule, result)
+  claim are_doubts(tree, datings, rule, result)
 
   checks_choices = rule.action is not :value(_, _) and not matches.is_empty()
   Doubts {
     matches_nothing: matches.is_empty(),
     idle_choices: if checks_choices { find_idle(tree, rule.choices, matches) } else { [] },
     links: matches.filter(at => rule.action is :keep(_) and tree.nodes[at].kind == :symlink),
+    dateless: matches.filter(at => rule.action is :dated and datings[at] == :dateless),
   }
 }

@@ -338,6 +338,18 @@ test "a line's choices come before its link, and what's left alone comes last" {
   ]
 }
 
+test "each dated line tells of its outermost matches with no date, after its choices" {
+  entries = with_links(["a/link", "a/x y/z", "b/20160101/z"])
+  rules_text = "dated \{a,c}/*\ndated 'x y'\ndated z\ndated b/*\ndated gone"
+  expect run(entries, rules_text, "--free 0") == 0
+  expect warnings_printed() == [
+    `line 1 matches nothing for c/*: dated {a,c}/*`,
+    "line 1 finds no date in: volume/a/link and 1 more",
+    "line 2 finds no date in: 'volume/a/x y/'",
+    "line 5 matches nothing: dated gone",
+  ]
+}
+
 // A candidate's line, as the operator reads it.
 data Row { size: Text, hundredths: Int, name: Name, text: Text }
 

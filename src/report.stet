@@ -151,6 +151,12 @@ fn Survey.add_kept(self, lists_paths: Bool, edit out: Text) {
   }
 }
 
+// Names the first of the nodes, and counts any others.
+fn Survey.first_path_text(self, nodes: [Size]) -> Text? {
+  first = @path_text(try nodes.first())
+  if nodes.size > 1 { "{first} and {nodes.size - 1} more" } else { first }
+}
+
 fn Survey.add_doubts(self, rule: Rule, doubts: Doubts, edit out: Text) {
   text = printf.replace_control_chars(rule.text)
   if doubts.matches_nothing { out.add("  line {rule.line} matches nothing: {text}\n") }
@@ -159,10 +165,12 @@ fn Survey.add_doubts(self, rule: Rule, doubts: Doubts, edit out: Text) {
     out.add("  line {rule.line} matches nothing for {choice}: {text}\n")
   }
 
-  if doubts.links.first() is some(first) {
-    more = if doubts.links.size > 1 { " and {doubts.links.size - 1} more" } else { "" }
-    links = "{@path_text(first)}{more}"
+  if @first_path_text(doubts.links) is some(links) {
     out.add("  line {rule.line} names a symbolic link, which isn't followed: {links}\n")
+  }
+
+  if @first_path_text(doubts.dateless) is some(dateless) {
+    out.add("  line {rule.line} finds no date in: {dateless}\n")
   }
 }
 

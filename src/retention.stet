@@ -164,8 +164,9 @@ pub spec fn follow_rules(tree: Tree, all_rules: [Rule], now: Int, standings: [St
 }
 
 pub spec fn are_all_doubts(tree: Tree, all_rules: [Rule], found: [Doubts]) -> Bool {
-  found.size == all_rules.size
-    and every index, rule in all_rules { are_doubts(tree, rule, found[index]) }
+  found.size == all_rules.size and every index, rule in all_rules {
+    are_doubts(tree, datings_of(tree, all_rules), rule, found[index])
+  }
 }
 
 // Whether the two lists agree on all that decides what may go.
@@ -290,7 +291,9 @@ pub fn apply(tree: Tree, all_rules: [Rule], at_time: Moment) -> Retention {
     apply_rule(tree, datings, contents, all_rules, index, matches[index], now, edit standings)
   }
 
-  found =
-    List.filled_by(all_rules.size, index => doubts.about(tree, all_rules[index], matches[index]))
+  found = List.filled_by(
+    all_rules.size,
+    index => doubts.about(tree, datings, all_rules[index], matches[index]),
+  )
   Retention { standings, doubts: found }
 }

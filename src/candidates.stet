@@ -1,4 +1,5 @@
 // Lists what a plan removes, with the reason for each.
+import time
 import ./planner
 import ./retention { Standing }
 import ./rules { Rule }
@@ -99,7 +100,10 @@ fn Tally.add_name(edit self, standings: [Standing], at: Size) {
   @loss += standing.rate()
   if standing.value <= standings[@least_valued else at].value { @least_valued = at }
   if standing.value >= standings[@most_valued else at].value { @most_valued = at }
-  if standing.age <= standings[@newest else at].age { @newest = at }
+
+  // A date in a name wins a tie with a time on disk.
+  newest = standings[@newest else at]
+  if (standing.age, standing.stamp is none) <= (newest.age, newest.stamp is none) { @newest = at }
 }
 
 // Returns the place in `tops` of the candidate that each node goes with.
@@ -193,6 +197,7 @@ fn value_text(all_rules: [Rule], least: Standing, most: Standing) -> Text {
 
 fn age_text(standing: Standing) -> Text {
   if standing.age < 0 { return "dated in the future" }
+  if standing.stamp is some(stamp) { return "dated {time.date(stamp)}" }
   "{standing.days_old().with_noun("day", "days")} old"
 }
 

@@ -37,6 +37,29 @@ test "a folder's reason sums up its files" {
   ]
 }
 
+test "an age that comes from a name is given as its date" {
+  files = [file("20160105_235959"), file("20160106/x"), file("20160106/y"), file("20990101")]
+  expect lines("dated 2*", files) == [
+    "20160105_235959 4: default value, dated 2016-01-05",
+    "20160106 8: everything in it goes, 2 files, default value, newest dated 2016-01-06",
+    "20990101 4: default value, dated in the future",
+  ]
+}
+
+test "a folder gives a date only if its newest file has that from a name" {
+  // The samples' clock says 08:00 on January 15, 2027, so the first name is 5 days old.
+  (days_old, age) = each((4, "4 days old"), (5, "dated 2027-01-10"), (6, "dated 2027-01-10"))
+  files = [file("a/in/20270110T080000"), file("a/{each("first", "last")}", 4, days_old)]
+  [line] = lines("dated 2*\n{each("", "whole a")}", files) else panic("the folder goes")
+  expect line.ends_with(", 2 files, default value, newest {age}")
+}
+
+test "a reason has the last line that let it go" {
+  rules_text = "keep-daily 1 *\nkeep-newest 1 *\nkeep-yearly 1 *\nkeep-weekly 1 b"
+  expect lines(rules_text, [file("a", 4, 2), file("b", 4, 1)])
+    == ["a 4: newer ones are kept (line 3), default value, 2 days old"]
+}
+
 test "a hard-linked file counts in one candidate, and each names the other" {
   files = [
     link("a", 8, 1, 2),

@@ -194,3 +194,17 @@ pub fn contents_of(tree: Tree, datings: [Dating]) -> List<Contents> {
     }
   })
 }
+
+// Returns the date in a name that each node's newest file has its time from, if it does. A name
+// wins a tie with a time on disk.
+pub fn newest_stamps(tree: Tree, datings: [Dating], contents: [Contents]) -> List<Moment?> {
+  var stamps = List<Moment?>.filled(tree.nodes.size, none)
+  for at, node in reverse tree.nodes {
+    if node.kind != :folder and datings[at] is :named(stamp) { stamps[at] = stamp }
+    if stamps[at] is some(stamp) and contents[at].modified == contents[node.parent].modified {
+      stamps[node.parent] = stamp
+    }
+  }
+
+  stamps
+}

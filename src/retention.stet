@@ -2,7 +2,7 @@
 // worth.
 import system
 import ./backups
-import ./dating { Contents, Dating, are_contents, contents_of }
+import ./dating { Contents, Dating, are_contents, contents_of, newest_stamps }
 import ./doubts { Doubts, are_doubts }
 import ./policy {
   age_of, dating_of, datings_of, is_dated_match, is_named, is_protected, is_under, is_whole,
@@ -29,7 +29,8 @@ pub data Standing {
   superseded: Size? = none,  // The last rule that names it and keeps only newer ones.
   value: Value = rules.default_value,
   value_rule: Size? = none,
-  age: i128 = 0,  // In nanoseconds. It's negative for a date in the future.
+  age: i128 = 0,          // In nanoseconds. It's negative for a date in the future.
+  stamp: Moment? = none,  // The date in a name, if the age comes from one.
 }
 
 // There's a standing for each node, and there are doubts for each rule.
@@ -274,11 +275,13 @@ pub fn apply(tree: Tree, all_rules: [Rule], at_time: Moment) -> Retention {
   matches = find_matches(tree, all_rules)
   datings = find_datings(tree, all_rules, matches)
   contents = contents_of(tree, datings)
+  stamps = newest_stamps(tree, datings, contents)
   units = find_units(tree, all_rules, matches)
   var standings = List.filled_by(tree.nodes.size, at => Standing {
     hold: tree.nodes[at].obstacle.map(obstacle => Hold.obstacle(obstacle)),
     unit: units[at],
     age: now - contents[units[at]?.folder else at].modified,
+    stamp: stamps[units[at]?.folder else at],
   })
 
   for index in 0..all_rules.size {

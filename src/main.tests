@@ -146,7 +146,8 @@ test "a rule can't send control characters to the terminal" {
   expect Stdout.out.contains("line 2 matches nothing") and not Stdout.out.has(0x1b)
 }
 
-// Plans for a folder v, whose files of 4 KiB have just been written in the order given.
+// Plans for a folder v, whose files of 4 KiB have just been written in the order given. Other
+// options may follow the target.
 fn run_on_new_files(paths: Str, rules_text: Str, target: Str) -> u8 {
   var entries = entries_of(paths.words().map(path => file(path)))
   first_written = Clock.now().seconds() - entries.size
@@ -156,7 +157,7 @@ fn run_on_new_files(paths: Str, rules_text: Str, target: Str) -> u8 {
   }
 
   Fs.files["rules"] = rules_text.bytes
-  Env.arguments = ["v", "--free", target, "--rules", "rules"]
+  Env.arguments = "v --free {target} --rules rules".words().map(word => copy word)
   Walk.entries.answer_next(entries)
   main()
 }
@@ -348,6 +349,168 @@ test "each dated line tells of its outermost matches with no date, after its cho
     "line 2 finds no date in: 'volume/a/x y/'",
     "line 5 matches nothing: dated gone",
   ]
+}
+
+test "keep-newest goes by names after a copy has reset the files' times" {
+  paths = "db/db-2016-03-01.tar db/db-20160215.tar db/db-2016-01-31.copied-2016-04-01.tar"
+  rules_text = "keep-newest 1 db/*\ndated db/*"
+  expect run_on_new_files(paths, rules_text, "8K") == 0
+  expect Stdout.out.utf8_lossy() == """
+    Plan for v. Nothing has been deleted.
+
+         FREES  LOSS  PATH                                      REASON
+       4.0 KiB  0.49  v/db/db-2016-01-31.copied-2016-04-01.tar  newer ones are kept (line 1), default value, dated 2016-01-31
+       4.0 KiB  0.49  v/db/db-20160215.tar                      newer ones are kept (line 1), default value, dated 2016-02-15
+
+    Can't be freed:
+       4.0 KiB  1 file, line 1: keep-newest 1 db/*
+
+    Target:    8.0 KiB (8,192 bytes)
+    Frees:     8.0 KiB (8,192 bytes)
+    Loss:      0.98 points, the least possible
+
+    """
+}
+
+test "each calendar line counts on its own, and the first that keeps a backup is shown" {
+  paths = "db/2016-01-05.tar db/2016-01-04.tar db/2016-01-03.tar db/2015-12-30.tar "
+    + "db/2015-12-27.tar db/2015-11-30.tar db/2015-11-10.tar db/2015-08-15.tar "
+    + "db/2015-07-01.tar"
+  rules_text = "dated db/*\nkeep-daily 1 db/*\nkeep-weekly 3 db/*\nkeep-monthly 4 db/*"
+  expect run_on_new_files(paths, rules_text, "16K --show-protected") == 1
+  expect Stdout.out.utf8_lossy() == """
+    Plan for v. Nothing has been deleted.
+
+         FREES  LOSS  PATH                 REASON
+       4.0 KiB  0.49  v/db/2015-07-01.tar  newer ones are kept (line 4), default value, dated 2015-07-01
+       4.0 KiB  0.49  v/db/2015-11-10.tar  newer ones are kept (line 4), default value, dated 2015-11-10
+       4.0 KiB  0.49  v/db/2016-01-04.tar  newer ones are kept (line 4), default value, dated 2016-01-04
+
+    Can't be freed:
+      12.0 KiB  3 files, line 4: keep-monthly 4 db/*
+       8.0 KiB  2 files, line 3: keep-weekly 3 db/*
+       4.0 KiB  1 file, line 2: keep-daily 1 db/*
+
+    Protected:
+      v/db/2015-08-15.tar  line 4: keep-monthly 4 db/*
+      v/db/2015-11-30.tar  line 4: keep-monthly 4 db/*
+      v/db/2015-12-27.tar  line 3: keep-weekly 3 db/*
+      v/db/2015-12-30.tar  line 4: keep-monthly 4 db/*
+      v/db/2016-01-03.tar  line 3: keep-weekly 3 db/*
+      v/db/2016-01-05.tar  line 2: keep-daily 1 db/*
+
+    Target:    16.0 KiB (16,384 bytes)
+    Frees:     12.0 KiB (12,288 bytes)
+    Loss:      1.47 points, the least possible
+    Shortfall: 4.0 KiB (4,096 bytes). No more can be freed.
+
+    """
+}
+
+test "a yearly backup keeps its checksum, and what's unfinished or in the future uses up no year" {
+  paths = "a/2099-01-01.tar a/2016-01-01.tar a/2015-12-01.tar.part a/2015-09-01.tar "
+    + "a/2015-09-01.tar.sha256 a/2015-03-01.tar a/2015-03-01.tar.sha256 a/2014-06-01.tar "
+    + "b/2010-01-01.tar"
+  rules_text = "dated */*\nkeep-yearly 2 */*"
+  expect run_on_new_files(paths, rules_text, "16K") == 1
+  expect Stdout.out.utf8_lossy() == """
+    Plan for v. Nothing has been deleted.
+
+         FREES  LOSS  PATH                       REASON
+       4.0 KiB  0.49  v/a/2014-06-01.tar         newer ones are kept (line 2), default value, dated 2014-06-01
+       4.0 KiB  0.49  v/a/2015-03-01.tar         newer ones are kept (line 2), default value, dated 2015-03-01
+       4.0 KiB  0.49  v/a/2015-03-01.tar.sha256  newer ones are kept (line 2), default value, dated 2015-03-01
+
+    Can't be freed:
+      24.0 KiB  6 files, line 2: keep-yearly 2 */*
+
+    Target:    16.0 KiB (16,384 bytes)
+    Frees:     12.0 KiB (12,288 bytes)
+    Loss:      1.47 points, the least possible
+    Shortfall: 4.0 KiB (4,096 bytes). No more can be freed.
+
+    """
+}
+
+test "matches with no date are protected, and get one warning" {
+  paths = "db/2016-01-01.tar db/2016-01-02.tar db/latest.tar db/2016-02-30.tar db/120160301.tar"
+  rules_text = "dated \{db,web}/*\nkeep-newest 1 db/*"
+  expect run_on_new_files(paths, rules_text, "8K") == 1
+  expect Stdout.out.utf8_lossy() == """
+    Plan for v. Nothing has been deleted.
+
+         FREES  LOSS  PATH                 REASON
+       4.0 KiB  0.49  v/db/2016-01-01.tar  newer ones are kept (line 2), default value, dated 2016-01-01
+
+    Can't be freed:
+      12.0 KiB  3 files, line 1: dated \{db,web}/*
+       4.0 KiB  1 file, line 2: keep-newest 1 db/*
+
+    Warnings:
+      line 1 matches nothing for web/*: dated \{db,web}/*
+      line 1 finds no date in: v/db/120160301.tar and 2 more
+
+    Target:    8.0 KiB (8,192 bytes)
+    Frees:     4.0 KiB (4,096 bytes)
+    Loss:      0.49 points, the least possible
+    Shortfall: 4.0 KiB (4,096 bytes). No more can be freed.
+
+    """
+}
+
+test "a snapshot is dated by its own name, and not by those in it" {
+  paths = "snap/20160101170000/a snap/2016-01-01_09-00-00/a "
+    + "snap/2016-01-01_09-00-00/2099-01-01.sql snap/2016-01-01_09-00-00/schema.sql notes"
+  rules_text =
+    "dated snap/*\ndated *.sql\nwhole snap/*\nkeep-daily 5 snap/*\nvalue 1 snap older-than 1y"
+  expect run_on_new_files(paths, rules_text, "4K") == 0
+  expect Stdout.out.utf8_lossy() == """
+    Plan for v. Nothing has been deleted.
+
+         FREES  LOSS  PATH                         REASON
+      12.0 KiB  0.02  v/snap/2016-01-01_09-00-00/  newer ones are kept (line 4), all or nothing (line 3), 3 files, value 1 (line 5), newest dated 2016-01-01
+
+    Can't be freed:
+       4.0 KiB  1 file, line 4: keep-daily 5 snap/*
+
+    Target:    4.0 KiB (4,096 bytes)
+    Frees:     12.0 KiB (12,288 bytes)
+    Loss:      0.02 points, the least possible
+
+    """
+}
+
+test "newer-than still protects new files with old names, and calendar rules warn of their patterns" {
+  paths =
+    "db/2016-01-01.tar db/2016-01-02.tar logs/2016-01-01.log logs/2099-01-01.log " + "web/site.tar"
+  rules_text = "dated \{db,logs}/*\nkeep db newer-than 7d\nkeep-monthly 1 web/*.\{tar,zip}\nkeep-weekly 2 /gone"
+  expect run_on_new_files(paths, rules_text, "8K") == 0
+  expect Stdout.out.utf8_lossy() == """
+    Plan for v. Nothing has been deleted.
+
+         FREES  LOSS  PATH     REASON
+       8.0 KiB  1.47  v/logs/  everything in it goes, 2 files, default value, newest dated in the future
+
+    Can't be freed:
+       8.0 KiB  2 files, line 2: keep db newer-than 7d
+       4.0 KiB  1 file, line 3: keep-monthly 1 web/*.\{tar,zip}
+
+    Warnings:
+      line 3 matches nothing for web/*.zip: keep-monthly 1 web/*.\{tar,zip}
+      line 4 matches nothing: keep-weekly 2 /gone
+
+    Target:    8.0 KiB (8,192 bytes)
+    Frees:     8.0 KiB (8,192 bytes)
+    Loss:      1.47 points, the least possible
+
+    """
+}
+
+test "there's no plan if a calendar rule is wrong" {
+  rules_text = "dated db/*\nkeep-daily 7 db/*\nkeep-monthly 0 db/*"
+  expect run([], rules_text, "--free 4K") == 2
+  expect Stdout.out.is_empty()
+  expect Log.lines == [`cleanup-plan: "rules": line 3: a count is a whole number, from 1 up`]
 }
 
 // A candidate's line, as the operator reads it.

@@ -609,3 +609,16 @@ test "freeing all that may go leaves the newest backup of each of the latest per
     expect not rows.any(row => row.name.takes(backup) or backup.takes(row.name))
   }
 }
+
+test "a reason has the model's age, and the line that keeps newer ones" (seed: u64) {
+  modeled = model.random_volume(seed, each(Shape.all), Clock.now())
+  expect run(modeled.entries(), modeled.rules_text(), "--free 1G") == 1
+  for row in read_rows(Stdout.out.utf8_lossy(), modeled) {
+    expect row.text.cut_text(", hard-linked").0.ends_with(" {modeled.age_text(row.name)}")
+    if modeled.superseding_line(row.name) is some(line) {
+      expect row.text.contains("newer ones are kept (line {line})")
+    } else {
+      expect not row.text.contains("newer ones")
+    }
+  }
+}

@@ -10,6 +10,7 @@ pub data Name {
   path: Text,
   kind: Kind,
   hours_old: Int,
+  hours_by_name: Int? = none,  // How old the date in its own name is.
   inode: Int = 0,
   kib: Int = 0,
   links: Int = 1,
@@ -35,6 +36,7 @@ type Line =
   | keep_newer(Pattern, days: Int)
   | keep_newest(Pattern, count: Int)
   | keep_each(Pattern, Calendar, count: Int)
+  | dated(Pattern)
   | whole(Pattern)
   | value(Pattern, value: Int)
   | value_older(Pattern, value: Int, days: Int)
@@ -42,6 +44,7 @@ type Line =
 pub type Volume { pub readonly names: List<Name>, lines: List<Line>, now: Moment }
 
 // A history has many backups side by side, made over some years, and rules that thin them out.
+// Most have a date in their names, which has nothing to do with their times on disk.
 pub type Shape = tangled | history
 
 // "a-1" sorts between "a" and what's in it. There are few ages, so that some tie, and none is a
@@ -67,14 +70,18 @@ fn random_word(edit rng: random.Rng, shape: Shape) -> Text {
   if rng.below(4) == 0 { word + endings[rng.below(endings.size)] } else { word }
 }
 
-fn random_line(edit rng: random.Rng, shape: Shape) -> Line {
+fn random_pattern(edit rng: random.Rng, shape: Shape) -> Pattern {
   patterns: List<Pattern> = if shape == :history {
     [:top, :top, :second, :folders, :anything]
   } else {
     copy Pattern.all
   }
 
-  pattern = patterns[rng.below(patterns.size)]
+  patterns[rng.below(patterns.size)]
+}
+
+fn random_line(edit rng: random.Rng, shape: Shape) -> Line {
+  pattern = random_pattern(edit rng, shape)
   if rng.below(10) < (if shape == :history { 6 } else { 1 }) {
     return :keep_each(pattern, Calendar.all[rng.below(4)], 1 + rng.below(3))
   }
@@ -97,14 +104,26 @@ pub fn random_volume(seed: u64, shape: Shape, now: Moment) -> Volume {
   })
 
   for _ in 0..rng.below(24) {
-    path = "{folders[rng.below(folders.size)]}{random_word(edit rng, shape)}"
+    has_date = shape == :history and rng.below(5) > 0
+    hours_by_name: Int? = if has_date { random_age(edit rng, shape) } else { none }
+    stamp = hours_by_name.map(hours => copy time.format(now - 1h * hours).first_bytes(19)) else ""
+    path =
+      "{folders[rng.below(folders.size)]}{stamp.replace(":", "-")}{random_word(edit rng, shape)}"
     if names.any(name => name.path == path or name.path == "{path}/") { continue }
     obstacle: Obstacle? = if rng.below(25) == 0 { Obstacle.all[rng.below(3)] } else { none }
     if rng.below(if shape == :history { 12 } else { 5 }) >= 2 {
-      names.push(Name { ..files[rng.below(12)], path, obstacle })
+      names.push(Name { ..files[rng.below(12)], path, hours_by_name, obstacle })
     } else {
       hours_old = random_age(edit rng, shape)
-      names.push(Name { path: "{path}/", kind: :folder, hours_old, inode: -1, obstacle })
+      names.push(Name {
+        path: "{path}/",
+        kind: :folder,
+        hours_old,
+        hours_by_name,
+        inode: -1,
+        obstacle,
+      })
+
       if obstacle is none { folders.push("{path}/") }
     }
   }
@@ -114,7 +133,12 @@ pub fn random_volume(seed: u64, shape: Shape, now: Moment) -> Volume {
     Name { ..name, links: names.count(other => other.inode == name.inode) + Int(name.inode == 0) }
   })
 
-  lines = List.filled_by(rng.below(4), _ => random_line(edit rng, shape))
+  var lines = List.filled_by(rng.below(4), _ => random_line(edit rng, shape))
+  for _ in 0..2 {
+    if rng.below(if shape == :history { 2 } else { 10 }) > 0 { continue }
+    lines.insert(rng.below(lines.size + 1), :dated(random_pattern(edit rng, shape)))
+  }
+
   Volume { names: linked, lines, now }
 }
 
@@ -136,6 +160,7 @@ fn Line.written(self) -> Text {
     :keep_newer(pattern, days) => "keep {pattern.text} newer-than {days}d"
     :keep_newest(pattern, count) => "keep-newest {count} {pattern.text}"
     :keep_each(pattern, calendar, count) => "keep-{calendar.name} {count} {pattern.text}"
+    :dated(pattern) => "dated {pattern.text}"
     :whole(pattern) => "whole {pattern.text}"
     :value(pattern, value) => "value {value} {pattern.text}"
     :value_older(pattern, value, days) => "value {value} {pattern.text} older-than {days}d"
@@ -172,9 +197,27 @@ fn Volume.covers(self, pattern: Pattern, name: Name) -> Bool {
   @names.any(top => top.fits(pattern) and top.takes(name))
 }
 
+// Returns the outermost match of any dated line that the name is, or is in.
+fn Volume.dated_by(self, name: Name) -> Name? {
+  tops = @names.filter(top => {
+    top.takes(name) and @lines.any(line => line is :dated(pattern) and top.fits(pattern))
+  })
+
+  tops.min_by(top => top.path.size)
+}
+
+fn Volume.is_dateless(self, name: Name) -> Bool {
+  name.hours_by_name is none and @dated_by(name) == name
+}
+
+fn Volume.files_in(self, name: Name) -> List<Name> {
+  @names.filter(file => file.kind != :folder and name.takes(file))
+}
+
+fn Volume.hours_of(self, name: Name) -> Int { @dated_by(name)?.hours_by_name else name.hours_old }
+
 fn Volume.own_age(self, name: Name) -> Int {
-  files = @names.filter(file => file.kind != :folder and name.takes(file))
-  files.map(file => file.hours_old).min() else name.hours_old
+  @files_in(name).map(file => @hours_of(file)).min() else @hours_of(name)
 }
 
 // Returns the outermost all-or-nothing folder that the name is, or is in.
@@ -188,12 +231,29 @@ pub fn Volume.unit_of(self, name: Name) -> Name? {
 
 fn Volume.age(self, name: Name) -> Int { @own_age(@unit_of(name) else name) }
 
+fn Volume.age_on_disk(self, name: Name) -> Int {
+  top = @unit_of(name) else name
+  @files_in(top).map(file => file.hours_old).min() else top.hours_old
+}
+
+// Returns how a reason gives the age of a name that has files.
+pub fn Volume.age_text(self, name: Name) -> Text {
+  hours = @age(name)
+  if hours < 0 { return "dated in the future" }
+  if @files_in(name).any(file => @dated_by(file)?.hours_by_name == hours) {
+    return "dated {time.date(@now - 1h * hours)}"
+  }
+
+  "{(hours / 24).with_noun("day", "days")} old"
+}
+
 // Returns the backups among the matches that are in the same folder as `name`.
 fn Volume.backups_beside(self, pattern: Pattern, name: Name) -> List<Name> {
   @names.filter(other => {
     other.fits(pattern)
       and other.parent() == name.parent()
       and not not_backups.any(ending => other.path.trim_suffix("/").ends_with(ending))
+      and not @is_dateless(other)
       and @own_age(other) >= 0
       and @names.any(file => {
         other.takes(file)
@@ -260,16 +320,35 @@ pub fn Volume.history(self) -> List<Name> {
   promised
 }
 
-pub fn Volume.is_protected(self, name: Name) -> Bool {
-  name.obstacle is not none or @lines.any(line => match line {
+// Returns the number of the first line that protects the name.
+pub fn Volume.protecting_line(self, name: Name) -> Int? {
+  index = try @lines.find_where(line => match line {
     :keep(pattern) => @covers(pattern, name)
-    :keep_newer(pattern, days) => @covers(pattern, name) and @age(name) <= days * 24
+    :keep_newer(pattern, days) =>
+      @covers(pattern, name) and (@age(name) <= days * 24 or @age_on_disk(name) <= days * 24)
     :keep_newest(pattern, count) =>
       @names.any(backup => backup.takes(name) and @is_among_newest(pattern, count, backup))
     :keep_each(pattern, calendar, count) =>
       @names.any(top => top.takes(name) and @is_kept_for_period(pattern, calendar, count, top))
+    :dated(pattern) =>
+      @names.any(top => top.takes(name) and top.fits(pattern) and @is_dateless(top))
     else => false
   })
+
+  index + 1
+}
+
+pub fn Volume.is_protected(self, name: Name) -> Bool {
+  name.obstacle is not none or @protecting_line(name) is not none
+}
+
+// Returns the number of the last line that keeps newer ones, for a name that isn't protected.
+pub fn Volume.superseding_line(self, name: Name) -> Int? {
+  index = try @lines.find_last_where(line => {
+    line is :keep_newest(_, _) | :keep_each(_, _, _) and @covers(line.pattern(), name)
+  })
+
+  index + 1
 }
 
 // Returns the loss for each KiB of the name, and for the name itself.
@@ -301,6 +380,7 @@ fn Line.pattern(self) -> Pattern {
   match self {
     :keep(pattern) | :keep_newer(pattern, _) | :keep_newest(pattern, _) | :whole(pattern) => pattern
     :value(pattern, _) | :value_older(pattern, _, _) | :keep_each(pattern, _, _) => pattern
+    :dated(pattern) => pattern
   }
 }
 
@@ -330,6 +410,12 @@ pub fn Volume.warnings(self) -> List<Text> {
       warnings.push(
         "{start_text} names a symbolic link, which isn't followed: volume/{first.path}{more}"
       )
+    }
+
+    dateless = named.filter(name => @is_dateless(name))
+    if line is :dated(_) and dateless.first() is some(first) {
+      more = if dateless.size > 1 { " and {dateless.size - 1} more" } else { "" }
+      warnings.push("{start_text} finds no date in: volume/{first.path}{more}")
     }
   }
 

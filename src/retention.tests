@@ -191,6 +191,7 @@ test "every standing agrees with the model's" (seed: u64) {
       standings[tree.nodes.find_where(node => node.path == path.bytes) else panic("{path}")]
     unit = standing.unit.map(found => "{tree.nodes[found.folder].path.utf8_lossy()}/")
     expect (standing.hold is not none) == volume.is_protected(name)
+    if standing.hold is some(:rule(rule)) { expect volume.protecting_line(name) == rule + 1 }
     expect unit == volume.unit_of(name)?.path and standing.rate() == volume.rate(name)
   }
 }

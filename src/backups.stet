@@ -129,41 +129,18 @@ proof fn later_by_place(
   now: Int,
   folder: Int,
   numbers: [Int],
-  number: Int,
   count: Int,
 ) {
   require are_periods_in(tree, datings, matches, period, now, folder, numbers), count >= 1
   decreases count
-  claim has_later(tree, datings, matches, period, now, folder, number, count)
-    == (count <= numbers.size and numbers[count - 1] > number)
+  claim every at in matches {
+    number = period_of(period, time_of(tree, datings, at))
+    has_later(tree, datings, matches, period, now, folder, number, count)
+      == (count <= numbers.size and numbers[count - 1] > number)
+  }
 
   if count > 1 {
-    prove every other in matches {
-      has_later(
-        tree,
-        datings,
-        matches,
-        period,
-        now,
-        folder,
-        period_of(period, time_of(tree, datings, other)),
-        count - 1,
-      )
-        == (count - 1 <= numbers.size
-          and numbers[count - 2] > period_of(period, time_of(tree, datings, other)))
-    } by {
-      later_by_place(
-        tree,
-        datings,
-        matches,
-        period,
-        now,
-        folder,
-        numbers,
-        period_of(period, time_of(tree, datings, other)),
-        count - 1,
-      )
-    }
+    later_by_place(tree, datings, matches, period, now, folder, numbers, count - 1)
   }
 }
 
@@ -240,34 +217,18 @@ fn find_earliest_kept(
       if tree.nodes[at].parent == folder { siblings.has(at) }
     }
 
-    prove are_periods_in(tree, datings, matches, period, now, folder, numbers)
     prove every at in matches {
-      has_later(
-        tree,
-        datings,
-        matches,
-        period,
-        now,
-        folder,
-        period_of(period, time_of(tree, datings, at)),
-        count,
-      )
-        == (count <= numbers.size
-          and numbers[count - 1] > period_of(period, time_of(tree, datings, at)))
-    } by {
-      later_by_place(
-        tree,
-        datings,
-        matches,
-        period,
-        now,
-        folder,
-        numbers,
-        period_of(period, time_of(tree, datings, at)),
-        count,
-      )
+      if is_backup_in(tree, datings, now, at, folder) { backups.has(at) }
     }
 
+    prove every at in backups {
+      matches.has(at)
+        and is_backup_in(tree, datings, now, at, folder)
+        and contents[at].modified == time_of(tree, datings, at)
+    }
+
+    prove are_periods_in(tree, datings, matches, period, now, folder, numbers)
+    proof later_by_place(tree, datings, matches, period, now, folder, numbers, count)
     if numbers.get(count - 1) is some(earliest) { earliest_kept[folder] = earliest }
   }
 
@@ -294,7 +255,21 @@ fn find_newest_times(
 
   var newest_times = Map<(Size, i128), i128>()
   if period == :instant { return newest_times }  // Nothing is newer within one instant.
-  for at in matches {
+  for done, at in matches {
+    invariant every other in matches[..done] {
+      folder = tree.nodes[other].parent
+      made = contents[other].modified
+      if is_backup_in(tree, datings, now, other, folder) {
+        newest_times.get((folder, period.number(made))) is some(newest) and newest >= made
+      }
+    }
+
+    invariant every key, newest in newest_times {
+      period_of(period, newest) == key.1 and any other in matches {
+        is_backup_in(tree, datings, now, other, key.0) and time_of(tree, datings, other) == newest
+      }
+    }
+
     if not is_backup(tree, datings, contents, now, at) { continue }
     time = contents[at].modified
     key = (tree.nodes[at].parent, period.number(time))

@@ -16,8 +16,8 @@ pub data Contents {
 }
 
 // When the node itself counts as modified. With no datings, that's the time on disk.
-pub spec fn own_time(tree: Tree, datings: [Dating], node: Int) -> Int {
-  if datings.get(node) is some(:named(stamp)) { return stamp.micros() * 1000 }
+pub spec fn own_time(tree: Tree, datings: [Dating], node: Int) -> i128 {
+  if datings.get(node) is some(:named(stamp)) { return i128(stamp.micros()) * 1000 }
   tree.nodes.get(node)?.modified else 0
 }
 

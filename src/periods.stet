@@ -57,8 +57,24 @@ pub fn Period.number(self, at_time: i128) -> i128 {
   }
 }
 
+proof fn months_are_in_order(earlier: Int, later: Int) {
+  require earlier <= later
+  claim month_of(earlier) <= month_of(later)
+
+  first = time.date_of_epoch_day(earlier.floor_mod(cycle_days))
+  second = time.date_of_epoch_day(later.floor_mod(cycle_days))
+  time.date_round_trip_from_day(earlier.floor_mod(cycle_days))
+  time.date_round_trip_from_day(later.floor_mod(cycle_days))
+  time.epoch_day_is_monotonic(second, first)
+  time.epoch_day_is_monotonic(first, time.Date { year: 2370, month: 1, day: 1 })
+  time.epoch_day_is_monotonic(second, time.Date { year: 1970, month: 1, day: 1 })
+  prove first.year < 2370 and second.year >= 1970
+}
+
 // A later time is never in an earlier period.
 pub proof fn periods_are_in_order(period: Period, earlier: Int, later: Int) {
   require earlier <= later
   claim period_of(period, earlier) <= period_of(period, later)
+
+  months_are_in_order(earlier.floor_div(day_nanoseconds), later.floor_div(day_nanoseconds))
 }

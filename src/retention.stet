@@ -130,9 +130,17 @@ fn find_datings(tree: Tree, all_rules: [Rule], matches: [List<Size>]) -> List<Da
   var is_match = List.filled(tree.nodes.size, false)
   for index, rule in all_rules {
     if rule.action is not :dated { continue }
-    for at in matches[index] { is_match[at] = true }
+    for place, found in matches[index] {
+      invariant every at in 0..tree.nodes.size {
+        is_match[at]
+          == (is_dated_match(tree, all_rules[..index], at) or matches[index][..place].has(at))
+      }
+
+      is_match[found] = true
+    }
   }
 
+  prove every at in 0..tree.nodes.size { is_match[at] == is_dated_match(tree, all_rules, at) }
   var datings = List<Dating>.filled(tree.nodes.size, :unmatched)
   for at in 1..tree.nodes.size {
     invariant every done in 0..at { datings[done] == dating_of(tree, all_rules, done) }

@@ -98,7 +98,7 @@ pub spec fn is_among_newest(
 }
 
 // Whether `numbers` has each period that the folder has a backup in once, latest first.
-spec fn are_periods_in(
+pub spec fn are_periods_in(
   tree: Tree,
   datings: [Dating],
   matches: [Int],
@@ -121,7 +121,7 @@ spec fn are_periods_in(
     })
 }
 
-proof fn later_by_place(
+pub proof fn later_by_place(
   tree: Tree,
   datings: [Dating],
   matches: [Int],

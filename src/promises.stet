@@ -1,0 +1,160 @@
+// Says what's still there after any removal that keeps the rules, as every plan does. policy.stet
+// says what each rule protects, and these claims are about the harm that must never happen. None of
+// this runs. A rule is named by its place in the list.
+import ./backups {
+  a_newer_backup_stays, are_periods_in, is_among_newest, is_backup_in, later_by_place,
+}
+import ./dating { time_of }
+import ./periods { Period, period_of }
+import ./policy {
+  dating_of, datings_of, is_dated_match, is_named, keeps_rules, matches_of, protects,
+}
+import ./rules { Count, Rule }
+import ./stamps { stamp_of }
+import ./tree { Tree, is_within }
+
+spec fn stays_whole(tree: Tree, gone: [Bool], top: Int) -> Bool {
+  every at in 0..gone.size {
+    if is_within(tree, at, top) { not gone[at] }
+  }
+}
+
+// The removal keeps the rules, and one of them keeps this many backups for this period.
+spec fn keeps_backups(
+  tree: Tree,
+  all_rules: [Rule],
+  now: Int,
+  gone: [Bool],
+  index: Int,
+  count: Count,
+  period: Period,
+) -> Bool {
+  keeps_rules(tree, all_rules, now, gone)
+    and all_rules.get(index)?.action == :keep_newest(count, period)
+}
+
+proof fn kept_backup_stays(
+  tree: Tree,
+  all_rules: [Rule],
+  now: Int,
+  gone: [Bool],
+  index: Int,
+  count: Count,
+  period: Period,
+) {
+  require keeps_backups(tree, all_rules, now, gone, index, count, period)
+  claim every backup in 0..tree.nodes.size {
+    matches = matches_of(tree, all_rules[index])
+    if is_among_newest(tree, datings_of(tree, all_rules), matches, count, period, now, backup) {
+      stays_whole(tree, gone, backup)
+    }
+  }
+}
+
+// `numbers` lists the periods in which the folder had a backup, latest first. Each of the first
+// `count` of them still has its newest.
+pub proof fn latest_periods_keep_their_newest(
+  tree: Tree,
+  all_rules: [Rule],
+  now: Int,
+  gone: [Bool],
+  index: Int,
+  count: Count,
+  period: Period,
+  folder: Int,
+  numbers: [Int],
+) {
+  require keeps_backups(tree, all_rules, now, gone, index, count, period)
+  require are_periods_in(
+    tree,
+    datings_of(tree, all_rules),
+    matches_of(tree, all_rules[index]),
+    period,
+    now,
+    folder,
+    numbers,
+  )
+  claim every place in 0..min(count, numbers.size) {
+    datings = datings_of(tree, all_rules)
+    backups = matches_of(tree, all_rules[index]).filter(at => {
+      is_backup_in(tree, datings, now, at, folder)
+        and period_of(period, time_of(tree, datings, at)) == numbers[place]
+    })
+
+    every backup in backups {
+      if backups.all(other => time_of(tree, datings, other) <= time_of(tree, datings, backup)) {
+        stays_whole(tree, gone, backup)
+      }
+    }
+  }
+
+  matches = matches_of(tree, all_rules[index])
+  later_by_place(tree, datings_of(tree, all_rules), matches, period, now, folder, numbers, count)
+  kept_backup_stays(tree, all_rules, now, gone, index, count, period)
+}
+
+// If any part of a match goes, a newer real backup in its folder stays.
+pub proof fn nothing_goes_without_a_successor(
+  tree: Tree,
+  all_rules: [Rule],
+  now: Int,
+  gone: [Bool],
+  index: Int,
+  count: Count,
+  period: Period,
+  node: Int,
+) {
+  require keeps_backups(tree, all_rules, now, gone, index, count, period)
+  require is_named(tree, all_rules[index], node), not stays_whole(tree, gone, node)
+  claim any other in matches_of(tree, all_rules[index]) {
+    datings = datings_of(tree, all_rules)
+    is_backup_in(tree, datings, now, other, tree.nodes[node].parent)
+      and time_of(tree, datings, other) > time_of(tree, datings, node)
+      and stays_whole(tree, gone, other)
+  }
+
+  matches = matches_of(tree, all_rules[index])
+  kept_backup_stays(tree, all_rules, now, gone, index, count, period)
+  a_newer_backup_stays(tree, datings_of(tree, all_rules), matches, count, period, now, node)
+}
+
+spec fn is_in_dated_match(tree: Tree, all_rules: [Rule], node: Int) -> Bool {
+  any top in 0..tree.nodes.size {
+    is_dated_match(tree, all_rules, top) and is_within(tree, node, top)
+  }
+}
+
+proof fn outside_is_unmatched(tree: Tree, all_rules: [Rule], node: Int) {
+  require not is_in_dated_match(tree, all_rules, node)
+  decreases node
+  claim dating_of(tree, all_rules, node) == :unmatched
+
+  if 0 < node < tree.nodes.size {
+    outside_is_unmatched(tree, all_rules, tree.nodes[node].parent)
+  }
+}
+
+// An outermost `dated` match with no date in its name stays, and is no backup.
+pub proof fn dateless_match_stays(
+  tree: Tree,
+  all_rules: [Rule],
+  now: Int,
+  gone: [Bool],
+  node: Int,
+) {
+  require keeps_rules(tree, all_rules, now, gone), 0 < node < tree.nodes.size
+  require is_dated_match(tree, all_rules, node), stamp_of(tree.nodes[node].path) is none
+  require not is_in_dated_match(tree, all_rules, tree.nodes[node].parent)
+  claim stays_whole(tree, gone, node)
+  claim not is_backup_in(tree, datings_of(tree, all_rules), now, node, tree.nodes[node].parent)
+
+  outside_is_unmatched(tree, all_rules, tree.nodes[node].parent)
+  prove dating_of(tree, all_rules, node) == :dateless
+  prove every rule in all_rules {
+    every at in 0..tree.nodes.size {
+      if rule.action is :dated and is_named(tree, rule, node) and is_within(tree, at, node) {
+        protects(tree, all_rules, now, rule, at)
+      }
+    }
+  }
+}

@@ -42,6 +42,8 @@ Each rule has a line, and `#` begins a comment. A rule that names a folder cover
 |-|-|
 | `keep PATTERN [newer-than AGE]` | Never propose it, or a folder that it's in. |
 | `keep-newest COUNT PATTERN` | In each folder, keep the newest COUNT matches. They may be files or folders. |
+| `keep-daily COUNT PATTERN` | In each folder, keep the newest backup of each of the latest COUNT days that have one. `keep-weekly`, `keep-monthly` and `keep-yearly` do the same for their periods. |
+| `dated PATTERN` | Take each match's time from its name. |
 | `whole PATTERN` | Each matching folder goes whole or stays whole. |
 | `value NUMBER PATTERN [older-than AGE]` | What it's worth, from 1 to 1000. The default is 100, and the last line that applies wins. |
 
@@ -59,10 +61,42 @@ enough newer backups are. Any other match with data is a backup, even a log, a `
 half-written `3.tar`, and can take the only place. If those are in the same folder, name just the
 backups, as in `*/backups/*.tar`.
 
-`keep-newest` goes by the times of files. A folder is as new as the newest file in it, whatever its
-name or its own time, so the backup that was made last can be proposed. Editing a file in an old
-backup makes that the newest, and a new snapshot looks older than the last if its source's newest file
-was deleted in between. Snapshots with the same newest file count as one.
+Without `dated`, `keep-newest` goes by the times of files. A folder is as new as the newest file in
+it, whatever its name or its own time, so the backup that was made last can be proposed. Editing a
+file in an old backup makes that the newest, and a new snapshot looks older than the last if its
+source's newest file was deleted in between. Snapshots with the same newest file count as one.
+
+### Keeping a history
+
+    dated db/*
+    keep-daily 7 db/*
+    keep-weekly 4 db/*
+    keep-monthly 12 db/*
+    keep-yearly 5 db/*
+
+The four calendar rules work with or without `dated`, and a backup is what it is to `keep-newest`.
+Periods are calendar ones in UTC, and a week runs from Monday to Sunday, even across New Year. A period
+with no backup uses up nothing. A rule keeps any match, backup or not, unless its folder has a newer
+backup in the same period, or backups in COUNT later periods. So matches with the same time stay
+together, and a kept backup keeps a checksum of the same date.
+
+Each line counts on its own, so one backup can be the daily, the weekly and the monthly one. What's
+kept is shown under the first line that keeps it, and a reason gives the last line that let it go.
+
+### Dates in names
+With `dated`, a match and all that's in it count as modified at the date in the match's own name, for
+every rule and for the loss, wherever the line stands. A reason then says `dated 2016-01-05` in place
+of an age. `keep … newer-than` protects both what's new by its name and what's new by its files.
+
+- A date is `YYYY-MM-DD` or `YYYYMMDD`, and has to be a real day from 1970 to 2099.
+- A real time of day may follow, directly or after one `T`, `_` or `-`, as `HHMMSS`, `HH:MM:SS` or
+  `HH-MM-SS`.
+- No digit may touch either end, so `201601051200` has no date.
+- The first date in the name counts, with its time if that fits, and otherwise at midnight. All is in
+  UTC.
+- Of nested matches, even of different `dated` lines, only the outermost counts.
+- A match with no date keeps its files' times, is protected with all that's in it, and isn't a backup
+  to any rule.
 
 ## Warnings
 A rule that matches nothing only warns, so that volumes can share their rules. Warnings don't change
@@ -72,14 +106,16 @@ line order, and then those about what's left alone.
     line 1 matches nothing for /leagl: keep /{leagl,hr}
     line 2 matches nothing: keep /gone
     line 3 names a symbolic link, which isn't followed: v/app/current
+    line 4 finds no date in: v/db/latest.tar and 2 more
 
-A `keep`, `keep-newest` or `whole` gets a warning for each choice in its braces that would match
-nothing as a rule of its own, unless the whole rule matches nothing. They come in the order that bash
-expands them, before any about a link, and a repeated choice is told once.
+Every rule but `value` gets a warning for each choice in its braces that would match nothing as a rule
+of its own, unless the whole rule matches nothing. They come in the order that bash expands them,
+before any about a link or a date, and a repeated choice is told once.
 
 Keeping a symbolic link doesn't keep its target, which needs a rule of its own. So a `keep` whose
 pattern itself matches a link gets a warning, whatever the link's age. If there are several, it names
 the first in byte order and counts the rest. A link that's merely inside a matched folder gets none.
+A `dated` line gets one warning of the same kind for its outermost matches that have no date.
 
 ## Loss
 A point is the loss of one very old MiB of value 1. New data counts double, and data that's 30 days
@@ -101,7 +137,8 @@ same, it gives a floor that no plan can get under.
 
 ## How far it's checked
 The proofs begin at the walk's report and the rules once they're read. They end at the list of lines
-and the totals, before those are written as text. src/policy.stet says what the rules mean.
+and the totals, before those are written as text. src/policy.stet says what the rules mean, and
+src/promises.stet says which backups are left afterward.
 
 **Proved,** whatever the C code reports:
 - The tree comes from a walk of the folder that the plan names, and the rules from all of the text
@@ -109,14 +146,19 @@ and the totals, before those are written as text. src/policy.stet says what the 
 - No path in the tree leads out of the folder, or through something reported as a symbolic link.
 - The tree has each reported entry once, with its kind and time, and nothing else. Names with one
   device and inode are one file, of the size and link count reported, or else they're left alone.
-- Given which paths each pattern matches, what's marked as protected or all or nothing is just what
-  the rules and the walk's obstacles say. That covers ages, nested folders and `keep-newest`.
-- `keep-newest` only lets a match go if it keeps another in that folder, which has data, has a newer
-  file, isn't dated in the future and has none of the eight endings above.
-- Given which paths each pattern and choice matches, these are noted for a warning, and no other rule,
-  choice or link is: a rule that matches nothing; a choice that matches none of what its `keep`,
-  `keep-newest` or `whole` does, if that matches anything; and a symbolic link that a `keep` names.
-  Their order and the count of links are only tested.
+- Given which paths each pattern matches, which date each name has and which period each time is in,
+  what's marked as protected or all or nothing is just what the rules and the walk's obstacles say.
+  That covers ages, nested folders, `dated`, `keep-newest` and the calendar rules.
+- `keep-newest` and the calendar rules only let a match go if they keep another in that folder, which
+  has data, is newer, isn't dated in the future, has none of the eight endings above and isn't a
+  `dated` match with no date.
+- After any removal that keeps the rules, each of a rule's latest COUNT periods that had a backup still
+  has its newest one, whole.
+- An outermost `dated` match in whose name no date is found stays whole too, and is no backup.
+- Given the same, and which paths each choice matches, these are noted for a warning, and no other
+  rule, choice or path is: a rule that matches nothing; a choice that matches none of what its rule
+  does, if that matches anything and isn't a `value`; a symbolic link that a `keep` names; and an
+  outermost `dated` match with no date. Their order and their counts are only tested.
 - The space promised is the sum over the files whose links are all in the folder and all go, with
   each file counted once. The shortfall is the rest of the target.
 - No line's path is repeated or inside another's. Removing those paths takes just what the plan
@@ -133,6 +175,8 @@ printed.
 **Only tested:**
 - Reading the rules, listing a pattern's choices, and matching either against a path. Random patterns
   are compared with bash.
+- Finding the date in a name, which is compared with a slow model, and where each period begins. One
+  test thins out years of real files, and compares what's left with Python's calendar.
 - The walk. Each field that it reports is compared with `lstat`. Mount points are tried on those
   already in /dev, and bind mounts and other devices only by staging the kernel's answers. Immutable
   and append-only files are staged too, and are locked for real if the user is allowed to. If strace

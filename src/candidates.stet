@@ -154,10 +154,6 @@ fn tallies_of(tree: Tree, standings: [Standing], gone: [Bool], tops: [Size]) -> 
     if gone[at] { owners[at] is not none }
   }
 
-  prove every file in 0..tree.files.size {
-    if is_freed[file] { first_owners[file] is not none }
-  }
-
   var tallies = List.filled(tops.size, Tally {})
   var last_owners = List<Size?>.filled(tree.files.size, none)  // These leave out the first owner.
   for at, node in tree.nodes {

@@ -65,7 +65,11 @@ proof fn months_are_in_order(earlier: Int, later: Int) {
   second = time.date_of_epoch_day(later.floor_mod(cycle_days))
   time.date_round_trip_from_day(earlier.floor_mod(cycle_days))
   time.date_round_trip_from_day(later.floor_mod(cycle_days))
+
+  // In one cycle, a later day has a later date.
   time.epoch_day_is_monotonic(second, first)
+
+  // A cycle's dates span 400 years, so its months all come before the next cycle's.
   time.epoch_day_is_monotonic(first, time.Date { year: 2370, month: 1, day: 1 })
   time.epoch_day_is_monotonic(second, time.Date { year: 1970, month: 1, day: 1 })
   prove first.year < 2370 and second.year >= 1970

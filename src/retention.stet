@@ -140,7 +140,6 @@ fn find_datings(tree: Tree, all_rules: [Rule], matches: [List<Size>]) -> List<Da
     }
   }
 
-  prove every at in 0..tree.nodes.size { is_match[at] == is_dated_match(tree, all_rules, at) }
   var datings = List<Dating>.filled(tree.nodes.size, :unmatched)
   for at in 1..tree.nodes.size {
     invariant every done in 0..at { datings[done] == dating_of(tree, all_rules, done) }

@@ -155,10 +155,10 @@ src/promises.stet says which backups are left afterward.
 - After any removal that keeps the rules, each of a rule's latest COUNT periods that had a backup still
   has its newest one, whole.
 - An outermost `dated` match in whose name no date is found stays whole too, and is no backup.
-- Given the same, and which paths each choice matches, these are noted for a warning, and no other
-  rule, choice or path is: a rule that matches nothing; a choice that matches none of what its rule
-  does, if that matches anything and isn't a `value`; a symbolic link that a `keep` names; and an
-  outermost `dated` match with no date. Their order and their counts are only tested.
+- Given which paths each pattern and choice matches, and which names have a date, these are noted for
+  a warning, and no other rule, choice or path is: a rule that matches nothing; a choice that matches
+  none of what its rule does, if that matches anything and isn't a `value`; a symbolic link that a
+  `keep` names; and an outermost `dated` match with no date. Their order and counts are only tested.
 - The space promised is the sum over the files whose links are all in the folder and all go, with
   each file counted once. The shortfall is the rest of the target.
 - No line's path is repeated or inside another's. Removing those paths takes just what the plan

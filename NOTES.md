@@ -1,10 +1,9 @@
 # Notes
 
 ## Open questions about the spec
-Should a folder count as a backup when its data, or its newest file, is a `dated` match with no date?
-With `dated db/*/*` and `keep-newest 1 db/*`, the file db/b/latest.tar is no backup, but the folder
-db/b is one, and is as new as that file. It's built that way because such a match "keeps its files'
-times", and because the eight endings also go only by a backup's own name.
+With `--paths`, what if the usual text can't all be written to standard error? The ticket only speaks
+of losing the list. It exits with 3, as it does for a lost plan without the option, and prints no
+list, since that could have paths that the operator never saw in the plan.
 
 ## Rules that must always hold
 1. Nothing is ever deleted or changed. The walk keeps its sandbox, so the kernel sees to that too.
@@ -23,6 +22,9 @@ times", and because the eight endings also go only by a backup's own name.
 11. A `dated` match whose name has no date is never proposed, and never takes a backup's place. Of
     nested matches, only the outermost counts as one.
 12. `keep … newer-than` protects all that it would without any `dated` line.
+13. `--paths` never changes which plan is chosen.
+14. A list that's printed has every path of the plan, once, and no other line. So there's no list if
+    one of those paths has a line feed, since its pieces could name something that has to stay.
 
 ## Other rules that a user would notice
 - A file's space is its blocks on disk, so holes don't count. Folders' own blocks are never promised.
@@ -66,3 +68,5 @@ times", and because the eight endings also go only by a backup's own name.
 - Paths are quoted as bash reads them. A hard-linked file's space is shown on the first line that has
   one of its names. Each such line names one of the others, and says if there are more. Each line's
   size and loss are rounded, and the totals in bytes are exact.
+- When a line feed means no list, standard error has only the reason, which names the first such path.
+- With `--paths`, the usual text is written before the list.

@@ -78,7 +78,7 @@ The four calendar rules work with or without `dated`, and a backup is what it is
 Periods are calendar ones in UTC, and a week runs from Monday to Sunday, even across New Year. A period
 with no backup uses up nothing. A rule keeps any match, backup or not, unless its folder has a newer
 backup in the same period, or backups in COUNT later periods. So matches with the same time stay
-together, and a kept backup keeps a checksum of the same date.
+together, and a kept backup keeps a checksum of the same date and time.
 
 Each line counts on its own, so one backup can be the daily, the weekly and the monthly one. What's
 kept is shown under the first line that keeps it, and a reason gives the last line that let it go.
@@ -97,6 +97,13 @@ of an age. `keep … newer-than` protects both what's new by its name and what's
 - Of nested matches, even of different `dated` lines, only the outermost counts.
 - A match with no date keeps its files' times, is protected with all that's in it, and isn't a backup
   to any rule.
+
+There are two limits:
+- A folder can be a backup though its data is a `dated` match with no date. With `dated db/*/*` and
+  `keep-newest 1 db/*`, the folder db/b is as new as its file db/b/latest.tar, and can take the only
+  place from db/a.
+- A checksum named with only a date counts as made at midnight. So `2016-01-05.sha256` can be proposed
+  while its backup, `2016-01-05_120000.tar`, is kept.
 
 ## Warnings
 A rule that matches nothing only warns, so that volumes can share their rules. Warnings don't change

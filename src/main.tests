@@ -506,6 +506,18 @@ test "newer-than still protects new files with old names, and calendar rules war
     """
 }
 
+test "a folder can be a backup though its data has no date" {
+  paths = "db/a/2016-01-01.tar db/b/latest.tar"
+  expect run_on_new_files(paths, "dated db/*/*\nkeep-newest 1 db/*", "4K") == 0
+  expect Stdout.out.contains("v/db/a/2016-01-01.tar  newer ones are kept (line 2)")
+}
+
+test "a checksum with only a date can go while its backup, with a time too, is kept" {
+  paths = "db/2016-01-05_120000.tar db/2016-01-05.sha256"
+  expect run_on_new_files(paths, "dated db/*\nkeep-daily 7 db/*", "8K") == 1
+  expect Stdout.out.contains("v/db/2016-01-05.sha256") and not Stdout.out.contains(".tar")
+}
+
 test "there's no plan if a calendar rule is wrong" {
   rules_text = "dated db/*\nkeep-daily 7 db/*\nkeep-monthly 0 db/*"
   expect run([], rules_text, "--free 4K") == 2

@@ -1,12 +1,15 @@
-// cleanup-plan FOLDER --free SIZE --rules FILE [--show-protected]
+// cleanup-plan FOLDER --free SIZE --rules FILE [--show-protected] [--paths]
 //
 // Prints which files and folders to give up to free that much space. It exits with 0 if the plan
-// reaches the target, 1 if there's a shortfall, 2 if it can't make a plan and 3 if output was lost.
+// reaches the target, 1 if there's a shortfall, 2 if it can't make a plan or list its paths, and 3
+// if output was lost.
 import cli
 import grants
 import io
 import settings
 import system
+import unix { Stderr }
+import ./quoting
 import ./report { Survey }
 import ./rules { Rule }
 import ./tree { Tree, is_tree_of }
@@ -22,6 +25,7 @@ data Options {
   free: Target,          // how much space to win back, such as 500M or 1.5T (in powers of 1,024)
   rules: cli.File,       // the retention rules
   show_protected: Bool,  // also list what the rules protect
+  paths: Bool,           // print just the plan's paths, one a line, and the rest to standard error
 }
 
 Options is cli.Cli {
@@ -95,8 +99,25 @@ fn main() -> u8 {
   survey = take_survey(options) catch e { return io.report(2, "cleanup-plan: {e.message}") }
   target = options.free.bytes
   plan = survey.plan(target)
-  io.write_stdout(survey.report(plan, target, options.show_protected)) catch e {
-    return io.report(3, "cleanup-plan: the plan is incomplete: {e}")
+  text = survey.report(plan, target, options.show_protected)
+  if options.paths {
+    list = survey.path_list(plan) catch e {
+      io.print_error("cleanup-plan: can't list a path with a line feed: {quoting.quote(e.path)}")
+      return 2
+    }
+
+    // The text goes first, so that there's never a list without the whole plan to read.
+    if Stderr.write(text) is :failed(_) {
+      return io.report(3, "cleanup-plan: the plan is incomplete, so there's no list")
+    }
+
+    io.write_stdout(list) catch e {
+      return io.report(3, "cleanup-plan: the list is incomplete: {e}")
+    }
+  } else {
+    io.write_stdout(text) catch e {
+      return io.report(3, "cleanup-plan: the plan is incomplete: {e}")
+    }
   }
 
   if plan.removal.shortfall > 0 { 1 } else { 0 }

@@ -1,6 +1,7 @@
 // These run the real main, with a walk that reports what each test chooses.
 import printf
 import system { FakeDisk, FakeEnv, FakeLog, FakeStdout }
+import unix { FakeStderr }
 import ./model { Name, Shape, Volume }
 import ./samples { Sample, entries_of, file, link }
 import ./walk { Entry }
@@ -8,6 +9,7 @@ import ./walk { Entry }
 with Env = FakeEnv { trusts_arguments: true },
   Fs, Disk = FakeDisk.new(),
   Log = FakeLog.new(),
+  Stderr = FakeStderr.new(),
   Stdout, Console = FakeStdout.new()
 
 fn volume() -> List<Entry> {
@@ -523,6 +525,79 @@ test "there's no plan if a calendar rule is wrong" {
   expect run([], rules_text, "--free 4K") == 2
   expect Stdout.out.is_empty()
   expect Log.lines == [`cleanup-plan: "rules": line 3: a count is a whole number, from 1 up`]
+}
+
+test "a list has the plan's paths in order, and a folder's ends with a slash" {
+  paths = "db/2016-01-01.tar db/2016-01-02.tar scratch/a scratch/b vm/disk work/notes"
+  rules_text = "dated db/*\nkeep-newest 1 db/*\nvalue 1 scratch\nwhole vm\nvalue 5 vm\n"
+  expect run_on_new_files(paths, rules_text, "16K --paths") == 0
+  expect Stdout.out == "v/db/2016-01-01.tar\nv/scratch/\nv/vm/\n"
+  expect Stderr.bytes.contains("REASON")
+}
+
+test "a list has no quotes or escapes" {
+  names = ["a b.txt", `back\slash`, "it's [1]*.log", "résumé.pdf"]
+  Fs.files["rules"] = "# no rules\n".bytes
+  Env.arguments = ["my files/", "--free", "16K", "--rules", "rules", "--paths"]
+  Walk.entries.answer_next(entries_of(names.map(name => file(name))).map(entry => {
+    Entry { ..entry, path: entry.path.replace(samples.start, "my files//.") }
+  }))
+
+  expect main() == 0 and Stderr.bytes.contains("Frees:")
+  expect Stdout.out
+    == "my files/a b.txt\nmy files/back\\slash\nmy files/it's [1]*.log\nmy files/résumé.pdf\n"
+}
+
+test "a shortfall still has its list, and what's protected isn't in it" {
+  paths = "legal/deed logs/a.log logs/audit.pdf"
+  expect run_on_new_files(paths, "keep /legal\nkeep *.pdf\n", "1M --paths --show-protected") == 1
+  expect Stdout.out == "v/logs/a.log\n" and Stderr.bytes.contains("Protected:")
+}
+
+test "a list is empty if nothing is proposed" {
+  expect run_on_new_files("legal/deed", "keep /legal\n", "4K --paths") == 1
+  expect Stdout.out.is_empty() and Stderr.bytes.contains("Shortfall:")
+}
+
+test "a list has no warnings in it" {
+  paths = "db/a/2016-01-01.tar db/b/latest.tar"
+  expect run_on_new_files(paths, "dated db/*/*\nkeep-newest 1 db/*\n", "4K --paths") == 0
+  expect Stdout.out == "v/db/a/2016-01-01.tar\n" and Stderr.bytes.contains("Warnings:")
+}
+
+test "there's no list if there's no plan" {
+  expect run([], "keep /legal\nkeep-daily db/*\n", "--free 4K --paths") == 2
+  expect Stdout.out.is_empty() and Log.lines[0].contains("line 2")
+}
+
+test "there's no list if a line feed would make a path read as a protected one" {
+  entries = entries_of([file("a"), file("legal/deed"), file("x\nvolume/legal"), file("y\n")])
+  expect run(entries, "keep /legal", "--free {each("12K", "1G")} --paths") == 2
+  expect Stdout.out.is_empty()
+  expect Stderr.bytes
+    == "cleanup-plan: can't list a path with a line feed: $'volume/x\\nvolume/legal'\n"
+}
+
+test "a line feed doesn't steer the plan to another file" {
+  entries = entries_of([file("a\n"), file("b")])
+  expect run(entries, "value 1000 b", "--free 4K --paths") == 2 and Stdout.out.is_empty()
+}
+
+test "a line feed does no harm in a name that stays, or that goes with its folder" {
+  entries = entries_of([file("kept\n"), file("old/a\n"), file("old/b"), file("spare\n")])
+  expect run(entries, "keep kept*\nvalue 1 old", "--free 8K --paths --show-protected") == 0
+  expect Stdout.out == "volume/old/\n"
+}
+
+test "a list that couldn't all be written doesn't pass for a good one" {
+  Stdout.write_unbuffered.answer_next(each(:torn(7), :failed(:other)))
+  expect run(volume(), policy, "--free {each("5M", "1G")} --paths") == 3
+  expect Log.lines[0].starts_with("cleanup-plan: the list is incomplete: ")
+}
+
+test "there's no list if the plan's text was lost" {
+  Stderr.write.answer_next(:failed(:other))
+  expect run(volume(), policy, "--free 5M --paths") == 3 and Stdout.out.is_empty()
 }
 
 // A candidate's line, as the operator reads it.

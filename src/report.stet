@@ -105,11 +105,13 @@ fn points_text(hundredths: Int) -> Text {
 fn loss_text(loss: Int) -> Text { points_text(loss.ceil_div(loss_per_hundredth_point)) }
 
 // The path begins with the folder, so that it's right from where the program was run.
-fn Survey.path_text(self, at: Size) -> Text {
+fn Survey.path_of(self, at: Size) -> List<u8> {
   node = @tree.nodes[at]
   folder = system.raw_name_bytes(@folder.trim_suffix("/"))
-  quoting.quote(concat([folder, "/", node.path, if node.kind == :folder { "/" } else { "" }]))
+  concat([folder, "/", node.path, if node.kind == :folder { "/" } else { "" }])
 }
+
+fn Survey.path_text(self, at: Size) -> Text { quoting.quote(@path_of(at)) }
 
 fn Survey.reason_text(self, candidate: Candidate) -> Text {
   link = candidate.link else return candidate.reason
@@ -210,6 +212,25 @@ pub fn Survey.report(self, plan: Plan, target: Size, lists_protected: Bool) -> T
   @add_kept(lists_protected, edit out)
   @add_warnings(edit out)
   @add_totals(plan, target, edit out)
+  out
+}
+
+// A script would read this path as several, which could name something that has to stay.
+pub data HasLineFeed { path: List<u8> }
+
+// Returns the path of each of the plan's lines, byte for byte, with a line feed after each.
+pub fn Survey.path_list(self, plan: Plan) -> List<u8> {
+  proved require @permits(plan.removal.gone),
+    plan.removal.freed == space_freed(@tree, plan.removal.gone)
+
+  var out = List<u8>()
+  for line in @lines_of(plan) {
+    path = @path_of(line.node)
+    if path.has('\n') { fail HasLineFeed { path } }
+    out.extend(path)
+    out.push('\n')
+  }
+
   out
 }
 

@@ -535,15 +535,20 @@ test "a list has the plan's paths in order, and a folder's ends with a slash" {
   expect Stderr.bytes.contains("REASON")
 }
 
-test "a list has no quotes or escapes" {
-  names = ["a b.txt", `back\slash`, "it's [1]*.log", "résumé.pdf"]
+// Lists up to four files, in a folder that may have any name.
+fn list_files_in(folder: Str, names: [Text]) -> u8 {
   Fs.files["rules"] = "# no rules\n".bytes
-  Env.arguments = ["my files/", "--free", "16K", "--rules", "rules", "--paths"]
+  Env.arguments = [folder, "--free", "16K", "--rules", "rules", "--paths"]
   Walk.entries.answer_next(entries_of(names.map(name => file(name))).map(entry => {
-    Entry { ..entry, path: entry.path.replace(samples.start, "my files//.") }
+    Entry { ..entry, path: entry.path.replace(samples.start, "{folder}/.") }
   }))
 
-  expect main() == 0 and Stderr.bytes.contains("Frees:")
+  main()
+}
+
+test "a list has no quotes or escapes" {
+  expect list_files_in("my files/", ["a b.txt", `back\slash`, "it's [1]*.log", "résumé.pdf"]) == 0
+  expect Stderr.bytes.contains("Frees:")
   expect Stdout.out
     == "my files/a b.txt\nmy files/back\\slash\nmy files/it's [1]*.log\nmy files/résumé.pdf\n"
 }
@@ -576,6 +581,11 @@ test "there's no list if a line feed would make a path read as a protected one" 
   expect Stdout.out.is_empty()
   expect Stderr.bytes
     == "cleanup-plan: can't list a path with a line feed: $'volume/x\\nvolume/legal'\n"
+}
+
+test "there's no list if the folder's own name has a line feed" {
+  expect list_files_in("v\nx", ["a"]) == 2
+  expect Stdout.out.is_empty() and Stderr.bytes.contains(`line feed: $'v\nx/a'`)
 }
 
 test "a line feed doesn't steer the plan to another file" {
@@ -661,6 +671,19 @@ test "acting on the printed lines keeps the rules, and frees what they say" (see
     expect exit_code == 1 and has_total(printed, "Shortfall:", target - freed)
     expect freed == bytes_freed_by(modeled.names.filter(name => modeled.may_go(name)))
   }
+}
+
+test "--paths moves the same plan to standard error, and lists its lines" (seed: u64, kib: u8) {
+  modeled = model.random_volume(seed, each(Shape.all), Clock.now())
+  arguments = "--free {kib % 64}K {each("", "--show-protected")}"
+  exit_code = run(modeled.entries(), modeled.rules_text(), arguments)
+  printed = Stdout.out.utf8_lossy()
+  expect Stderr.bytes.is_empty()
+
+  Stdout.out.clear()
+  expect run(modeled.entries(), modeled.rules_text(), "{arguments} --paths") == exit_code
+  expect Stderr.bytes == printed
+  expect Stdout.out == read_rows(printed, modeled).map(row => "volume/{row.name.path}\n").join("")
 }
 
 test "a line's reason tells of the other lines that it shares freed files with" (seed: u64) {

@@ -66,14 +66,19 @@ def bytes_in_use():
 
 
 def plan(target):
-    """Returns the paths to remove, and the bytes that they're promised to free."""
+    """Returns the list of paths to remove, and the bytes that they're promised to free."""
     command = [os.environ["PROGRAM"], "volume", "--rules", "rules", "--free", str(target)]
     run = subprocess.run(command, capture_output=True, text=True)
     frees = re.search(r"^Frees: .*?([\d,]+) (bytes\)|B)$", run.stdout, re.M)
     assert frees, run
     promised = int(frees[1].replace(",", ""))
     assert run.returncode == (0 if promised >= target else 1), run
-    return re.findall(r"^ +[\d.]+ \w+ +[\d,.]+  (volume/\S+)", run.stdout, re.M), promised
+    paths = re.findall(r"^ +[\d.]+ \w+ +[\d,.]+  (volume/\S+)", run.stdout, re.M)
+
+    listed = subprocess.run(command + ["--paths"], capture_output=True, text=True)
+    assert (listed.returncode, listed.stderr) == (run.returncode, run.stdout), listed
+    assert listed.stdout == "".join(path + "\n" for path in paths), listed
+    return listed.stdout, promised
 
 
 def check(seed, snapshots, loose_files, fraction):
@@ -84,13 +89,13 @@ def check(seed, snapshots, loose_files, fraction):
     paths, promised = plan(target)
     assert bytes_in_use() == before
 
-    for path in paths:
-        (shutil.rmtree if path.endswith("/") else os.remove)(path)
+    assert all(path.endswith("/") == os.path.isdir(path) for path in paths.splitlines()), seed
+    subprocess.run(["xargs", "-r", "-d", "\n", "rm", "-r", "--"], input=paths, text=True, check=True)
     assert before - bytes_in_use() == promised, seed
     assert all(map(os.path.exists, protected)), seed
     assert all(len(files_in(folder)) in (0, size) for folder, size in whole_sizes.items()), seed
     if promised < target:
-        assert plan(1) == ([], 0), seed
+        assert plan(1) == ("", 0), seed
     for folder in ("volume", "outside"):
         shutil.rmtree(folder, ignore_errors=True)
 

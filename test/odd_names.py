@@ -1,5 +1,5 @@
 #!/usr/bin/env python3
-"""Pastes the printed paths into bash, to see that each names its own file and no other."""
+"""Gives the table's paths to bash and the list to xargs, to see that each names just its own file."""
 import os
 import re
 import subprocess
@@ -27,8 +27,21 @@ def check(folder):
     expected = sorted(folder + b"/" + name for name in NAMES)
     assert read == expected, set(read) ^ set(expected)
 
+    # Only a line feed rules out a list.
+    run = subprocess.run(command + ["--paths"], capture_output=True)
+    assert (run.returncode, run.stdout) == (2, b"") and b"line feed" in run.stderr, run
+    for path in expected:
+        if b"\n" in path:
+            os.remove(path)
+    run = subprocess.run(command + ["--paths"], capture_output=True)
+    assert run.returncode == 1, run
+    assert run.stdout == b"".join(path + b"\n" for path in expected if b"\n" not in path), run
+    assert run.stderr == subprocess.run(command, capture_output=True).stdout, run
+    subprocess.run(["xargs", "-r", "-d", "\n", "rm", "-r", "--"], input=run.stdout, check=True)
+    assert os.listdir(folder) == [b"kept"]
+
 
 with open("rules", "w") as rules:
     rules.write("keep kept\n")
-for folder in (b"volume", b"~", b"#", b"a b"):
+for folder in (b"volume", b"~", b"#", b"a b", b"b\xffd", "\U0010feff".encode()):
     check(folder)

@@ -107,6 +107,23 @@ code=0
 test "$code" = 3
 has err 'the plan is incomplete'
 
+# Nor does a list, and there's none without the plan's text.
+code=0
+"$PROGRAM" --rules rules volume --free 1 --paths > /dev/full 2> err || code=$?
+test "$code" = 3
+has err 'the list is incomplete'
+code=0
+"$PROGRAM" --rules rules volume --free 1 --paths > out 2> /dev/full || code=$?
+test "$code" = 3
+test ! -s out
+
+# A line feed in the folder's own name would split every path, but such a name can't even be walked.
+split=$(printf 'volume\nx')
+make_file "$split/file" 8 1
+plan 2 "$split" --free 1 --paths
+has err "can't be walked"
+test ! -s out
+
 # The sandbox won't open a folder that has the user's home in it.
 (export HOME="$PWD/volume/alpha"; plan 2 volume --free 1)
 has err 'contains HOME'
@@ -120,3 +137,4 @@ plan 2 volume --free 1
 has err 'no such file or folder'
 plan 0 --help
 has out usage
+has out --paths

@@ -95,6 +95,33 @@ fn main() -> u8 {
     }
   }
 
+  // There's one plan, which goes only by the survey and the target, so --paths can't change it.
+  claim Survey.plan.calls.size <= 1
+  claim before Survey.plan(planned, wanted) {
+    any take_survey(asked) returned taken {
+      identical(planned, taken) and wanted == asked.free.bytes
+    }
+  }
+
+  claim before Survey.report(_, shown, _, _) {
+    last Survey.plan returned chosen and identical(shown, chosen)
+  }
+
+  // A list is of the plan that the operator reads.
+  claim before Survey.path_list(listed, listed_plan) {
+    any Survey.report(reported, shown, _, _) returned _ {
+      identical(listed, reported) and identical(listed_plan, shown)
+    }
+  }
+
+  // With --paths, all that's written to standard output is the whole list, once.
+  claim io.write_stdout.calls.size <= 1
+  claim before io.write_stdout(written) {
+    every cli.read<Options>(_, _, _, _, _) returned asked {
+      if asked.paths { last Survey.path_list returned whole and written == whole }
+    }
+  }
+
   options = cli.read<Options>("cleanup-plan") catch e { return cli.report(e) }
   survey = take_survey(options) catch e { return io.report(2, "cleanup-plan: {e.message}") }
   target = options.free.bytes

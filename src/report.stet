@@ -105,7 +105,15 @@ fn points_text(hundredths: Int) -> Text {
 fn loss_text(loss: Int) -> Text { points_text(loss.ceil_div(loss_per_hundredth_point)) }
 
 // The path begins with the folder, so that it's right from where the program was run.
+spec fn Survey.full_path(self, at: Int) -> [u8] {
+  node = @tree.nodes.get(at) else return []
+  path = system.raw_name_bytes(@folder.trim_suffix("/")) + ['/'] + node.path
+  if node.kind == :folder { path + ['/'] } else { path }
+}
+
 fn Survey.path_of(self, at: Size) -> List<u8> {
+  claim result == @full_path(at)
+
   node = @tree.nodes[at]
   folder = system.raw_name_bytes(@folder.trim_suffix("/"))
   concat([folder, "/", node.path, if node.kind == :folder { "/" } else { "" }])
@@ -218,20 +226,52 @@ pub fn Survey.report(self, plan: Plan, target: Size, lists_protected: Bool) -> T
 // A script would read this path as several, which could name something that has to stay.
 pub data HasLineFeed { path: List<u8> }
 
-// Returns the path of each of the plan's lines, byte for byte, with a line feed after each.
-pub fn Survey.path_list(self, plan: Plan) -> List<u8> {
-  proved require @permits(plan.removal.gone),
-    plan.removal.freed == space_freed(@tree, plan.removal.gone)
+// A line that's added after whole lines reads back as one more.
+proof fn one_more_line(out: [u8], lines: [[u8]], line: [u8]) {
+  require out.is_empty() or out.last() == '\n'
+  require out.parts('\n') == lines + [[]], not line.has('\n')
+  claim (out + line + ['\n']).parts('\n') == lines + [line] + [[]]
+
+  parts_join(out + line, '\n', [])
+  if not out.is_empty() {
+    earlier = out[..out.size - 1]
+    prove out == earlier + ['\n']
+    parts_join(earlier, '\n', [])
+    parts_join(earlier, '\n', line)
+  }
+}
+
+fn one_per_line(paths: [List<u8>]) -> List<u8> {
+  claim fails == any path in paths { path.has('\n') }
+  claim if succeeds { result.parts('\n') == paths + [[]] }
 
   var out = List<u8>()
-  for line in @lines_of(plan) {
-    path = @path_of(line.node)
+  for at, path in paths {
+    invariant out.is_empty() or out.last() == '\n'
+    invariant out.parts('\n') == paths[..at] + [[]]
+
     if path.has('\n') { fail HasLineFeed { path } }
+    proof one_more_line(out, paths[..at], path)
     out.extend(path)
     out.push('\n')
   }
 
   out
+}
+
+// Returns the path of each of the plan's lines, byte for byte, with a line feed after each.
+pub fn Survey.path_list(self, plan: Plan) -> List<u8> {
+  proved require @permits(plan.removal.gone),
+    plan.removal.freed == space_freed(@tree, plan.removal.gone)
+
+  claim fails == any line in @lines_of(plan) { @full_path(line.node).has('\n') }
+
+  // A script that cuts the list at line feeds reads the plan's paths, in order, and nothing else.
+  claim if succeeds {
+    result.parts('\n') == @lines_of(plan).map(line => @full_path(line.node)) + [[]]
+  }
+
+  one_per_line(@lines_of(plan).map(line => @path_of(line.node)))
 }
 
 expect certainty_text(205_000, 204_799) == "the least found; no plan can lose under 1.99"

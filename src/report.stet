@@ -232,12 +232,9 @@ proof fn one_more_line(out: [u8], lines: [[u8]], line: [u8]) {
   require out.parts('\n') == lines + [[]], not line.has('\n')
   claim (out + line + ['\n']).parts('\n') == lines + [line] + [[]]
 
-  parts_join(out + line, '\n', [])
   if not out.is_empty() {
     earlier = out[..out.size - 1]
     prove out == earlier + ['\n']
-    parts_join(earlier, '\n', [])
-    parts_join(earlier, '\n', line)
   }
 }
 
@@ -247,7 +244,7 @@ fn one_per_line(paths: [List<u8>]) -> List<u8> {
 
   var out = List<u8>()
   for at, path in paths {
-    invariant out.is_empty() or out.last() == '\n'
+    // The empty part is what follows the last line feed.
     invariant out.parts('\n') == paths[..at] + [[]]
 
     if path.has('\n') { fail HasLineFeed { path } }

@@ -5,6 +5,9 @@ With `--paths`, what if the usual text can't all be written to standard error? T
 of losing the list. It exits with 3, as it does for a lost plan without the option, and prints no
 list, since that could have paths that the operator never saw in the plan.
 
+With `--paths`, should a walk whose process is killed exit with 2, like any other run with no plan?
+It's taken as a crash, so it exits with 101 as it does without the option. Standard output is empty.
+
 ## Rules that must always hold
 1. Nothing is ever deleted or changed. The walk keeps its sandbox, so the kernel sees to that too.
 2. Nothing protected is ever proposed for removal, even as part of a larger folder.

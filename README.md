@@ -35,6 +35,29 @@ a plan, and 3 if its output was lost. If the walk's process is killed, there's n
 with 101. A million files take about 5 seconds and 600 MB, and each hundred rules or choices adds a
 few seconds to that.
 
+## A list for a script
+
+    cleanup-plan v --free 1G --rules rules --paths > list 2> plan
+    xargs -r -d '\n' rm -r -- < list
+
+With `--paths`, standard output has the path of each of the plan's lines, in order, one on each line,
+and nothing else. A path begins with the folder, and a folder's ends with a slash. It's written byte
+for byte, with no quotes or escapes, even if it isn't UTF-8. The plan is the same, and its usual text
+goes to standard error.
+
+| Exit code | The list |
+|-|-|
+| 0 or 1 | Is whole, and empty if nothing is proposed. 1 is a shortfall. |
+| 2 | Is empty, because there's no plan, or because one of the paths has a line feed. Standard error says why. |
+| 3 | Couldn't all be written, or was held back because the plan's text couldn't. |
+
+**Read the plan and check the exit code before you run `xargs`.** A list that was cut short, as on a
+full disk, can end in the middle of a path, and what's left of that path may name a folder that has to
+stay. So write it to another volume.
+
+If a path has a line feed, rename it or `keep` it, and run again. A `?` in a pattern matches one. Such
+a name does no harm if it stays, or if it's inside a listed folder.
+
 ## Rules
 Each rule has a line, and `#` begins a comment. A rule that names a folder covers all that's in it.
 
@@ -140,12 +163,13 @@ same, it gives a floor that no plan can get under.
   is in their group. What it can't read is left alone, with a warning. Even root can't see into other
   users' private folders.
 - The sandbox won't open `/`, your home folder or a folder above it, or anything in /dev, /proc or
-  /sys, so there's no plan for those.
+  /sys, so there's no plan for those. Nor is there one if the folder's name, as you give it, has a line
+  feed.
 
 ## How far it's checked
 The proofs begin at the walk's report and the rules once they're read. They end at the list of lines
-and the totals, before those are written as text. src/policy.stet says what the rules mean, and
-src/promises.stet says which backups are left afterward.
+and the totals, before those are written as text, and at the bytes of the list for `--paths`.
+src/policy.stet says what the rules mean, and src/promises.stet says which backups are left afterward.
 
 **Proved,** whatever the C code reports:
 - The tree comes from a walk of the folder that the plan names, and the rules from all of the text
@@ -170,6 +194,10 @@ src/promises.stet says which backups are left afterward.
   each file counted once. The shortfall is the rest of the target.
 - No line's path is repeated or inside another's. Removing those paths takes just what the plan
   counted on, and the lines' bytes, before rounding, add up to the total.
+- The plan goes only by the tree, the rules, the time and the target, so `--paths` can't change it. The
+  list and the text are made from that one plan.
+- Cut at its line feeds, the list is just the paths of the plan's lines, in order. A plan's list is
+  refused if one of those has a line feed, and for no other name.
 
 **Checked on every run,** by a check that's proved to follow the rules. A plan that fails it isn't
 printed.
@@ -194,3 +222,5 @@ printed.
 - The printed text, including the reasons, the warnings, the quoting and which line a file's space is
   on, and the exit code. Tests read the plans for random volumes against a slow model, one has bash
   read the paths, and one carries plans out on real folders and measures what they free.
+- That `--paths` does print its list, with nothing else on standard output, and the same text on
+  standard error. Real lists are given to `xargs` and `rm`, with every byte that a listed name can have.

@@ -595,7 +595,7 @@ test "a line feed doesn't steer the plan to another file" {
 
 test "a line feed does no harm in a name that stays, or that goes with its folder" {
   entries = entries_of([file("kept\n"), file("old/a\n"), file("old/b"), file("spare\n")])
-  expect run(entries, "keep kept*\nvalue 1 old", "--free 8K --paths --show-protected") == 0
+  expect run(entries, "keep kept?\nvalue 1 old", "--free 8K --paths --show-protected") == 0
   expect Stdout.out == "volume/old/\n"
 }
 

@@ -167,37 +167,39 @@ same, it gives a floor that no plan can get under.
   feed.
 
 ## How far it's checked
-The proofs begin at the walk's report and the rules once they're read. They end at the list of lines
-and the totals, before those are written as text, and at the bytes of the list for `--paths`.
-src/policy.stet says what the rules mean, and src/promises.stet says which backups are left afterward.
+The proofs go by what the walk reports, so they can't protect a file that it misses. They also take as
+given which paths each pattern matches, which date each name has and which period each time is in.
+They cover the plan and the list for `--paths`, but not the plan's printed text. Those other jobs are
+only tested. src/policy.stet says what the rules mean, and src/promises.stet says which backups are
+left afterward.
 
-**Proved,** whatever the C code reports:
-- The tree comes from a walk of the folder that the plan names, and the rules from all of the text
-  that was read.
-- No path in the tree leads out of the folder, or through something reported as a symbolic link.
-- The tree has each reported entry once, with its kind and time, and nothing else. Names with one
-  device and inode are one file, of the size and link count reported, or else they're left alone.
-- Given which paths each pattern matches, which date each name has and which period each time is in,
-  what's marked as protected or all or nothing is just what the rules and the walk's obstacles say.
-  That covers ages, nested folders, `dated`, `keep-newest` and the calendar rules.
-- `keep-newest` and the calendar rules only let a match go if they keep another in that folder, which
-  has data, is newer, isn't dated in the future, has none of the eight endings above and isn't a
-  `dated` match with no date.
+**Proved:**
+- The plan is made from a walk of the folder that it names, and from all of the rules that were read.
+- No path leads out of the folder or through a symbolic link, whatever the walk reports.
+- The tree has each reported entry once, with its kind and time, and nothing else. Hard links are one
+  file, of the size and link count reported. If they disagree, they're left alone.
+- What's protected is just what the rules protect, and what the walk has to leave alone. What's all or
+  nothing is just what `whole` says. That covers ages, nested folders, `dated`, `keep-newest` and the
+  calendar rules.
+- `keep-newest` and the calendar rules only let a match go if they keep a newer backup in that folder.
+  A backup is any match that has a plain file that takes up disk space, unless it's dated in the
+  future, its own name has one of the eight endings above, or it's a `dated` match with no date.
+  **That doesn't make it one that you can restore from.** A folder with only a `.part` file counts. So
+  does an empty file with a long ACL or reserved space, which is a known bug (see REVIEWS.md).
 - After any removal that keeps the rules, each of a rule's latest COUNT periods that had a backup still
   has its newest one, whole.
-- An outermost `dated` match in whose name no date is found stays whole too, and is no backup.
-- Given which paths each pattern and choice matches, and which names have a date, these are noted for
-  a warning, and no other rule, choice or path is: a rule that matches nothing; a choice that matches
-  none of what its rule does, if that matches anything and isn't a `value`; a symbolic link that a
-  `keep` names; and an outermost `dated` match with no date. Their order and counts are only tested.
-- The space promised is the sum over the files whose links are all in the folder and all go, with
-  each file counted once. The shortfall is the rest of the target.
+- An outermost `dated` match with no date stays whole too, and is no backup.
+- Just these are picked out for a warning about the rules: a rule that matches nothing; a choice in
+  braces that matches nothing while others do, except in a `value`; a symbolic link that a `keep`
+  names; and an outermost `dated` match with no date.
+- The space promised counts each file once, and only if all of its links are in the folder and all go.
+  The shortfall is the rest of the target.
 - No line's path is repeated or inside another's. Removing those paths takes just what the plan
   counted on, and the lines' bytes, before rounding, add up to the total.
-- The plan goes only by the tree, the rules, the time and the target, so `--paths` can't change it. The
-  list and the text are made from that one plan.
-- Cut at its line feeds, the list is just the paths of the plan's lines, in order. A plan's list is
-  refused if one of those has a line feed, and for no other name.
+- The same tree, rules, time and target give the same plan, with or without `--paths`. The list and
+  the text are made from that one plan.
+- The list has just the paths of the plan's lines, in order, one on each line. It's refused if one of
+  those has a line feed, and for no other name.
 
 **Checked on every run,** by a check that's proved to follow the rules. A plan that fails it isn't
 printed.
@@ -208,6 +210,8 @@ printed.
 **Enforced by the compiler and the sandbox:** the program can only read files.
 
 **Only tested:**
+- That the folder, the rules file and the target are the ones on the command line, and that `--paths`
+  changes none of them.
 - Reading the rules, listing a pattern's choices, and matching either against a path. Random patterns
   are compared with bash.
 - Finding the date in a name, which is compared with a slow model, and where each period begins. One
@@ -219,8 +223,9 @@ printed.
 - That a sound report is accepted, and that the search's plan passes its check.
 - Values and losses. That the loss is the least, or the floor is true, is tested against trying
   every set on small trees.
-- The printed text, including the reasons, the warnings, the quoting and which line a file's space is
-  on, and the exit code. Tests read the plans for random volumes against a slow model, one has bash
-  read the paths, and one carries plans out on real folders and measures what they free.
+- The printed text, including the reasons, the warnings with their order and counts, the quoting and
+  which line a file's space is on, and the exit code. Tests read the plans for random volumes against a
+  slow model, one has bash read the paths, and one carries plans out on real folders and measures what
+  they free.
 - That `--paths` does print its list, with nothing else on standard output, and the same text on
   standard error. Real lists are given to `xargs` and `rm`, with every byte that a listed name can have.

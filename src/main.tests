@@ -610,6 +610,96 @@ test "there's no list if the plan's text was lost" {
   expect run(volume(), policy, "--free 5M --paths") == 3 and Stdout.out.is_empty()
 }
 
+// Returns what a walk would report once the listed paths have been removed.
+fn carry_out(entries: [Entry], list: Str) -> List<Entry> {
+  tops = list.lines().map(line => {
+    concat([samples.start, line.trim_prefix("volume").trim_suffix("/")])
+  })
+
+  gone = entries.filter(entry => {
+    tops.any(top => entry.path == top or entry.path.starts_with(concat([top, "/"])))
+  })
+
+  var left = entries.filter(entry => not gone.has(entry))
+  for edit entry in left {
+    if entry.kind != :folder {
+      entry.links -= u64(gone.count(other => other.inode == entry.inode))
+    } else if tops.any(top => top.cut_last('/').0 == entry.path) {
+      entry.modified_seconds = Clock.now().seconds()
+    }
+  }
+
+  left
+}
+
+test "what one plan leaves of a nightly folder doesn't cost January its backup in the next" {
+  var entries = entries_of(["01-30", "01-31", "02-01"].flat_map(night => {
+    [file("db/{night}/schema"), file("db/{night}/data", 1024)]
+  }))
+
+  // Each schema is from 23:50, starting on January 30, 2016, and its data is from 00:20.
+  var written = 1_454_197_800
+  for edit entry in entries {
+    if entry.kind == :folder { continue }
+    entry.modified_seconds = written
+    written += if entry.path.ends_with("schema") { 1800 } else { 86_400 - 1800 }
+  }
+
+  expect run(entries, "keep-monthly 12 db/*", "--free 1M --paths") == 0
+  first = replace(edit Stdout.out, []).utf8_lossy()
+  exit_code = run(carry_out(entries, first), "keep-monthly 12 db/*", "--free 1M --paths")
+  expect (first, Stdout.out.utf8_lossy(), exit_code) == ("volume/db/01-31/\n", "", 1)
+}
+
+const nightly_paths = "db/a/2016-01-30_235000.schema db/a/2016-01-31_002000.data "
+  + "db/b/2016-01-31_235000.schema db/b/2016-02-01_002000.data "
+  + "db/c/2016-02-01_235000.schema db/c/2016-02-02_002000.data"
+
+test "a folder that a calendar rule matches goes whole, though a part would be cheaper" {
+  rules_text = "dated db/*/*\nkeep-monthly 12 db/*\nvalue 1 *.data\n"
+  expect run_on_new_files(nightly_paths, rules_text, "4K --paths") == 0
+  expect Stdout.out == "v/db/b/\n" and Stderr.bytes.contains("all or nothing (line 2)")
+}
+
+test "a folder that a calendar rule matches stays whole if anything in it is protected" {
+  rules_text = "dated db/*/*\nkeep-monthly 12 db/*\nkeep *.schema\n"
+  expect run_on_new_files(nightly_paths, rules_text, "4K --paths") == 1
+  expect Stdout.out.is_empty() and Stderr.bytes.contains("Shortfall:")
+  expect Stderr.bytes.contains("1 file, all or nothing (line 2), and part of it must stay")
+}
+
+const two_days = "db/2016-01-01/data db/2016-01-01/schema db/2016-01-02/data db/2016-01-02/schema"
+
+test "a reason gives the calendar line that makes a folder all or nothing" {
+  expect run_on_new_files(two_days, "dated db/*\nkeep-daily 1 db/*\n", "4K") == 0
+  expect Stdout.out.utf8_lossy() == """
+    Plan for v. Nothing has been deleted.
+
+         FREES  LOSS  PATH              REASON
+       8.0 KiB  0.98  v/db/2016-01-01/  newer ones are kept (line 2), all or nothing (line 2), 2 files, default value, newest dated 2016-01-01
+
+    Can't be freed:
+       8.0 KiB  2 files, line 2: keep-daily 1 db/*
+
+    Target:    4.0 KiB (4,096 bytes)
+    Frees:     8.0 KiB (8,192 bytes)
+    Loss:      0.98 points, the least possible
+
+    """
+}
+
+test "a reason gives a whole line before a calendar line, wherever it stands" {
+  rules_text = "dated db/*\nkeep-daily 1 db/*\nwhole db/*\nkeep-yearly 1 db/*"
+  expect run_on_new_files(two_days, rules_text, "4K") == 0
+  expect Stdout.out.contains("newer ones are kept (line 4), all or nothing (line 3)")
+}
+
+test "keep-newest alone lets part of a folder go" {
+  rules_text = "dated db/*\nkeep-newest 1 db/*\nvalue 1 data\n"
+  expect run_on_new_files(two_days, rules_text, "4K --paths") == 0
+  expect Stdout.out == "v/db/2016-01-01/data\n" and Stderr.bytes.contains("Frees:")
+}
+
 // A candidate's line, as the operator reads it.
 data Row { size: Text, hundredths: Int, name: Name, text: Text }
 

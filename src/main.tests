@@ -1,5 +1,6 @@
 // These run the real main, with a walk that reports what each test chooses.
 import printf
+import random
 import system { FakeDisk, FakeEnv, FakeLog, FakeStdout }
 import unix { FakeStderr }
 import ./model { Name, Shape, Volume }
@@ -820,5 +821,31 @@ test "a reason has the model's age, and the line that keeps newer ones" (seed: u
     } else {
       expect not row.text.contains("newer ones")
     }
+  }
+}
+
+// Returns the names that the text lists as protected, with all that's in them.
+fn read_protected(printed: Str, modeled: Volume) -> List<Name> {
+  (_, some(rest)) = printed.cut_text("\nProtected:\n") else return []
+  paths = rest.cut_text("\n\n").0.lines().map(line => copy line.trim().cut(' ').0)
+  tops = modeled.names.filter(name => paths.has("volume/{name.path}"))
+  modeled.names.filter(name => tops.any(top => top.takes(name)))
+}
+
+test "all that a plan protects is still protected once it's been carried out" (seed: u64) {
+  modeled = model.random_volume(seed, each(Shape.all), Clock.now())
+  arguments = "--free {each("1", "20K")} --show-protected --paths"
+
+  // With a value for each name, any file may go first, and not just an old one.
+  var rng = random.new(seed), rules_text = modeled.rules_text()
+  for name in modeled.names { rules_text.add("\nvalue {1 + rng.below(1000)} /{name.path}") }
+
+  var entries = modeled.entries(), protected = List<Name>()
+  for _ in 0..4 {
+    expect run(entries, rules_text, arguments) is 0 | 1
+    now_protected = read_protected(replace(edit Stderr.bytes, []).utf8_lossy(), modeled)
+    expect protected.filter(name => not now_protected.has(name)).map(name => name.path) == []
+    protected = now_protected
+    entries = carry_out(entries, replace(edit Stdout.out, []).utf8_lossy())
   }
 }

@@ -44,8 +44,9 @@ type Line =
 pub type Volume { pub readonly names: List<Name>, lines: List<Line>, now: Moment }
 
 // A history has many backups side by side, made over some years, and rules that thin them out.
-// Most have a date in their names, which has nothing to do with their times on disk.
-pub type Shape = tangled | history
+// Most have a date in their names, which has nothing to do with their times on disk. Bundles are
+// folders under keep-daily, whose files were written over the same three days.
+pub type Shape = tangled | history | bundles
 
 // "a-1" sorts between "a" and what's in it. There are few ages, so that some tie, and none is a
 // whole number of days.
@@ -96,7 +97,24 @@ fn random_line(edit rng: random.Rng, shape: Shape) -> Line {
   }
 }
 
+fn random_bundles(seed: u64, now: Moment) -> Volume {
+  var rng = random.new(seed), names = List<Name>()
+  for folder in 0..6 {
+    names.push(Name { path: "{folder}/", kind: :folder, hours_old: 1, inode: -1 })
+    for file in 0..2 {
+      path = "{folder}/{file}{random_word(edit rng, :bundles)}"
+      hours_old = 1 + 2 * rng.below(36)
+      names.push(Name { path, kind: :file, hours_old, inode: names.size, kib: 4 })
+    }
+  }
+
+  var lines = List.filled_by(rng.below(2), _ => random_line(edit rng, :bundles))
+  lines.insert(rng.below(lines.size + 1), :keep_each(:top, :daily, 3))
+  Volume { names, lines, now }
+}
+
 pub fn random_volume(seed: u64, shape: Shape, now: Moment) -> Volume {
+  if shape == :bundles { return random_bundles(seed, now) }
   var rng = random.new(seed), names = List<Name>(), folders: List<Text> = [""]
   files = List.filled_by(12, inode => {
     kind: Kind = if rng.below(8) == 0 { :symlink } else { :file }

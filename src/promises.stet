@@ -118,6 +118,25 @@ pub proof fn nothing_goes_without_a_successor(
   a_newer_backup_stays(tree, datings_of(tree, all_rules), matches, count, period, now, node)
 }
 
+// A removal leaves no remnant of a calendar rule's match, which could pass for the backup of an
+// earlier period.
+pub proof fn calendar_match_leaves_no_remnant(
+  tree: Tree,
+  all_rules: [Rule],
+  now: Int,
+  gone: [Bool],
+  index: Int,
+  count: Count,
+  period: Period,
+  folder: Int,
+) {
+  require keeps_backups(tree, all_rules, now, gone, index, count, period), period != :instant
+  require is_named(tree, all_rules[index], folder), tree.nodes.get(folder)?.kind == :folder
+  claim stays_whole(tree, gone, folder) or every at in 0..gone.size {
+    if is_within(tree, at, folder) { gone[at] }
+  }
+}
+
 spec fn is_in_dated_match(tree: Tree, all_rules: [Rule], node: Int) -> Bool {
   any top in 0..tree.nodes.size {
     is_dated_match(tree, all_rules, top) and is_within(tree, node, top)

@@ -11,7 +11,8 @@ It's taken as a crash, so it exits with 101 as it does without the option. Stand
 ## Rules that must always hold
 1. Nothing is ever deleted or changed. The walk keeps its sandbox, so the kernel sees to that too.
 2. Nothing protected is ever proposed for removal, even as part of a larger folder.
-3. An all-or-nothing folder goes whole or stays whole.
+3. An all-or-nothing folder goes whole or stays whole. That's one that `whole` or a daily, weekly,
+   monthly or yearly rule matches.
 4. The promised space is really there: a hard-linked file counts once, and only when all its links go.
 5. Nothing outside the folder is ever proposed, whatever the walk reports.
 6. The plan reaches the target if the rules allow it, and otherwise shows the shortfall.
@@ -28,6 +29,8 @@ It's taken as a crash, so it exits with 101 as it does without the option. Stand
 13. `--paths` never changes which plan is chosen.
 14. A list that's printed has every path of the plan, once, and no other line. So there's no list if
     one of those paths has a line feed, since its pieces could name something that has to stay.
+15. After a plan is carried out, all that it protected is still protected, given the same rules and
+    time and no other change.
 
 ## Other rules that a user would notice
 - A file's space is its blocks on disk, so holes don't count. Folders' own blocks are never promised.
@@ -59,7 +62,8 @@ It's taken as a crash, so it exits with 101 as it does without the option. Stand
 - A backup that can't all be seen is kept whole, however old the rest of it is. That's one with
   something unreadable in it, or a folder that's locked or mounted on. So backups that each have a
   private folder are never proposed. One that's a locked folder takes no place, so older ones stay too.
-- Of nested all-or-nothing folders, the outermost decides.
+- Of nested all-or-nothing folders, the outermost decides. If several `whole` lines name it, or none
+  does and several calendar lines do, its reason gives the last of them.
 - An ordinary folder is proposed in place of its contents when they all go and it has two or more
   entries. Empty files and folders only go as part of an all-or-nothing folder.
 - When the target is impossible, the plan has all that the rules let go and that frees space.

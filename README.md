@@ -106,6 +106,10 @@ together, and a kept backup keeps a checksum of the same date and time.
 Each line counts on its own, so one backup can be the daily, the weekly and the monthly one. What's
 kept is shown under the first line that keeps it, and a reason gives the last line that let it go.
 
+A folder that a calendar rule matches is all or nothing, just as if `whole` named it, so if anything in
+it is protected, it all stays. Its reason's "all or nothing" gives a `whole` line if one names it, and
+otherwise the calendar rule's. `keep-newest` alone lets part of a folder go.
+
 ### Dates in names
 With `dated`, a match and all that's in it count as modified at the date in the match's own name, for
 every rule and for the loss, wherever the line stands. A reason then says `dated 2016-01-05` in place
@@ -179,8 +183,8 @@ left afterward.
 - The tree has each reported entry once, with its kind and time, and nothing else. Hard links are one
   file, of the size and link count reported. If they disagree, they're left alone.
 - What's protected is just what the rules protect, and what the walk has to leave alone. What's all or
-  nothing is just what `whole` says. That covers ages, nested folders, `dated`, `keep-newest` and the
-  calendar rules.
+  nothing is just the folders that `whole` or a calendar rule matches. That covers ages, nested
+  folders, `dated`, `keep-newest` and the calendar rules.
 - `keep-newest` and the calendar rules only let a match go if they keep a newer backup in that folder.
   A backup is any match that has a plain file that takes up disk space, unless it's dated in the
   future, its own name has one of the eight endings above, or it's a `dated` match with no date.
@@ -220,6 +224,8 @@ printed.
   already in /dev, and bind mounts and other devices only by staging the kernel's answers. Immutable
   and append-only files are staged too, and are locked for real if the user is allowed to. If strace
   is installed, each system call is failed in turn, and the walk has to own up to what it misses.
+- That what a plan protects is still protected once it's been carried out. Four plans in a row are
+  carried out on random volumes.
 - That a sound report is accepted, and that the search's plan passes its check.
 - Values and losses. That the loss is the least, or the floor is true, is tested against trying
   every set on small trees.

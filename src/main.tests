@@ -811,7 +811,7 @@ test "freeing all that may go leaves the newest backup of each of the latest per
   }
 }
 
-test "a reason has the model's age, and the line that keeps newer ones" (seed: u64) {
+test "a reason has the model's age, and its lines for newer ones and all or nothing" (seed: u64) {
   modeled = model.random_volume(seed, each(Shape.all), Clock.now())
   expect run(modeled.entries(), modeled.rules_text(), "--free 1G") == 1
   for row in read_rows(Stdout.out.utf8_lossy(), modeled) {
@@ -820,6 +820,12 @@ test "a reason has the model's age, and the line that keeps newer ones" (seed: u
       expect row.text.contains("newer ones are kept (line {line})")
     } else {
       expect not row.text.contains("newer ones")
+    }
+
+    if modeled.whole_line(row.name) is some(line) {
+      expect row.text.contains("all or nothing (line {line})")
+    } else {
+      expect not row.text.contains("all or nothing")
     }
   }
 }

@@ -200,7 +200,7 @@ fn Name.fits(self, pattern: Pattern) -> Bool {
     :named_a => parts.last() == "a"
     :named_b => parts.last() == "b"
     :folders => @kind == :folder
-    :dashed => parts.last() == "a-1"
+    :dashed => parts[parts.size - 1].ends_with("-1")
     :b_or_a => parts.last() == "a" or parts.last() == "b"
     :anything => true
   }
@@ -238,13 +238,19 @@ fn Volume.own_age(self, name: Name) -> Int {
   @files_in(name).map(file => @hours_of(file)).min() else @hours_of(name)
 }
 
+// Returns the number of the line that makes this very name all or nothing.
+pub fn Volume.whole_line(self, name: Name) -> Int? {
+  if name.kind != :folder { return none }
+  by_whole = @lines.find_last_where(line => line is :whole(pattern) and name.fits(pattern))
+  by_calendar =
+    @lines.find_last_where(line => line is :keep_each(pattern, _, _) and name.fits(pattern))
+  (by_whole else by_calendar).map(index => index + 1)
+}
+
 // Returns the outermost all-or-nothing folder that the name is, or is in.
 pub fn Volume.unit_of(self, name: Name) -> Name? {
-  wholes = @names.filter(top => {
-    top.kind == :folder and @lines.any(line => line is :whole(pattern) and top.fits(pattern))
-  })
-
-  wholes.filter(top => top.takes(name)).min_by(top => top.path.size)
+  wholes = @names.filter(top => top.takes(name) and @whole_line(top) is not none)
+  wholes.min_by(top => top.path.size)
 }
 
 fn Volume.age(self, name: Name) -> Int { @own_age(@unit_of(name) else name) }

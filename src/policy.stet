@@ -34,8 +34,12 @@ pub spec fn is_under(tree: Tree, tops: [Int], node: Int) -> Bool {
   any top in tops { is_within(tree, node, top) }
 }
 
+// A folder is all or nothing if `whole` or a calendar rule names it.
 pub spec fn is_whole(tree: Tree, all_rules: [Rule], folder: Int) -> Bool {
-  any rule in all_rules { rule.action is :whole and is_named(tree, rule, folder) }
+  tree.nodes.get(folder)?.kind == :folder and any rule in all_rules {
+    rule.action is :whole | :keep_newest(_, :day | :week | :month | :year)
+      and is_named(tree, rule, folder)
+  }
 }
 
 // The outermost all-or-nothing folder that the node is, or is in.

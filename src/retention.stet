@@ -8,7 +8,7 @@ import ./policy {
   age_of, dating_of, datings_of, is_dated_match, is_named, is_protected, is_under, is_whole,
   matches_of, protects, unit_of,
 }
-import ./rules { Rule, Value }
+import ./rules { Action, Rule, Value }
 import ./stamps { stamp_of }
 import ./tree { Tree }
 import ./walk { Obstacle }
@@ -89,7 +89,14 @@ fn find_matches(tree: Tree, all_rules: [Rule]) -> List<List<Size>> {
   matches
 }
 
-// Returns the outermost all-or-nothing folder that each node is, or is in.
+// What's left of a folder can be older than the folder was. Under a calendar rule, it could then
+// take the place of an earlier period's backup.
+fn makes_whole(action: Action) -> Bool {
+  action is :whole or (action is :keep_newest(_, period) and period != :instant)
+}
+
+// Returns the outermost all-or-nothing folder that each node is, or is in. Its rule is the last
+// `whole` that names it, or else the last calendar rule that does.
 fn find_units(tree: Tree, all_rules: [Rule], matches: [List<Size>]) -> List<Unit?> {
   proved require are_matches(tree, all_rules, matches)
   claim result.size == tree.nodes.size
@@ -97,15 +104,20 @@ fn find_units(tree: Tree, all_rules: [Rule], matches: [List<Size>]) -> List<Unit
 
   var units = List<Unit?>.filled(tree.nodes.size, none)
   for index, rule in all_rules {
-    if rule.action is not :whole { continue }
+    if not makes_whole(rule.action) { continue }
     for place, folder in matches[index] {
       invariant every at in 0..tree.nodes.size {
         (units[at] is not none)
-            == (is_whole(tree, all_rules[..index], at) or matches[index][..place].has(at))
+            == (is_whole(tree, all_rules[..index], at)
+              or (tree.nodes[at].kind == :folder and matches[index][..place].has(at)))
           and (units[at]?.folder else at) == at
       }
 
-      units[folder] = Unit { folder, rule: index }
+      if tree.nodes[folder].kind != :folder { continue }
+      has_whole_rule = units[folder] is some(unit) and all_rules[unit.rule].action is :whole
+      if rule.action is :whole or not has_whole_rule {
+        units[folder] = Unit { folder, rule: index }
+      }
     }
   }
 

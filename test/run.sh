@@ -61,6 +61,18 @@ plan 1 times --free 1M
 has out times/alpha/backups/2.tar
 lacks out 1.tar
 
+# An empty dump doesn't take the only backup's place, though it has reserved space or a long extended
+# attribute. A file system that has neither just leaves it empty.
+reserve() { fallocate --keep-size -l 64K "$1"; }
+annotate() { python3 -c "import os, sys; os.setxattr(sys.argv[1], 'user.note', b'x' * 200)" "$1"; }
+for pad in reserve annotate; do
+  make_file "$pad/alpha/backups/1.sql" 1024 2
+  make_file "$pad/alpha/backups/2.sql" 0 1
+  "$pad" "$pad/alpha/backups/2.sql" || true
+  plan 1 "$pad" --free 500K
+  has out 'Nothing is proposed'
+done
+
 # Keeping a symbolic link doesn't keep its target, and the plan says so.
 make_file v/app/releases/r1/bin 8 1
 ln -s releases/r1 v/app/current

@@ -185,6 +185,12 @@ test "a checksum or a half-written copy doesn't push out the only backup" {
     """
 }
 
+test "an empty file's space counts if it goes" {
+  var entries = entries_of([file("reserved", 64)])
+  entries[1].length = 0
+  expect run(entries, "", "--free 64K --paths") == 0 and Stdout.out == "volume/reserved\n"
+}
+
 test "a folder's matches are all kept if none is a backup" {
   paths = "in/a.md5 in/b.sha1 in/c.sha512 in/d.sig in/e.partial/data in/f.tmp"
   expect run_on_new_files(paths, "keep-newest 1 in/*", "4K") == 1

@@ -13,6 +13,8 @@ pub data Name {
   hours_by_name: Int? = none,  // How old the date in its own name is.
   inode: Int = 0,
   kib: Int = 0,
+  // Whether its length is 0, which needn't go with the space that it takes.
+  is_empty: Bool = false,
   links: Int = 1,
   obstacle: Obstacle? = none,
 }
@@ -118,7 +120,8 @@ pub fn random_volume(seed: u64, shape: Shape, now: Moment) -> Volume {
   var rng = random.new(seed), names = List<Name>(), folders: List<Text> = [""]
   files = List.filled_by(12, inode => {
     kind: Kind = if rng.below(8) == 0 { :symlink } else { :file }
-    Name { path: "", kind, hours_old: random_age(edit rng, shape), inode, kib: 4 * rng.below(5) }
+    hours_old = random_age(edit rng, shape)
+    Name { path: "", kind, hours_old, inode, kib: 4 * rng.below(5), is_empty: rng.below(6) == 0 }
   })
 
   for _ in 0..rng.below(24) {
@@ -168,6 +171,7 @@ pub fn Volume.entries(self) -> List<Entry> {
     inode: u64(name.inode + 1),
     links: u64(name.links),
     blocks: u64(name.kib * 2),
+    length: if name.is_empty { 0 } else { 1 },
     modified_seconds: @now.seconds() - name.hours_old * 3600,
   })
 }
@@ -283,6 +287,7 @@ fn Volume.backups_beside(self, pattern: Pattern, name: Name) -> List<Name> {
         other.takes(file)
           and file.kind == :file
           and file.kib > 0
+          and not file.is_empty
           and file.obstacle is none | some(:locked)
       })
   })

@@ -93,6 +93,13 @@ pub proof fn latest_periods_keep_their_newest(
   kept_backup_stays(tree, all_rules, now, gone, index, count, period)
 }
 
+// Whether there's something in the match to restore from.
+spec fn has_contents(tree: Tree, top: Int) -> Bool {
+  any at, node in tree.nodes {
+    is_within(tree, at, top) and node.kind == :file and not node.is_empty
+  }
+}
+
 // If any part of a match goes, a newer real backup in its folder stays.
 pub proof fn nothing_goes_without_a_successor(
   tree: Tree,
@@ -110,6 +117,7 @@ pub proof fn nothing_goes_without_a_successor(
     datings = datings_of(tree, all_rules)
     is_backup_in(tree, datings, now, other, tree.nodes[node].parent)
       and time_of(tree, datings, other) > time_of(tree, datings, node)
+      and has_contents(tree, other)
       and stays_whole(tree, gone, other)
   }
 

@@ -67,6 +67,13 @@ test "a future date, an empty file or a symbolic link doesn't push out the newes
     == "empty future latest real"
 }
 
+test "a file of length 0 has no data, alone or in a folder, whatever space it takes" {
+  var entries = entries_of([aged("1.sql", 2), aged(each("2.sql", "2/in/dump.sql"), 1)])
+  entries[entries.size - 1].length = 0
+  rule = "keep-{each("newest", "daily", "weekly", "monthly", "yearly")} 1 /*"
+  expect held_in(Tree.build(samples.start, entries), rule).starts_with("1.sql 2")
+}
+
 test "a newer checksum doesn't take the place of the newest backup" {
   files = [
     aged("p/backups/1.tar", 9),

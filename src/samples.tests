@@ -35,6 +35,7 @@ pub fn entries_of(samples: [Sample]) -> List<Entry> {
       inode: sample.inode else u64(1000 + at),
       links: sample.links,
       blocks: u64(sample.kib * 2),
+      length: u64(sample.kib * 1024),
       modified_seconds: now_seconds - sample.days_old * 86_400,
     })
   }

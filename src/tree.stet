@@ -12,6 +12,7 @@ pub data Node {
   parent: Size,
   kind: Kind,
   obstacle: Obstacle?,
+  is_empty: Bool,  // Whether its length is 0, whatever space it takes.
   modified: i128,  // In nanoseconds since 1970.
   file: Size?,     // Hard links share a file. A folder has none.
 }
@@ -254,7 +255,7 @@ fn FileTable.node_of(self, entry: Entry, at: Size, path: [u8], parent: Size) -> 
   is_changed = file is some(index) and @is_changed[index]
   modified = i128(entry.modified_seconds) * 1_000_000_000 + i128(entry.modified_nanoseconds)
   obstacle: Obstacle? = if is_changed { :changed } else { entry.obstacle }
-  Node { path, parent, kind: entry.kind, obstacle, modified, file }
+  Node { path, parent, kind: entry.kind, obstacle, is_empty: entry.length == 0, modified, file }
 }
 
 spec fn is_well_formed(nodes: [Node]) -> Bool {
@@ -271,6 +272,7 @@ spec fn is_well_formed(nodes: [Node]) -> Bool {
 pub spec fn stands_for(node: Node, start: [u8], entry: Entry, is_changed: Bool) -> Bool {
   entry.path == (if node.path.is_empty() { start } else { start + ['/'] + node.path })
     and node.kind == entry.kind
+    and node.is_empty == (entry.length == 0)
     and node.modified == entry.modified_seconds * 1_000_000_000 + entry.modified_nanoseconds
     and (if is_changed { node.obstacle == :changed } else { node.obstacle == entry.obstacle })
 }

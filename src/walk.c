@@ -61,6 +61,7 @@ static int report(const char *path, const struct stat *status, int type, struct 
     entry.inode = status->st_ino;
     entry.links = status->st_nlink;
     entry.blocks = status->st_blocks;
+    entry.length = status->st_size;
     entry.modified_seconds = status->st_mtim.tv_sec;
     entry.modified_nanoseconds = status->st_mtim.tv_nsec;
   }

@@ -22,6 +22,8 @@ pub data Entry {
   inode: u64 = 0,
   links: u64 = 1,
   blocks: u64 = 0,  // These are 512 bytes each.
+  // In bytes. An empty file can have blocks, which are reserved or hold attributes.
+  length: u64 = 0,
   modified_seconds: Int = 0,
   modified_nanoseconds: u32 = 0,
 }

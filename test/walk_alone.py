@@ -42,7 +42,7 @@ def check_every_field():
     for path in paths:
         status = os.lstat(path)
         expected[path] = (KINDS.get(stat.S_IFMT(status.st_mode), "special"), "none", status.st_dev,
-                          status.st_ino, status.st_nlink, status.st_blocks,
+                          status.st_ino, status.st_nlink, status.st_blocks, status.st_size,
                           *divmod(status.st_mtime_ns, 10**9))
     found = walk("plain")
     assert found == expected, found.items() ^ expected.items()

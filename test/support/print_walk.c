@@ -49,10 +49,11 @@ static StetOutcome print_entries(EntryList entries) {
   const char *kinds[] = {"folder", "file", "symlink", "special"};
   const char *obstacles[] = {"unreadable", "mount_point", "locked"};
   for (Entry *entry = entries.data; entry < entries.data + entries.size; entry++) {
-    printf("%s %s %" PRIu64 " %" PRIu64 " %" PRIu64 " %" PRIu64 " %" PRId64 " %" PRIu32 " %s%c",
+    printf("%s %s %" PRIu64 " %" PRIu64 " %" PRIu64 " %" PRIu64 " %" PRIu64 " %" PRId64 " %" PRIu32
+           " %s%c",
            kinds[entry->kind_], entry->obstacle.is_some ? obstacles[entry->obstacle.value] : "none",
-           entry->device, entry->inode, entry->links, entry->blocks, entry->modified_seconds,
-           entry->modified_nanoseconds, entry->path.data, 0);
+           entry->device, entry->inode, entry->links, entry->blocks, entry->length,
+           entry->modified_seconds, entry->modified_nanoseconds, entry->path.data, 0);
   }
   return 0;
 }

@@ -19,7 +19,7 @@ def walk(folder, under=()):
     printed = subprocess.run([*under, "./print_walk", folder], capture_output=True, check=True).stdout
     entries = {}
     for line in os.fsdecode(printed).split("\0")[:-1]:
-        kind, obstacle, *numbers, path = line.split(" ", 8)
+        kind, obstacle, *numbers, path = line.split(" ", 9)
         assert path not in entries, path
         entries[path] = (kind, obstacle, *map(int, numbers))
     return entries

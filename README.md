@@ -84,6 +84,9 @@ enough newer backups are. Any other match with data is a backup, even a log, a `
 half-written `3.tar`, and can take the only place. If those are in the same folder, name just the
 backups, as in `*/backups/*.tar`.
 
+A file of length 0 has no data, alone or inside a folder, even with reserved space or extended
+attributes. Its space still counts if it goes.
+
 Without `dated`, `keep-newest` goes by the times of files. A folder is as new as the newest file in
 it, whatever its name or its own time, so the backup that was made last can be proposed. Editing a
 file in an old backup makes that the newest, and a new snapshot looks older than the last if its
@@ -180,16 +183,16 @@ left afterward.
 **Proved:**
 - The plan is made from a walk of the folder that it names, and from all of the rules that were read.
 - No path leads out of the folder or through a symbolic link, whatever the walk reports.
-- The tree has each reported entry once, with its kind and time, and nothing else. Hard links are one
-  file, of the size and link count reported. If they disagree, they're left alone.
+- The tree has each reported entry once, with its kind, its time and whether it's empty, and nothing
+  else. Hard links are one file, of the size and link count reported. If they disagree, they're left
+  alone.
 - What's protected is just what the rules protect, and what the walk has to leave alone. What's all or
   nothing is just the folders that `whole` or a calendar rule matches. That covers ages, nested
   folders, `dated`, `keep-newest` and the calendar rules.
 - `keep-newest` and the calendar rules only let a match go if they keep a newer backup in that folder.
-  A backup is any match that has a plain file that takes up disk space, unless it's dated in the
-  future, its own name has one of the eight endings above, or it's a `dated` match with no date.
-  **That doesn't make it one that you can restore from.** A folder with only a `.part` file counts. So
-  does an empty file with a long ACL or reserved space, which is a known bug (see REVIEWS.md).
+  A backup is any match that has a plain file that isn't empty and takes up disk space, unless it's
+  dated in the future, its own name has one of the eight endings above, or it's a `dated` match with no
+  date. **That doesn't make it one that you can restore from.** A folder with only a `.part` file counts.
 - After any removal that keeps the rules, each of a rule's latest COUNT periods that had a backup still
   has its newest one, whole.
 - An outermost `dated` match with no date stays whole too, and is no backup.

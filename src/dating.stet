@@ -44,11 +44,12 @@ pub spec fn time_of(tree: Tree, datings: [Dating], node: Int) -> Int {
 pub spec fn is_data(tree: Tree, node: Int) -> Bool {
   0 <= node < tree.nodes.size
     and tree.nodes[node].kind == :file
+    and not tree.nodes[node].is_empty
     and tree.nodes[node].file is some(file)
     and tree.files[file].bytes > 0
 }
 
-// Whether the node is a plain file that takes up space, or has one in it at any depth.
+// Whether the node is a plain file with both length and space, or has one in it at any depth.
 pub spec fn has_data(tree: Tree, node: Int) -> Bool {
   opaque
   any inner in 0..tree.nodes.size { is_data(tree, inner) and is_within(tree, inner, node) }
@@ -176,7 +177,10 @@ pub fn contents_of(tree: Tree, datings: [Dating]) -> List<Contents> {
   newest = find_newest(tree, datings)
   newest_on_disk = find_newest(tree, [])
   data_marks = tree.nodes.map(node => {
-    node.kind == :file and node.file is some(file) and tree.files[file].bytes > 0
+    node.kind == :file
+      and not node.is_empty
+      and node.file is some(file)
+      and tree.files[file].bytes > 0
   })
 
   unseen_marks = tree.nodes.map(node => {

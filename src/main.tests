@@ -185,6 +185,32 @@ test "a checksum or a half-written copy doesn't push out the only backup" {
     """
 }
 
+test "a folder with only a half-written copy doesn't push out the only backup" {
+  paths = "db/1/dump.tar db/2/dump.tar.part"
+  expect run_on_new_files(paths, "keep-newest 1 db/*", "4K --paths") == 1 and Stdout.out.is_empty()
+}
+
+test "a folder is a backup only by a file with data, and with no such ending on the way to it" {
+  entries = entries_of([
+    file("db/2016-01-01/dump.tar"),
+    file("db/2016-01-02/dump.tar"),
+    file("db/2016-01-02/dump.tar.sha256"),
+    file("db/2016-01-03/dump.tar.part"),
+    file("db/2016-01-04/dump.tar", 0),
+    file("db/2016-01-04/dump.tar.sha256"),
+    file("db/2016-01-05/copy.tmp/dump.tar"),
+  ])
+
+  expect run(entries, "dated db/*\nkeep-newest 1 db/*\n", "--free 8K --paths") == 1
+  expect Stdout.out == "volume/db/2016-01-01/dump.tar\n" and Stderr.bytes.contains("Shortfall:")
+}
+
+test "an ending above the match doesn't matter" {
+  paths = "db.tmp/2016-01-10/dump.tar db.tmp/2016-01-20/dump.tar db.tmp/2016-02-01/dump.tar.partial"
+  expect run_on_new_files(paths, "dated db.tmp/*\nkeep-monthly 1 db.tmp/*\n", "8K --paths") == 1
+  expect Stdout.out == "v/db.tmp/2016-01-10/\n" and Stderr.bytes.contains("Shortfall:")
+}
+
 test "an empty file's space counts if it goes" {
   var entries = entries_of([file("reserved", 64)])
   entries[1].length = 0

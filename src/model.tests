@@ -275,12 +275,13 @@ pub fn Volume.age_text(self, name: Name) -> Text {
   "{(hours / 24).with_noun("day", "days")} old"
 }
 
+fn is_byproduct(word: Str) -> Bool { not_backups.any(ending => word.ends_with(ending)) }
+
 // Returns the backups among the matches that are in the same folder as `name`.
 fn Volume.backups_beside(self, pattern: Pattern, name: Name) -> List<Name> {
   @names.filter(other => {
     other.fits(pattern)
       and other.parent() == name.parent()
-      and not not_backups.any(ending => other.path.trim_suffix("/").ends_with(ending))
       and not @is_dateless(other)
       and @own_age(other) >= 0
       and @names.any(file => {
@@ -288,6 +289,7 @@ fn Volume.backups_beside(self, pattern: Pattern, name: Name) -> List<Name> {
           and file.kind == :file
           and file.kib > 0
           and not file.is_empty
+          and not file.parts()[other.parts().size - 1..].any(part => is_byproduct(part))
           and file.obstacle is none | some(:locked)
       })
   })

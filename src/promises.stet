@@ -2,7 +2,7 @@
 // says what each rule protects, and these claims are about the harm that must never happen. None of
 // this runs. A rule is named by its place in the list.
 import ./backups {
-  a_newer_backup_stays, are_periods_in, is_among_newest, is_backup_in, later_by_place,
+  a_newer_backup_stays, are_periods_in, is_among_newest, is_backup_in, is_byproduct, later_by_place,
 }
 import ./dating { time_of }
 import ./periods { Period, period_of }
@@ -93,11 +93,20 @@ pub proof fn latest_periods_keep_their_newest(
   kept_backup_stays(tree, all_rules, now, gone, index, count, period)
 }
 
-// Whether there's something in the match to restore from.
+// Whether the file is something to restore the match from. It isn't empty, and nothing on the way
+// down to it is a checksum or is half-written.
+spec fn restores(tree: Tree, file: Int, top: Int) -> Bool {
+  tree.nodes.get(file) is some(found)
+    and found.kind == :file
+    and not found.is_empty
+    and is_within(tree, file, top)
+    and every at, node in tree.nodes {
+      if is_within(tree, file, at) and is_within(tree, at, top) { not is_byproduct(node.path) }
+    }
+}
+
 spec fn has_contents(tree: Tree, top: Int) -> Bool {
-  any at, node in tree.nodes {
-    is_within(tree, at, top) and node.kind == :file and not node.is_empty
-  }
+  any file in 0..tree.nodes.size { restores(tree, file, top) }
 }
 
 // If any part of a match goes, a newer real backup in its folder stays.

@@ -227,24 +227,24 @@ test "locking a file protects it, and changes nothing for any other" (seed: u64,
   }
 }
 
-// A match in the top folder. If it's a folder, `inner` is the ending of the file in it.
-data Drawn { days_old: u8, ending: u8, inner: u8? }
+// A match in the top folder, whose only file is `depth` folders down. If it's a byproduct, one of
+// the names on the way has an ending, and `place` says which.
+data Drawn { days_old: u8, depth: u8, place: u8, ending: u8 }
 
-fn ending_at(pick: u8) -> Text { model.not_backups[Int(pick) % model.not_backups.size] }
-
-fn Drawn.sample(self, name: Str) -> Sample {
-  path = if @inner is some(pick) { "{name}/data{ending_at(pick)}" } else { copy name }
-  aged(path, Int(@days_old) % 6)
+fn Drawn.sample(self, name: Str, is_byproduct: Bool) -> Sample {
+  var names = List.filled(1 + Int(@depth) % 3, copy name)
+  ending = model.not_backups[Int(@ending) % model.not_backups.size]
+  if is_byproduct { names[Int(@place) % names.size] += ending }
+  aged(names.join("/"), Int(@days_old) % 6)
 }
 
 test "byproducts never cost a backup its place, and go only as empty files would" (
   real: List<Drawn>,
   others: List<Drawn>,
 ) {
-  rule = "keep-newest {each(1, 2)} /*"
-  tars = List.filled_by(real.size, at => real[at].sample("{at}.tar"))
-  byproducts =
-    List.filled_by(others.size, at => others[at].sample("x{at}{ending_at(others[at].ending)}"))
+  rule = "keep-{each("newest", "daily", "weekly")} {each(1, 2)} /*"
+  tars = List.filled_by(real.size, at => real[at].sample("{at}.tar", false))
+  byproducts = List.filled_by(others.size, at => others[at].sample("x{at}", true))
   kept = held(rule, tars + byproducts)
   expect kept.words().filter(path => not path.starts_with("x")).join(" ") == held(rule, tars)
   expect kept == held(rule, tars + byproducts.map(sample => Sample { ..sample, kib: 0 }))

@@ -18,8 +18,9 @@ It's taken as a crash, so it exits with 101 as it does without the option. Stand
 6. The plan reaches the target if the rules allow it, and otherwise shows the shortfall.
 7. No other plan reaches the target with less loss, unless the plan says that one might.
 8. `keep-newest`, `keep-daily`, `keep-weekly`, `keep-monthly` and `keep-yearly` only let a match go if
-   they keep a newer real backup in that folder, and never just an empty file, or a checksum or a
-   half-written copy with one of the endings in README.md. Those endings only ever add to what's protected.
+   they keep a newer real backup in that folder, and never just an empty file, a checksum or a
+   half-written copy with one of the endings in README.md, or a folder that has nothing else. Those
+   endings only ever add to what's protected.
 9. There's a warning whenever a rule other than `value`, or one of its choices, matches nothing,
    whenever a `keep` names a symbolic link, and whenever `dated` finds no date in a match that counts.
 10. After any plan, each of a rule's latest COUNT periods that had a backup still has its newest one.

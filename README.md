@@ -85,7 +85,9 @@ half-written `3.tar`, and can take the only place. If those are in the same fold
 backups, as in `*/backups/*.tar`.
 
 A file of length 0 has no data, alone or inside a folder, even with reserved space or extended
-attributes. Its space still counts if it goes.
+attributes. Its space still counts if it goes. Nor does a file make a folder a backup if its own name,
+or a folder's between the two, has one of those eight endings. One other file with data is enough.
+Names above the match don't matter.
 
 Without `dated`, `keep-newest` goes by the times of files. A folder is as new as the newest file in
 it, whatever its name or its own time, so the backup that was made last can be proposed. Editing a
@@ -190,9 +192,10 @@ left afterward.
   nothing is just the folders that `whole` or a calendar rule matches. That covers ages, nested
   folders, `dated`, `keep-newest` and the calendar rules.
 - `keep-newest` and the calendar rules only let a match go if they keep a newer backup in that folder.
-  A backup is any match that has a plain file that isn't empty and takes up disk space, unless it's
-  dated in the future, its own name has one of the eight endings above, or it's a `dated` match with no
-  date. **That doesn't make it one that you can restore from.** A folder with only a `.part` file counts.
+  A backup is any match that has a plain file that isn't empty and takes up disk space, with none of
+  the eight endings on any name from the match down to that file, unless it's dated in the future or
+  is a `dated` match with no date. **That doesn't make it one that you can restore from.** A
+  half-written `3.tar` counts.
 - After any removal that keeps the rules, each of a rule's latest COUNT periods that had a backup still
   has its newest one, whole.
 - An outermost `dated` match with no date stays whole too, and is no backup.

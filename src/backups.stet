@@ -1,6 +1,6 @@
 // Picks the backups that keep-newest, keep-daily and the like keep: the newest of each of the
 // latest periods that have one. To err toward keeping, matches with the same time stay together,
-// and no period is used up by a match that has no data, is a byproduct, is dated in the future or
+// and no period is used up by a match that has no data but byproducts, is dated in the future or
 // lacks the date that its name should have. A match that the walk couldn't see all of is always
 // kept, since it may be the newest.
 import ./dating { Contents, Dating, are_contents, has_data, is_partly_unseen, time_of }
@@ -8,24 +8,9 @@ import ./periods { Period, period_of, periods_are_in_order }
 import ./rules { Count }
 import ./tree { Tree }
 
-// Whether the path's last name is that of a checksum, a signature or a half-written copy.
-pub spec fn is_byproduct(path: [u8]) -> Bool {
-  opaque
-
-  path.ends_with(".md5")
-    or path.ends_with(".sha1")
-    or path.ends_with(".sha256")
-    or path.ends_with(".sha512")
-    or path.ends_with(".sig")
-    or path.ends_with(".part")
-    or path.ends_with(".partial")
-    or path.ends_with(".tmp")
-}
-
 pub spec fn is_backup_in(tree: Tree, datings: [Dating], now: Int, node: Int, folder: Int) -> Bool {
   tree.nodes.get(node) is some(found)
     and found.parent == folder
-    and not is_byproduct(found.path)
     and datings.get(node) != :dateless
     and has_data(tree, node)
     and time_of(tree, datings, node) <= now
@@ -144,24 +129,11 @@ pub proof fn later_by_place(
   }
 }
 
-const byproduct_endings: List<Text> = [
-  ".md5", ".sha1", ".sha256", ".sha512", ".sig", ".part", ".partial", ".tmp",
-]
-
-fn has_byproduct_ending(path: [u8]) -> Bool {
-  claim result == is_byproduct(path)
-
-  byproduct_endings.any(ending => path.ends_with(ending))
-}
-
 fn is_backup(tree: Tree, datings: [Dating], contents: [Contents], now: i128, at: Size) -> Bool {
   proved require are_contents(tree, datings, contents), at < tree.nodes.size
   claim result == is_backup_in(tree, datings, now, at, tree.nodes[at].parent)
 
-  contents[at].has_data
-    and contents[at].modified <= now
-    and datings.get(at) != :dateless
-    and not has_byproduct_ending(tree.nodes[at].path)
+  contents[at].has_data and contents[at].modified <= now and datings.get(at) != :dateless
 }
 
 // Returns the periods that the backups are in, latest first and with no repeats.
@@ -308,7 +280,7 @@ pub fn newest_of(
   })
 }
 
-// A match is only let go for a newer one in its folder that has data, isn't a byproduct, isn't
+// A match is only let go for a newer one in its folder that has data besides byproducts, isn't
 // dated in the future and is kept. Whether that one can be restored from is up to the rule's
 // pattern.
 pub proof fn a_newer_backup_stays(

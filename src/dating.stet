@@ -49,10 +49,32 @@ pub spec fn is_data(tree: Tree, node: Int) -> Bool {
     and tree.files[file].bytes > 0
 }
 
-// Whether the node is a plain file with both length and space, or has one in it at any depth.
+// Whether the path's last name is that of a checksum, a signature or a half-written copy.
+pub spec fn is_byproduct(path: [u8]) -> Bool {
+  opaque
+
+  path.ends_with(".md5")
+    or path.ends_with(".sha1")
+    or path.ends_with(".sha256")
+    or path.ends_with(".sha512")
+    or path.ends_with(".sig")
+    or path.ends_with(".part")
+    or path.ends_with(".partial")
+    or path.ends_with(".tmp")
+}
+
+// Whether the node is a plain file with both length and space, or has one in it at any depth. A
+// byproduct has no data, whatever is in it.
 pub spec fn has_data(tree: Tree, node: Int) -> Bool {
   opaque
-  any inner in 0..tree.nodes.size { is_data(tree, inner) and is_within(tree, inner, node) }
+
+  decreases tree.nodes.size - node
+
+  0 <= node < tree.nodes.size
+    and not is_byproduct(tree.nodes[node].path)
+    and (is_data(tree, node) or any inner in node + 1..tree.nodes.size {
+      tree.nodes[inner].parent == node and has_data(tree, inner)
+    })
 }
 
 // The walk doesn't enter a folder that has an obstacle, and may have no time for what's unreadable.
@@ -110,6 +132,44 @@ fn spread_upward(tree: Tree, marks: [Bool]) -> List<Bool> {
     every outer in 0..tree.nodes.size {
       if found[inner] and is_within(tree, inner, outer) { found[outer] }
     }
+  }
+
+  found
+}
+
+const byproduct_endings: List<Text> = [
+  ".md5", ".sha1", ".sha256", ".sha512", ".sig", ".part", ".partial", ".tmp",
+]
+
+fn has_byproduct_ending(path: [u8]) -> Bool {
+  claim result == is_byproduct(path)
+
+  byproduct_endings.any(ending => path.ends_with(ending))
+}
+
+// Returns whether each node has data.
+fn find_data(tree: Tree) -> List<Bool> {
+  claim result.size == tree.nodes.size
+  claim every at in 0..tree.nodes.size { result[at] == has_data(tree, at) }
+
+  var found = tree.nodes.map(node => {
+    node.kind == :file
+      and not node.is_empty
+      and node.file is some(file)
+      and tree.files[file].bytes > 0
+  })
+
+  for at, node in reverse tree.nodes {
+    invariant every done in at..tree.nodes.size { found[done] == has_data(tree, done) }
+    invariant every later in 0..at {
+      found[later]
+        == (is_data(tree, later) or any done in at..tree.nodes.size {
+          tree.nodes[done].parent == later and has_data(tree, done)
+        })
+    }
+
+    if found[at] and has_byproduct_ending(node.path) { found[at] = false }
+    if found[at] { found[node.parent] = true }
   }
 
   found
@@ -176,18 +236,11 @@ pub fn contents_of(tree: Tree, datings: [Dating]) -> List<Contents> {
 
   newest = find_newest(tree, datings)
   newest_on_disk = find_newest(tree, [])
-  data_marks = tree.nodes.map(node => {
-    node.kind == :file
-      and not node.is_empty
-      and node.file is some(file)
-      and tree.files[file].bytes > 0
-  })
-
   unseen_marks = tree.nodes.map(node => {
     node.obstacle is some(obstacle) and (obstacle == :unreadable or node.kind == :folder)
   })
 
-  with_data = spread_upward(tree, data_marks)
+  with_data = find_data(tree)
   with_unseen = spread_upward(tree, unseen_marks)
   List.filled_by(tree.nodes.size, at => {
     Contents {

@@ -2,16 +2,16 @@
 // says what each rule protects, and these claims are about the harm that must never happen. None of
 // this runs. A rule is named by its place in the list.
 import ./backups {
-  a_newer_backup_stays, are_periods_in, is_among_newest, is_backup_in, is_byproduct, later_by_place,
+  a_newer_backup_stays, are_periods_in, is_among_newest, is_backup_in, later_by_place,
 }
-import ./dating { time_of }
+import ./dating { has_data, is_byproduct, is_data, time_of }
 import ./periods { Period, period_of }
 import ./policy {
   dating_of, datings_of, is_dated_match, is_named, keeps_rules, matches_of, protects,
 }
 import ./rules { Count, Rule }
 import ./stamps { stamp_of }
-import ./tree { Tree, is_within }
+import ./tree { Tree, is_within, within_is_transitive }
 
 spec fn stays_whole(tree: Tree, gone: [Bool], top: Int) -> Bool {
   every at in 0..gone.size {
@@ -109,6 +109,62 @@ spec fn has_contents(tree: Tree, top: Int) -> Bool {
   any file in 0..tree.nodes.size { restores(tree, file, top) }
 }
 
+proof fn folders_come_first(tree: Tree, node: Int, folder: Int) {
+  claim if is_within(tree, node, folder) { folder <= node }
+}
+
+proof fn folders_are_nested(tree: Tree, node: Int, a: Int, b: Int) {
+  claim if is_within(tree, node, a) and is_within(tree, node, b) {
+    is_within(tree, a, b) or is_within(tree, b, a)
+  }
+}
+
+proof fn restores_parent(tree: Tree, file: Int, inner: Int) {
+  require 0 < inner < tree.nodes.size, restores(tree, file, inner)
+  require not is_byproduct(tree.nodes[tree.nodes[inner].parent].path)
+  claim restores(tree, file, tree.nodes[inner].parent)
+
+  top = tree.nodes[inner].parent
+  within_is_transitive(tree, file, inner, top)
+  prove every at in 0..tree.nodes.size {
+    if is_within(tree, file, at) and is_within(tree, at, top) {
+      at == top or is_within(tree, at, inner)
+    }
+  } by {
+    folders_are_nested(tree, file, at, inner)
+    folders_come_first(tree, at, top)
+    folders_come_first(tree, top, at)
+  }
+}
+
+proof fn data_is_contents(tree: Tree, top: Int) {
+  require has_data(tree, top)
+  decreases tree.nodes.size - top
+  claim has_contents(tree, top)
+
+  if is_data(tree, top) {
+    prove every at in 0..tree.nodes.size {
+      if is_within(tree, top, at) and is_within(tree, at, top) { at == top }
+    } by {
+      folders_come_first(tree, at, top)
+      folders_come_first(tree, top, at)
+    }
+
+    prove restores(tree, top, top)
+  } else {
+    prove every inner in top + 1..tree.nodes.size {
+      if tree.nodes[inner].parent == top and has_data(tree, inner) { has_contents(tree, top) }
+    } by {
+      data_is_contents(tree, inner)
+      prove every file in 0..tree.nodes.size {
+        if restores(tree, file, inner) { restores(tree, file, top) }
+      } by {
+        restores_parent(tree, file, inner)
+      }
+    }
+  }
+}
+
 // If any part of a match goes, a newer real backup in its folder stays.
 pub proof fn nothing_goes_without_a_successor(
   tree: Tree,
@@ -133,6 +189,11 @@ pub proof fn nothing_goes_without_a_successor(
   matches = matches_of(tree, all_rules[index])
   kept_backup_stays(tree, all_rules, now, gone, index, count, period)
   a_newer_backup_stays(tree, datings_of(tree, all_rules), matches, count, period, now, node)
+  prove every other in matches {
+    if has_data(tree, other) { has_contents(tree, other) }
+  } by {
+    data_is_contents(tree, other)
+  }
 }
 
 // A removal leaves no remnant of a calendar rule's match, which could pass for the backup of an

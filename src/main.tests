@@ -130,6 +130,23 @@ test "the target has to be a size" {
   expect Stdout.out.is_empty()
 }
 
+test "a second rules file is refused, so that the first isn't ignored" {
+  Fs.files["a"] = "keep legal\n".bytes
+  Fs.files["b"] = "value 1 scratch\n".bytes
+  first = each("--rules a", "--rules=a", "-r a", "-ra")
+  second = each("--rules b", "--rules=b", "-r b", "-rb", "--rules a")
+  Env.arguments = "volume {first} --free 4K {second}".words().map(word => copy word)
+  Walk.entries.answer_next(entries_of([file("legal/deed")]))
+  expect main() == 2 and Stdout.out.is_empty()
+  expect Log.lines[0].contains("--rules was given twice")
+}
+
+test "a second target is refused" {
+  arguments = "{each("--free 4K", "-f 4K")} {each("--free 8K", "--free=4K", "-f 8K")} --paths"
+  expect run(entries_of([file("a")]), "# no rules\n", arguments) == 2 and Stdout.out.is_empty()
+  expect Log.lines[0].contains("--free was given twice")
+}
+
 test "a plan that the search isn't sure of doesn't say that it's the least" {
   // Each of 40 snapshots shares a file with the next, which is too many to try every set of.
   var files = List<Sample>()

@@ -32,6 +32,7 @@ It's taken as a crash, so it exits with 101 as it does without the option. Stand
     one of those paths has a line feed, since its pieces could name something that has to stay.
 15. After a plan is carried out, all that it protected is still protected, given the same rules and
     time and no other change.
+16. No rules file that's given is silently ignored.
 
 ## Other rules that a user would notice
 - A file's space is its blocks on disk, so holes don't count. Folders' own blocks are never promised.

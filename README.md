@@ -30,10 +30,10 @@ Loss:      534.64 points, the least possible
 ```
 
 `--free` is the space to win back, in powers of 1,024. `--show-protected` also lists what the rules
-protect. It exits with 0 if the plan reaches the target, 1 if there's a shortfall, 2 if it can't make
-a plan, and 3 if its output was lost. If the walk's process is killed, there's no plan, and it exits
-with 101. A million files take about 5 seconds and 600 MB, and each hundred rules or choices adds a
-few seconds to that.
+protect. An option that's given twice is refused, so all the rules go in one file. It exits with 0 if
+the plan reaches the target, 1 if there's a shortfall, 2 if it can't make a plan, and 3 if its output
+was lost. If the walk's process is killed, there's no plan, and it exits with 101. A million files take
+about 5 seconds and 600 MB, and each hundred rules or choices adds a few seconds to that.
 
 ## A list for a script
 
@@ -220,8 +220,8 @@ printed.
 **Enforced by the compiler and the sandbox:** the program can only read files.
 
 **Only tested:**
-- That the folder, the rules file and the target are the ones on the command line, and that `--paths`
-  changes none of them.
+- That the folder, the rules file and the target are the ones on the command line, that `--paths`
+  changes none of them, and that a second `--rules` or `--free` is refused.
 - Reading the rules, listing a pattern's choices, and matching either against a path. Random patterns
   are compared with bash.
 - Finding the date in a name, which is compared with a slow model, and where each period begins. One

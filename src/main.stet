@@ -122,7 +122,7 @@ fn main() -> u8 {
     }
   }
 
-  options = cli.read<Options>("cleanup-plan") catch e { return cli.report(e) }
+  options = cli.read<Options>("cleanup-plan", reject_repeats: true) catch e { return cli.report(e) }
   survey = take_survey(options) catch e { return io.report(2, "cleanup-plan: {e.message}") }
   target = options.free.bytes
   plan = survey.plan(target)

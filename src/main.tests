@@ -136,14 +136,13 @@ test "a second rules file is refused, so that the first isn't ignored" {
   first = each("--rules a", "--rules=a", "-r a", "-ra")
   second = each("--rules b", "--rules=b", "-r b", "-rb", "--rules a")
   Env.arguments = "volume {first} --free 4K {second}".words().map(word => copy word)
-  Walk.entries.answer_next(entries_of([file("legal/deed")]))
   expect main() == 2 and Stdout.out.is_empty()
   expect Log.lines[0].contains("--rules was given twice")
 }
 
 test "a second target is refused" {
   arguments = "{each("--free 4K", "-f 4K")} {each("--free 8K", "--free=4K", "-f 8K")} --paths"
-  expect run(entries_of([file("a")]), "# no rules\n", arguments) == 2 and Stdout.out.is_empty()
+  expect run([], "# no rules\n", arguments) == 2 and Stdout.out.is_empty()
   expect Log.lines[0].contains("--free was given twice")
 }
 

@@ -140,6 +140,10 @@ test ! -s out
 (export HOME="$PWD/volume/alpha"; plan 2 volume --free 1)
 has err 'contains HOME'
 
+plan 2 volume --free 1 -r link-rules
+has err '--rules was given twice'
+test ! -s out
+
 plan 2 missing --free 1
 has err 'No such file or directory'
 plan 2 volume/legal/deed --free 1

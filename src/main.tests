@@ -159,6 +159,38 @@ test "a plan that the search isn't sure of doesn't say that it's the least" {
   expect Stdout.out.utf8_lossy().contains(" points, the least found; no plan can lose under ")
 }
 
+// A folder with logs of 1 MiB and an image of 1 GiB, and hard-linked copies of it.
+fn work_with_snapshots(log_count: Int, snapshot_count: Int) -> List<Entry> {
+  folders = ["work"] + List.filled_by(snapshot_count, number => "snap{number}")
+  var entries = entries_of(folders.flat_map(folder => {
+    logs = List.filled_by(log_count, log => {
+      link("{folder}/{log}.log", 1024, u64(log + 2), u64(folders.size))
+    })
+
+    logs + [link("{folder}/disk.img", 1024 * 1024, 1, u64(folders.size))]
+  }))
+
+  for edit entry in entries { entry.modified_seconds = Clock.now().seconds() }
+  entries
+}
+
+test "a linked snapshot goes with 20 logs, and not with the disk image" {
+  expect run(work_with_snapshots(30, 1), "whole snap*", "--free 20M --paths") == 0
+  expect Stderr.bytes.contains("Loss:      4,009.97 points")
+  listed = Stdout.out.utf8_lossy().lines().map(line => copy line)
+  expect listed[0] == "volume/snap0/" and listed.size == 21
+  expect listed[1..].all(path => path.ends_with(".log"))
+}
+
+test "the disk image is spared whenever the logs can reach the target" {
+  (log_count, snapshot_count) = each((30, 1), (30, 3), (30, 25), (1000, 1), (1000, 3))
+  mib = each(1, 17, log_count * 2 / 3, log_count)
+  entries = work_with_snapshots(log_count, snapshot_count)
+  expect run(entries, "whole snap*", "--free {mib}M --paths") == 0
+  expect not Stdout.out.contains("disk.img")
+  expect Stdout.out.count(byte => byte == '\n') == snapshot_count + mib
+}
+
 test "a rule can't send control characters to the terminal" {
   rules_text = "keep 'a\u{1b}'\nkeep 'b\u{1b}'"
   expect run(entries_of([file("a\u{1b}")]), rules_text, "--free 0 --show-protected") == 0

@@ -68,6 +68,8 @@ It's taken as a crash, so it exits with 101 as it does without the option. Stand
   does and several calendar lines do, its reason gives the last of them.
 - An ordinary folder is proposed in place of its contents when they all go and it has two or more
   entries. Empty folders, and files that take no space, only go as part of an all-or-nothing folder.
+- A large file that's linked into snapshots is spared if smaller ones in those snapshots can reach the
+  target with less loss. On a large volume, a plan that's within 1% of its floor isn't improved on.
 - When the target is impossible, the plan has all that the rules let go and that frees space.
 - A warning shows a choice without quotes. A choice that would be refused on its own line but not in
   braces, as in `{!a,b}`, gets a warning only if it matches nothing.

@@ -162,8 +162,8 @@ old one and a half times. Each name that goes also counts as a KiB. A hard-linke
 once, with its last name, and is worth what its most valued name is.
 
 The search has a fixed budget. The plan says "the least possible" when nothing better exists. If it
-can't be sure, as when more than about 20 snapshots share hard links or many files are worth the
-same, it gives a floor that no plan can get under.
+can't be sure, as when hard links tie more than about 20 files and snapshots together or many files are
+worth the same, it gives a floor that no plan can get under.
 
 ## What it can't see
 - The plan is for the tree as it was walked. A file that's still open, or whose blocks are shared with
@@ -234,7 +234,8 @@ printed.
   carried out on random volumes.
 - That a sound report is accepted, and that the search's plan passes its check.
 - Values and losses. That the loss is the least, or the floor is true, is tested against trying
-  every set on small trees.
+  every set on small trees. On random stores of up to 100 files in four snapshots, a plan is tested to
+  lose at most twice the least.
 - The printed text, including the reasons, the warnings with their order and counts, the quoting and
   which line a file's space is on, and the exit code. Tests read the plans for random volumes against a
   slow model, one has bash read the paths, and one carries plans out on real folders and measures what

@@ -3,12 +3,16 @@
 //
 // For a small cluster that's every set. A large one is put in order, cheapest first, and a window
 // slides along it. Every set within the window is tried, with and without all the items before it.
+// That can be far from the best, so `choose` then tries again on some smaller problems.
 import ./knapsack
 import ./relaxation { Trade, no_trade }
 import ./sharing { Sharing }
 
 const narrowest_window = 4
 const widest_window = 20
+
+// With more shares than this, another try takes a good part of the whole run.
+const many_shares = 20_000
 
 // No choice of items reaches the target for less than `floor`.
 pub data Answer { taken: List<Bool>, loss: Int, floor: Int }
@@ -128,11 +132,16 @@ fn subsets_of(sharing: Sharing, layout: Layout, cluster: [Size], width: Int) -> 
   subsets
 }
 
-// The shares have to add up to the target. `budget` limits the work, as it does in the knapsack.
-pub fn choose(sharing: Sharing, target: Int, budget: Size) -> Answer {
+fn choose_by_windows(
+  sharing: Sharing,
+  target: Int,
+  budget: Size,
+  hubs_first: Bool = false,
+) -> Answer {
   var clusters = sharing.clusters()
   clusters.sort_by_int(cluster => cluster.size)
   sharing.order_cheapest_first(edit clusters)
+  if hubs_first { sharing.put_hubs_first(edit clusters) }
   layout = Layout.of(sharing, clusters)
   widths = window_widths(clusters, budget)
   subsets =
@@ -149,10 +158,61 @@ pub fn choose(sharing: Sharing, target: Int, budget: Size) -> Answer {
   selection.trim(sharing, target)
   loss = selection.total.loss
 
-  // The knapsack's floor only covers the sets that it was offered. That's no matter if every share
-  // has to go.
+  // The knapsack's floor only covers the sets that it was offered.
   has_every_set = every at in 0..clusters.size { clusters[at].size <= widths[at] }
-  has_no_choice = target == sharing.shares.sum(share => share.trade.gain)
-  floor = if has_every_set or has_no_choice { solution.floor } else { sharing.floor(target) }
+  floor = if has_every_set { solution.floor } else { sharing.floor(target) }
   Answer { taken: selection.taken, loss, floor }
+}
+
+// Whether another try could save enough to be worth its time.
+fn Answer.may_improve(self, sharing: Sharing) -> Bool {
+  @loss - @floor > if sharing.shares.size > many_shares { @loss / 100 } else { 0 }
+}
+
+// Switches to other items that reach the target, if they lose less.
+fn Answer.consider(edit self, sharing: Sharing, target: Int, take taken: List<Bool>) {
+  var selection = sharing.select(taken)
+  selection.trim(sharing, target)
+  if selection.total.loss < @loss {
+    @loss = selection.total.loss
+    @taken = selection.taken
+  }
+}
+
+// A cheap giant comes early in its cluster, so it's in nearly every set that the windows offer,
+// however far it overshoots. This leaves out what loses as much as the answer, then what loses half
+// as much, and so on down to about an eighth. It stops early if a try has many shares. These
+// tries have the hubs first, since neither order always wins.
+fn Answer.try_without_giants(edit self, sharing: Sharing, target: Int, budget: Size) {
+  var cap = @loss - 1, giant_count: Int? = none
+  while @may_improve(sharing) and cap > @loss / 16 {
+    giants = sharing.giants(cap)
+    if giant_count != giants.size {
+      giant_count = giants.size
+      rest = sharing.without(giants)
+      if rest.most_gain() < target { return }
+      @consider(sharing, target, choose_by_windows(rest, target, budget, hubs_first: true).taken)
+      if rest.shares.size > many_shares { return }
+    }
+
+    cap = min(cap / 2, @loss - 1)
+  }
+}
+
+// Once it's settled which hubs go, the other items are no longer tied together, and the knapsack
+// can pick among them freely.
+fn Answer.try_with_same_hubs(edit self, sharing: Sharing, target: Int, budget: Size) {
+  hubs = List.filled_by(@taken.size, item => @taken[item] and sharing.is_hub(item))
+  if not @may_improve(sharing) or not hubs.has(true) { return }
+  (rest, gain) = sharing.after_hubs(hubs)
+  picked = choose_by_windows(rest, max(target - gain, 0), budget).taken
+  @consider(sharing, target, List.filled_by(hubs.size, item => hubs[item] or picked[item]))
+}
+
+// The shares have to add up to the target. `budget` limits the work, as it does in the knapsack.
+pub fn choose(sharing: Sharing, target: Int, budget: Size) -> Answer {
+  var answer = choose_by_windows(sharing, target, budget)
+  answer.try_without_giants(sharing, target, budget / 8)
+  answer.try_with_same_hubs(sharing, target, budget / 8)
+  answer
 }

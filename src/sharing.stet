@@ -1,6 +1,6 @@
 // Describes what can be given up when hard links make things share their space. An item is
 // something that goes or stays as one. A share is some space that only comes back when all of its
-// items go.
+// items go. A hub is an item that's in several shares, as a snapshot is.
 import graph
 import ./relaxation { Relaxation, Trade, no_trade }
 
@@ -23,6 +23,42 @@ pub fn Sharing.new(take item_losses: List<Int>, take shares: List<Share>) -> Sha
   Sharing { item_losses, shares, shares_of }
 }
 
+pub fn Sharing.is_hub(self, item: Size) -> Bool { @shares_of[item].size > 1 }
+
+// Returns the space that comes back if everything goes.
+pub fn Sharing.most_gain(self) -> Int { @shares.sum(share => share.trade.gain) }
+
+// Returns an item of each share that, with its items, loses more than `cap`. It's the one that's in
+// the fewest shares, so that little else has to stay with it. What's tied to nothing is left out.
+pub fn Sharing.giants(self, cap: Int) -> Set<Size> {
+  var giants = Set<Size>()
+  for share in @shares {
+    if share.trade.loss + share.items.sum(item => @item_losses[item]) <= cap { continue }
+    item = share.items.min_by(other => @shares_of[other].size) else panic("a share has an item")
+    if share.items.size > 1 or @is_hub(item) { giants.add(item) }
+  }
+
+  giants
+}
+
+// Returns what's left to choose from if these items stay.
+pub fn Sharing.without(self, kept: Set<Size>) -> Sharing {
+  Sharing.new(@item_losses, @shares.filter(share => not share.items.any(item => kept.has(item))))
+}
+
+// Returns what's left to choose from once the hubs that are `taken` have gone and the others stay,
+// and the space that those hubs free by themselves.
+pub fn Sharing.after_hubs(self, taken: [Bool]) -> (Sharing, Int) {
+  var shares = List<Share>(), gain = 0
+  for share in @shares {
+    if share.items.any(item => @is_hub(item) and not taken[item]) { continue }
+    items = share.items.filter(item => not @is_hub(item))
+    if items.is_empty() { gain += share.trade.gain } else { shares.push(Share { ..share, items }) }
+  }
+
+  (Sharing.new(@item_losses, shares), gain)
+}
+
 // Returns the sets of items that are joined by shares. An item that's in no share is in none.
 pub fn Sharing.clusters(self) -> List<List<Size>> {
   var joined = graph.UnionFind.new()
@@ -43,15 +79,22 @@ pub fn Sharing.clusters(self) -> List<List<Size>> {
   clusters
 }
 
-// Returns a loss that no way of reaching the target can get under. It lets each share go alone, and
-// bear an even part of its items' losses.
+// Returns a loss that no way of reaching the target can get under. An item that the target can't do
+// without loses all of its own. Beyond that, each share may go alone, and bears an even part of its
+// other items' losses.
 pub fn Sharing.floor(self, target: Int) -> Int {
+  all_gone = @select(List.filled(@item_losses.size, true))
+  var certain = 0, uncertain = copy @item_losses
+  for item, stake in all_gone.stakes {
+    if all_gone.total.gain - stake.gain < target { certain += replace(edit uncertain[item], 0) }
+  }
+
   steps = @shares.map(share => {
-    borne = share.items.sum(item => @item_losses[item] / @shares_of[item].size)
+    borne = share.items.sum(item => uncertain[item] / @shares_of[item].size)
     Trade { gain: share.trade.gain, loss: share.trade.loss + borne }
   })
 
-  Relaxation.new(steps).least_loss(target) else panic("the shares can reach the target")
+  certain + (Relaxation.new(steps).least_loss(target) else panic("the shares can reach the target"))
 }
 
 // Some items that are to go. `stakes` has the gain and the loss that depend on each of them.
@@ -134,5 +177,21 @@ pub fn Sharing.order_cheapest_first(self, edit clusters: List<List<Size>>) {
     }
 
     cluster.reverse()
+  }
+}
+
+// Moves each item that isn't a hub to just after the last that it needs, cheapest first. Before
+// that it frees nothing, so a snapshot would only pay off with nearly all of its files.
+pub fn Sharing.put_hubs_first(self, edit clusters: List<List<Size>>) {
+  stakes = @select(List.filled(@item_losses.size, true)).stakes
+  var places = List.filled(@item_losses.size, 0)
+  for edit cluster in clusters {
+    for place, item in cluster { places[item] = place }
+    cluster.sort_with((a, b) => stakes[a].is_cheaper(stakes[b]))
+    cluster.sort_by_int(item => {
+      if @is_hub(item) { return 2 * places[item] }
+      needed = @shares[@shares_of[item][0]].items
+      2 * places[needed.max_by(other => places[other]) else item] + 1
+    })
   }
 }

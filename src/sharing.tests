@@ -32,3 +32,24 @@ test "trimming gives back what the target doesn't need, and then what that left 
 }
 
 expect sample().floor(50) == 52
+
+// 100 bytes can't be had without items 0 and 1, so each counts in full.
+expect sample().floor(100) == 106
+
+test "a giant is kept by its least connected item, unless it's tied to nothing" {
+  expect sample().giants(106).is_empty() and sample().giants(105) == Set.of([0])
+  expect sample().without(Set.of([0])).most_gain() == 70
+}
+
+test "once the hubs are settled, what's left is no longer tied to them" {
+  (rest, gain) = sample().after_hubs([false, true, true, false, false])
+  expect gain == 20 and rest.clusters() == [[0], [3]]
+  expect sample().after_hubs([false, false, true, false, false]).0.clusters() == [[3]]
+}
+
+test "what needs a hub is moved to just after it, cheapest first" {
+  shares = [share([0, 1], 10, 30), share([0, 2], 10, 20), share([0, 3], 10, 10)]
+  var clusters: List<List<Size>> = [[1, 2, 0, 3]]
+  Sharing.new([3, 1, 1, 1], shares).put_hubs_first(edit clusters)
+  expect clusters == [[0, 2, 1, 3]]
+}

@@ -1,12 +1,7 @@
 # Notes
 
 ## Open questions about the spec
-With `--paths`, what if the usual text can't all be written to standard error? The ticket only speaks
-of losing the list. It exits with 3, as it does for a lost plan without the option, and prints no
-list, since that could have paths that the operator never saw in the plan.
-
-With `--paths`, should a walk whose process is killed exit with 2, like any other run with no plan?
-It's taken as a crash, so it exits with 101 as it does without the option. Standard output is empty.
+None.
 
 ## Rules that must always hold
 1. Nothing is ever deleted or changed. The walk keeps its sandbox, so the kernel sees to that too.

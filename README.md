@@ -175,6 +175,16 @@ worth the same, it gives a floor that no plan can get under.
   /sys, so there's no plan for those. Nor is there one if the folder's name, as you give it, has a line
   feed.
 
+## Limits of the rules
+- A split archive's parts are separate backups, unless they share a time, as under `dated`, or are
+  inside one matched folder.
+- Adding a checksum or a symbolic link to an old backup folder can make it the newest.
+- `dated` reads neither an offset nor a time without seconds. So `2026-10-25_2300.tar` counts as made at
+  midnight.
+- `whole`, `keep */data/` and `keep */data/**` pass over a link to a folder, and may give no warning.
+- Classes such as `[[:upper:]]` match only ASCII.
+- A rules file inside the folder needs a `keep` of its own.
+
 ## How far it's checked
 The proofs go by what the walk reports, so they can't protect a file that it misses. They also take as
 given which paths each pattern matches, which date each name has and which period each time is in.

@@ -601,6 +601,39 @@ test "a checksum with only a date can go while its backup, with a time too, is k
   expect Stdout.out.contains("v/db/2016-01-05.sha256") and not Stdout.out.contains(".tar")
 }
 
+test "a split archive's parts are separate backups, unless they share a time" {
+  paths = "db/2016-01-05.tar.001 db/2016-01-05.tar.002"
+  expect run_on_new_files(paths, "keep-newest 1 db/*", "4K --paths") == 0
+  expect Stdout.out == "v/db/2016-01-05.tar.001\n"
+  expect run_on_new_files(paths, "dated db/*\nkeep-newest 1 db/*", "4K --paths") == 1
+}
+
+test "a checksum that's added to an old backup folder makes it the newest" {
+  paths = "db/1/dump.tar db/2/dump.tar db/1/dump.tar.sha256"
+  expect run_on_new_files(paths, "keep-newest 1 db/*", "4K --paths") == 0
+  expect Stdout.out == "v/db/2/dump.tar\n"
+}
+
+test "dated reads neither an offset nor a time without seconds" {
+  (earlier, later) = each(
+    ("2016-10-30_010000", "2016-10-30_2300"),
+    ("2016-10-30T02:30:00+02:00", "2016-10-30T02:10:00+01:00"),
+  )
+  expect run_on_new_files("{earlier} {later}", "dated *\nkeep-newest 1 *", "4K --paths") == 0
+  expect Stdout.out == "v/{later}\n"
+}
+
+test "a rule for folders passes over a link to one, with no warning" {
+  rule = each("whole */*", "keep */*/", "keep */*/**")
+  expect run(with_links(["a/data/x", "b/link"]), rule, "--free 1G") == 1
+  expect Stdout.out.contains("volume/b/link") and warnings_printed().is_empty()
+}
+
+test "a class matches only ASCII" {
+  expect run_on_new_files("Anna Émile", "keep /[[:upper:]]*", "8K --paths") == 1
+  expect Stdout.out == "v/Émile\n"
+}
+
 test "there's no plan if a calendar rule is wrong" {
   rules_text = "dated db/*\nkeep-daily 7 db/*\nkeep-monthly 0 db/*"
   expect run([], rules_text, "--free 4K") == 2

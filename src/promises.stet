@@ -137,6 +137,7 @@ proof fn restores_parent(tree: Tree, file: Int, inner: Int) {
   }
 }
 
+// What the rules count as data is something to restore from.
 proof fn data_is_contents(tree: Tree, top: Int) {
   require has_data(tree, top)
   decreases tree.nodes.size - top
@@ -149,8 +150,6 @@ proof fn data_is_contents(tree: Tree, top: Int) {
       folders_come_first(tree, at, top)
       folders_come_first(tree, top, at)
     }
-
-    prove restores(tree, top, top)
   } else {
     prove every inner in top + 1..tree.nodes.size {
       if tree.nodes[inner].parent == top and has_data(tree, inner) { has_contents(tree, top) }

@@ -2,6 +2,7 @@
 import printf
 import random
 import system { FakeDisk, FakeEnv, FakeLog, FakeStdout }
+import time
 import unix { FakeStderr }
 import ./model { Name, Shape, Volume }
 import ./samples { Sample, entries_of, file, link }
@@ -13,8 +14,11 @@ with Env = FakeEnv { trusts_arguments: true },
   Stderr = FakeStderr.new(),
   Stdout, Console = FakeStdout.new()
 
+// Returns what the walk would report of these files, if it were made now.
+fn walk_of(files: [Sample]) -> List<Entry> { entries_of(files, Clock.now()) }
+
 fn volume() -> List<Entry> {
-  var entries = entries_of([
+  walk_of([
     file("alpha/backups/1.tar", 4096, 60),
     file("alpha/backups/2.tar", 4096, 30),
     file("legal/deed.pdf", 1024, 900),
@@ -24,12 +28,6 @@ fn volume() -> List<Entry> {
     file("vm/notes", 4, 10),
     link("shared", 512, 1, 2),
   ])
-
-  for edit entry in entries {
-    entry.modified_seconds += Clock.now().seconds() - samples.now_seconds
-  }
-
-  entries
 }
 
 const policy = "keep legal\nkeep-newest 1 */backups/*\nwhole vm\nvalue 1 scratch older-than 30d\n"
@@ -37,7 +35,7 @@ const policy = "keep legal\nkeep-newest 1 */backups/*\nwhole vm\nvalue 1 scratch
 // With no entries, the walk isn't expected.
 fn run(entries: [Entry], rules_text: Str, arguments: Str) -> u8 {
   Fs.files["rules"] = rules_text.bytes
-  Env.arguments = "volume --rules rules {arguments}".words().map(word => copy word)
+  Env.arguments = "v --rules rules {arguments}".words().map(word => copy word)
   if not entries.is_empty() { Walk.entries.answer_next(entries) }
   main()
 }
@@ -45,11 +43,11 @@ fn run(entries: [Entry], rules_text: Str, arguments: Str) -> u8 {
 test "a plan that reaches the target" {
   expect run(volume(), policy, "--free 5M") == 0
   expect Stdout.out.utf8_lossy() == """
-    Plan for volume. Nothing has been deleted.
+    Plan for v. Nothing has been deleted.
 
-         FREES    LOSS  PATH                        REASON
-       4.0 MiB  532.13  volume/alpha/backups/1.tar  newer ones are kept (line 2), default value, 60 days old
-       2.0 MiB    2.21  'volume/scratch/old one'    value 1 (line 4), 270 days old
+         FREES    LOSS  PATH                   REASON
+       4.0 MiB  532.13  v/alpha/backups/1.tar  newer ones are kept (line 2), default value, 60 days old
+       2.0 MiB    2.21  'v/scratch/old one'    value 1 (line 4), 270 days old
 
     Can't be freed:
        4.0 MiB  1 file, line 2: keep-newest 1 */backups/*
@@ -72,52 +70,48 @@ test "a plan that falls short" {
 }
 
 test "a shortfall doesn't speak for what couldn't be read" {
-  var entries = entries_of([file("private/")])
+  var entries = walk_of([file("private/")])
   entries[1].obstacle = :unreadable
   expect run(entries, "", "--free 1") == 1
   expect Stdout.out.ends_with("Shortfall: 1 B. No more can be freed from what could be read.\n")
 }
 
 test "a backup that's locked is one of those that are kept, and its space is accounted for" {
-  var entries = entries_of([file("1.tar", 8, 400), file("2.tar", 12, 300)])
-  for edit entry in entries {
-    entry.modified_seconds += Clock.now().seconds() - samples.now_seconds
-  }
-
+  var entries = walk_of([file("1.tar", 8, 400), file("2.tar", 12, 300)])
   entries[2].obstacle = :locked
   expect run(entries, "keep-newest 1 *.tar", "--free 8K") == 0
-  expect Stdout.out.contains("volume/1.tar  newer ones are kept (line 1)")
+  expect Stdout.out.contains("v/1.tar  newer ones are kept (line 1)")
   expect Stdout.out.contains("12.0 KiB  1 file, it's immutable or append-only\n")
 }
 
 test "a line names what must go with it by its whole path, and says if there's more" {
   files = [link("a", 8, 1, 3), link("b", 8, 1, 3), link("c", 8, 1, 3)]
-  expect run(entries_of(files), "", "--free 1") == 0
-  expect Stdout.out.contains(", hard-linked with volume/b and more, which must go too\n")
+  expect run(walk_of(files), "", "--free 1") == 0
+  expect Stdout.out.contains(", hard-linked with v/b and more, which must go too\n")
 }
 
 test "what's protected can be listed" {
   expect run(volume(), policy, "--free 1 --show-protected") == 0
   expect Stdout.out.utf8_lossy().contains(
-    "\nProtected:\n  volume/alpha/backups/2.tar  line 2: keep-newest 1 */backups/*\n"
-      + "  volume/legal/  line 1: keep legal\n\n"
+    "\nProtected:\n  v/alpha/backups/2.tar  line 2: keep-newest 1 */backups/*\n"
+      + "  v/legal/  line 1: keep legal\n\n"
   )
 }
 
 test "there are warnings for a rule that matches nothing and for what's left alone" {
-  var entries = entries_of([file("a\nb/")])
+  var entries = walk_of([file("a\nb/")])
   entries[1].obstacle = :mount_point
   expect run(entries, "keep leagl", "--free 0") == 0
   expect Stdout.out.utf8_lossy().contains(
     "Nothing is proposed for removal.\n\nWarnings:\n  line 1 matches nothing: keep leagl\n"
-      + "  $'volume/a\\nb/' is left alone: something else is mounted on it\n"
+      + "  $'v/a\\nb/' is left alone: something else is mounted on it\n"
   )
 }
 
 test "there's no plan if the walk reports a path outside the folder" {
-  stray = Entry { path: "volume/./../etc".bytes, kind: :file, blocks: 8 }
+  stray = Entry { path: "v/./../etc".bytes, kind: :file, blocks: 8 }
   expect run(volume() + [stray], policy, "--free 1") == 2 and Stdout.out.is_empty()
-  expect Log.lines == [`cleanup-plan: "volume/./../etc" is outside the folder`]
+  expect Log.lines == [`cleanup-plan: "v/./../etc" is outside the folder`]
 }
 
 test "there's no plan if a rule is wrong" {
@@ -135,7 +129,7 @@ test "a second rules file is refused, so that the first isn't ignored" {
   Fs.files["b"] = "value 1 scratch\n".bytes
   first = each("--rules a", "--rules=a", "-r a", "-ra")
   second = each("--rules b", "--rules=b", "-r b", "-rb", "--rules a")
-  Env.arguments = "volume {first} --free 4K {second}".words().map(word => copy word)
+  Env.arguments = "v {first} --free 4K {second}".words().map(word => copy word)
   expect main() == 2 and Stdout.out.is_empty()
   expect Log.lines[0].contains("--rules was given twice")
 }
@@ -155,30 +149,27 @@ test "a plan that the search isn't sure of doesn't say that it's the least" {
     }
   }
 
-  expect run(entries_of(files), "whole s*", "--free 201K") == 0
+  expect run(walk_of(files), "whole s*", "--free 201K") == 0
   expect Stdout.out.utf8_lossy().contains(" points, the least found; no plan can lose under ")
 }
 
 // A folder with logs of 1 MiB and an image of 1 GiB, and hard-linked copies of it.
 fn work_with_snapshots(log_count: Int, snapshot_count: Int) -> List<Entry> {
   folders = ["work"] + List.filled_by(snapshot_count, number => "snap{number}")
-  var entries = entries_of(folders.flat_map(folder => {
+  walk_of(folders.flat_map(folder => {
     logs = List.filled_by(log_count, log => {
       link("{folder}/{log}.log", 1024, u64(log + 2), u64(folders.size))
     })
 
     logs + [link("{folder}/disk.img", 1024 * 1024, 1, u64(folders.size))]
   }))
-
-  for edit entry in entries { entry.modified_seconds = Clock.now().seconds() }
-  entries
 }
 
 test "a linked snapshot goes with 20 logs, and not with the disk image" {
   expect run(work_with_snapshots(30, 1), "whole snap*", "--free 20M --paths") == 0
   expect Stderr.bytes.contains("Loss:      4,009.97 points")
   listed = Stdout.out.utf8_lossy().lines().map(line => copy line)
-  expect listed[0] == "volume/snap0/" and listed.size == 21
+  expect listed[0] == "v/snap0/" and listed.size == 21
   expect listed[1..].all(path => path.ends_with(".log"))
 }
 
@@ -193,19 +184,18 @@ test "the disk image is spared whenever the logs can reach the target" {
 
 test "a rule can't send control characters to the terminal" {
   rules_text = "keep 'a\u{1b}'\nkeep 'b\u{1b}'"
-  expect run(entries_of([file("a\u{1b}")]), rules_text, "--free 0 --show-protected") == 0
+  expect run(walk_of([file("a\u{1b}")]), rules_text, "--free 0 --show-protected") == 0
   expect Stdout.out.contains("line 2 matches nothing") and not Stdout.out.has(0x1b)
 }
 
 // Plans for a folder v, whose files of 4 KiB have just been written in the order given. Other
 // options may follow the target.
 fn run_on_new_files(paths: Str, rules_text: Str, target: Str) -> u8 {
-  var entries = entries_of(paths.words().map(path => file(path)))
-  first_written = Clock.now().seconds() - entries.size
-  for at, edit entry in entries {
-    entry.path = entry.path.replace(samples.start, "v/.")
-    entry.modified_seconds = first_written + at
-  }
+  names = paths.words().list()
+  entries = walk_of(List.filled_by(names.size, at => Sample {
+    path: names[at],
+    age: 1s * (names.size - at),
+  }))
 
   Fs.files["rules"] = rules_text.bytes
   Env.arguments = "v --free {target} --rules rules".words().map(word => copy word)
@@ -239,7 +229,7 @@ test "a folder with only a half-written copy doesn't push out the only backup" {
 }
 
 test "a folder is a backup only by a file with data, and with no such ending on the way to it" {
-  entries = entries_of([
+  entries = walk_of([
     file("db/2016-01-01/dump.tar"),
     file("db/2016-01-02/dump.tar"),
     file("db/2016-01-02/dump.tar.sha256"),
@@ -250,7 +240,7 @@ test "a folder is a backup only by a file with data, and with no such ending on 
   ])
 
   expect run(entries, "dated db/*\nkeep-newest 1 db/*\n", "--free 8K --paths") == 1
-  expect Stdout.out == "volume/db/2016-01-01/dump.tar\n" and Stderr.bytes.contains("Shortfall:")
+  expect Stdout.out == "v/db/2016-01-01/dump.tar\n" and Stderr.bytes.contains("Shortfall:")
 }
 
 test "an ending above the match doesn't matter" {
@@ -260,9 +250,9 @@ test "an ending above the match doesn't matter" {
 }
 
 test "an empty file's space counts if it goes" {
-  var entries = entries_of([file("reserved", 64)])
+  var entries = walk_of([file("reserved", 64)])
   entries[1].length = 0
-  expect run(entries, "", "--free 64K --paths") == 0 and Stdout.out == "volume/reserved\n"
+  expect run(entries, "", "--free 64K --paths") == 0 and Stdout.out == "v/reserved\n"
 }
 
 test "a folder's matches are all kept if none is a backup" {
@@ -292,7 +282,7 @@ fn warnings_printed() -> List<Text> {
 
 // The paths with "link" in them are symbolic links.
 fn with_links(paths: [Text]) -> List<Entry> {
-  entries_of(paths.map(path => file(path))).map(entry => {
+  walk_of(paths.map(path => file(path))).map(entry => {
     Entry { ..entry, kind: if entry.path.contains("link") { :symlink } else { entry.kind } }
   })
 }
@@ -303,9 +293,9 @@ test "a keep rule that names symbolic links tells of the first, and counts the r
   entries = with_links(["b/link", "a/link", "a b/link", "a/file"])
   expect run(entries, "keep b/link\nkeep link newer-than 0h\nkeep a/*", "--free 0") == 0
   expect warnings_printed() == [
-    "line 1 {names_link} volume/b/link",
-    "line 2 {names_link} 'volume/a b/link' and 2 more",
-    "line 3 {names_link} volume/a/link",
+    "line 1 {names_link} v/b/link",
+    "line 2 {names_link} 'v/a b/link' and 2 more",
+    "line 3 {names_link} v/a/link",
   ]
 }
 
@@ -416,9 +406,9 @@ test "a line's choices come before its link, and what's left alone comes last" {
   expect spaced.starts_with("line 1 matches nothing for x y: keep '")
   expect escaped.starts_with("line 1 matches nothing for ") and not Stdout.out.has(0x1b)
   expect warnings[2..] == [
-    "line 1 {names_link} volume/link",
+    "line 1 {names_link} v/link",
     "line 3 matches nothing: keep x",
-    "volume/a is left alone: it's immutable or append-only",
+    "v/a is left alone: it's immutable or append-only",
   ]
 }
 
@@ -428,8 +418,8 @@ test "each dated line tells of its outermost matches with no date, after its cho
   expect run(entries, rules_text, "--free 0") == 0
   expect warnings_printed() == [
     `line 1 matches nothing for c/*: dated {a,c}/*`,
-    "line 1 finds no date in: volume/a/link and 1 more",
-    "line 2 finds no date in: 'volume/a/x y/'",
+    "line 1 finds no date in: v/a/link and 1 more",
+    "line 2 finds no date in: 'v/a/x y/'",
     "line 5 matches nothing: dated gone",
   ]
 }
@@ -626,7 +616,7 @@ test "dated reads neither an offset nor a time without seconds" {
 test "a rule for folders passes over a link to one, with no warning" {
   rule = each("whole */*", "keep */*/", "keep */*/**")
   expect run(with_links(["a/data/x", "b/link"]), rule, "--free 1G") == 1
-  expect Stdout.out.contains("volume/b/link") and warnings_printed().is_empty()
+  expect Stdout.out.contains("v/b/link") and warnings_printed().is_empty()
 }
 
 test "a class matches only ASCII" {
@@ -653,7 +643,7 @@ test "a list has the plan's paths in order, and a folder's ends with a slash" {
 fn list_files_in(folder: Str, names: [Text]) -> u8 {
   Fs.files["rules"] = "# no rules\n".bytes
   Env.arguments = [folder, "--free", "16K", "--rules", "rules", "--paths"]
-  Walk.entries.answer_next(entries_of(names.map(name => file(name))).map(entry => {
+  Walk.entries.answer_next(walk_of(names.map(name => file(name))).map(entry => {
     Entry { ..entry, path: entry.path.replace(samples.start, "{folder}/.") }
   }))
 
@@ -690,11 +680,10 @@ test "there's no list if there's no plan" {
 }
 
 test "there's no list if a line feed would make a path read as a protected one" {
-  entries = entries_of([file("a"), file("legal/deed"), file("x\nvolume/legal"), file("y\n")])
+  entries = walk_of([file("a"), file("legal/deed"), file("x\nv/legal"), file("y\n")])
   expect run(entries, "keep /legal", "--free {each("12K", "1G")} --paths") == 2
   expect Stdout.out.is_empty()
-  expect Stderr.bytes
-    == "cleanup-plan: can't list a path with a line feed: $'volume/x\\nvolume/legal'\n"
+  expect Stderr.bytes == "cleanup-plan: can't list a path with a line feed: $'v/x\\nv/legal'\n"
 }
 
 test "there's no list if the folder's own name has a line feed" {
@@ -703,14 +692,14 @@ test "there's no list if the folder's own name has a line feed" {
 }
 
 test "a line feed doesn't steer the plan to another file" {
-  entries = entries_of([file("a\n"), file("b")])
+  entries = walk_of([file("a\n"), file("b")])
   expect run(entries, "value 1000 b", "--free 4K --paths") == 2 and Stdout.out.is_empty()
 }
 
 test "a line feed does no harm in a name that stays, or that goes with its folder" {
-  entries = entries_of([file("kept\n"), file("old/a\n"), file("old/b"), file("spare\n")])
+  entries = walk_of([file("kept\n"), file("old/a\n"), file("old/b"), file("spare\n")])
   expect run(entries, "keep kept?\nvalue 1 old", "--free 8K --paths --show-protected") == 0
-  expect Stdout.out == "volume/old/\n"
+  expect Stdout.out == "v/old/\n"
 }
 
 test "a list that couldn't all be written doesn't pass for a good one" {
@@ -727,7 +716,7 @@ test "there's no list if the plan's text was lost" {
 // Returns what a walk would report once the listed paths have been removed.
 fn carry_out(entries: [Entry], list: Str) -> List<Entry> {
   tops = list.lines().map(line => {
-    concat([samples.start, line.trim_prefix("volume").trim_suffix("/")])
+    concat([samples.start, line.trim_prefix("v").trim_suffix("/")])
   })
 
   gone = entries.filter(entry => {
@@ -747,22 +736,19 @@ fn carry_out(entries: [Entry], list: Str) -> List<Entry> {
 }
 
 test "what one plan leaves of a nightly folder doesn't cost January its backup in the next" {
-  var entries = entries_of(["01-30", "01-31", "02-01"].flat_map(night => {
-    [file("db/{night}/schema"), file("db/{night}/data", 1024)]
+  // Each schema is from 23:50, and its data is from 00:20.
+  entries = walk_of(["01-30", "01-31", "02-01"].flat_map(night => {
+    age = Clock.now() - (time.parse("2016-{night}T23:50:00Z") else panic("it is a time"))
+    [
+      Sample { path: "db/{night}/schema", age },
+      Sample { path: "db/{night}/data", kib: 1024, age: age - 30m },
+    ]
   }))
-
-  // Each schema is from 23:50, starting on January 30, 2016, and its data is from 00:20.
-  var written = 1_454_197_800
-  for edit entry in entries {
-    if entry.kind == :folder { continue }
-    entry.modified_seconds = written
-    written += if entry.path.ends_with("schema") { 1800 } else { 86_400 - 1800 }
-  }
 
   expect run(entries, "keep-monthly 12 db/*", "--free 1M --paths") == 0
   first = replace(edit Stdout.out, []).utf8_lossy()
   exit_code = run(carry_out(entries, first), "keep-monthly 12 db/*", "--free 1M --paths")
-  expect (first, Stdout.out.utf8_lossy(), exit_code) == ("volume/db/01-31/\n", "", 1)
+  expect (first, Stdout.out.utf8_lossy(), exit_code) == ("v/db/01-31/\n", "", 1)
 }
 
 const nightly_paths = "db/a/2016-01-30_235000.schema db/a/2016-01-31_002000.data "
@@ -821,7 +807,7 @@ fn read_rows(printed: Str, modeled: Volume) -> List<Row> {
   (_, some(table)) = printed.cut_text("REASON\n") else return []
   table.cut_text("\n\n").0.lines().map(line => {
     [number, unit, loss, path, ..] = line.words().list() else panic("a row has four columns")
-    name = modeled.names.first_where(name => "volume/{name.path}" == path)
+    name = modeled.names.first_where(name => "v/{name.path}" == path)
     hundredths = loss.replace(",", "").replace(".", "").to_int() else panic("a loss is a number")
     size = "{number} {unit}"
     Row { size, hundredths, name: name else panic("{path} doesn't exist"), text: line }
@@ -887,7 +873,7 @@ test "--paths moves the same plan to standard error, and lists its lines" (seed:
   Stdout.out.clear()
   expect run(modeled.entries(), modeled.rules_text(), "{arguments} --paths") == exit_code
   expect Stderr.bytes == printed
-  expect Stdout.out == read_rows(printed, modeled).map(row => "volume/{row.name.path}\n").join("")
+  expect Stdout.out == read_rows(printed, modeled).map(row => "v/{row.name.path}\n").join("")
 }
 
 test "a line's reason tells of the other lines that it shares freed files with" (seed: u64) {
@@ -904,7 +890,7 @@ test "a line's reason tells of the other lines that it shares freed files with" 
     more = if others.size > 1 { " and more" } else { "" }
     expect row.text.contains("hard-linked") == not others.is_empty()
     expect others.is_empty() or others.any(other => {
-      row.text.ends_with("hard-linked with volume/{other.name.path}{more}, which must go too")
+      row.text.ends_with("hard-linked with v/{other.name.path}{more}, which must go too")
     })
   }
 }
@@ -947,7 +933,7 @@ test "a reason has the model's age, and its lines for newer ones and all or noth
 fn read_protected(printed: Str, modeled: Volume) -> List<Name> {
   (_, some(rest)) = printed.cut_text("\nProtected:\n") else return []
   paths = rest.cut_text("\n\n").0.lines().map(line => copy line.trim().cut(' ').0)
-  tops = modeled.names.filter(name => paths.has("volume/{name.path}"))
+  tops = modeled.names.filter(name => paths.has("v/{name.path}"))
   modeled.names.filter(name => tops.any(top => top.takes(name)))
 }
 

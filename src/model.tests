@@ -439,18 +439,18 @@ pub fn Volume.warnings(self) -> List<Text> {
     if line is :keep(_) | :keep_newer(_, _) and links.first() is some(first) {
       more = if links.size > 1 { " and {links.size - 1} more" } else { "" }
       warnings.push(
-        "{start_text} names a symbolic link, which isn't followed: volume/{first.path}{more}"
+        "{start_text} names a symbolic link, which isn't followed: v/{first.path}{more}"
       )
     }
 
     dateless = named.filter(name => @is_dateless(name))
     if line is :dated(_) and dateless.first() is some(first) {
       more = if dateless.size > 1 { " and {dateless.size - 1} more" } else { "" }
-      warnings.push("{start_text} finds no date in: volume/{first.path}{more}")
+      warnings.push("{start_text} finds no date in: v/{first.path}{more}")
     }
   }
 
   warnings + in_order.filter_map(name => {
-    name.obstacle.map(obstacle => "volume/{name.path} is left alone: {obstacle.reason}")
+    name.obstacle.map(obstacle => "v/{name.path} is left alone: {obstacle.reason}")
   })
 }

@@ -2,22 +2,29 @@
 import ./tree { Tree }
 import ./walk { Entry }
 
-pub const start: List<u8> = "volume/.".bytes
+pub const start: List<u8> = "v/.".bytes
 pub const now_seconds = 1_800_000_000
 
 // A path that ends with a slash is a folder. Files with the same `inode` are hard links.
-pub data Sample { path: Text, kib: Size = 4, days_old: Int = 0, inode: u64? = none, links: u64 = 1 }
+pub data Sample {
+  path: Text,
+  kib: Size = 4,
+  age: Duration = 0s,
+  inode: u64? = none,
+  links: u64 = 1,
+}
 
 pub fn file(path: Str, kib: Size = 4, days_old: Int = 0) -> Sample {
-  Sample { path, kib, days_old }
+  Sample { path, kib, age: 24h * days_old }
 }
 
 pub fn link(path: Str, kib: Size, inode: u64, links: u64) -> Sample {
   Sample { path, kib, inode, links }
 }
 
-// Returns what a walk would report. It adds the folders on the way to each path, as very old ones.
-pub fn entries_of(samples: [Sample]) -> List<Entry> {
+// Returns what a walk would report at that time. It adds the folders on the way to each path, as
+// very old ones.
+pub fn entries_of(samples: [Sample], walked_at: Moment = now()) -> List<Entry> {
   var entries: List<Entry> = [Entry { path: start, kind: :folder }], folders = Set<Text>()
   for at, sample in samples {
     for end, byte in sample.path.bytes {
@@ -36,7 +43,7 @@ pub fn entries_of(samples: [Sample]) -> List<Entry> {
       links: sample.links,
       blocks: u64(sample.kib * 2),
       length: u64(sample.kib * 1024),
-      modified_seconds: now_seconds - sample.days_old * 86_400,
+      modified_seconds: (walked_at - sample.age).seconds(),
     })
   }
 

@@ -16,28 +16,28 @@ test "a path that isn't plainly inside the folder is refused" {
   path = each(
     "",
     "/etc/passwd",
-    "volume",
-    "volume/..",
-    "volume/.x",
-    "volume2/./a",
-    "volume/./",
-    "volume/./..",
-    "volume/./a/../../x",
-    "volume/./a/./c",
-    "volume/./a//c",
-    "volume/./a/",
-    "volume/./a\0b",
+    "v",
+    "v/..",
+    "v/.x",
+    "v2/./a",
+    "v/./",
+    "v/./..",
+    "v/./a/../../x",
+    "v/./a/./c",
+    "v/./a//c",
+    "v/./a/",
+    "v/./a\0b",
   )
   expect build_with(path) fails BadWalk { fault: :outside, .. }
 }
 
 test "odd names are inside it" {
-  expect build_with(each("volume/./...", "volume/./..a", "volume/./a/ \n")).nodes.size == 4
+  expect build_with(each("v/./...", "v/./..a", "v/./a/ \n")).nodes.size == 4
 }
 
 test "an entry has to be reported once, and be in a folder" {
-  expect build_with(each("volume/./a/b", "volume/./a")) fails BadWalk { fault: :repeated, .. }
-  expect build_with(each("volume/./x/y", "volume/./a/b/c")) fails BadWalk { fault: :no_parent, .. }
+  expect build_with(each("v/./a/b", "v/./a")) fails BadWalk { fault: :repeated, .. }
+  expect build_with(each("v/./x/y", "v/./a/b/c")) fails BadWalk { fault: :no_parent, .. }
 }
 
 test "nothing is accepted from behind a symbolic link" {

@@ -8,11 +8,43 @@ import ./model { Name, Shape, Volume }
 import ./samples { Sample, entries_of, file, link }
 import ./walk { Entry }
 
-with Env = FakeEnv { trusts_arguments: true },
-  Fs, Disk = FakeDisk.new(),
-  Log = FakeLog.new(),
-  Stderr = FakeStderr.new(),
-  Stdout, Console = FakeStdout.new()
+// What a run of the program left behind. Most messages go to `log`, and not to `err`.
+data Outcome { exit_code: u8, out: Text, err: Text, log: List<Text> }
+
+// For a run that has to end before it walks the folder. The test fails if it doesn't.
+const no_walk: List<Entry>? = none
+
+// Runs `cleanup-plan v OPTIONS --rules rules`, with a walk that reports `walked`.
+fn run(
+  walked: List<Entry>?,
+  rules_text: Str,
+  options: Str,
+  folder: Str = "v",
+  rules_option: Str = "--rules rules",
+) -> Outcome {
+  var arguments: List<Text> = [folder], disk = FakeDisk.new()
+  for word in "{options} {rules_option}".words() { arguments.push(word) }
+  disk.files["rules"] = rules_text.bytes
+  if walked is some(entries) {
+    Walk.entries.answer_next(entries.map(entry => {
+      Entry { ..entry, path: concat([folder, "/.", entry.path[samples.start.size..]]) }
+    }))
+  }
+
+  with Env = FakeEnv { arguments, trusts_arguments: true },
+      Fs, Disk = take disk,
+      Log = FakeLog.new(),
+      Stderr = FakeStderr.new(),
+      Stdout, Console = FakeStdout.new() {
+    exit_code = main()
+    Outcome {
+      exit_code,
+      out: Stdout.out.utf8_lossy(),
+      err: Stderr.bytes.utf8_lossy(),
+      log: Log.lines,
+    }
+  }
+}
 
 // Returns what the walk would report of these files, if it were made now.
 fn walk_of(files: [Sample]) -> List<Entry> { entries_of(files, Clock.now()) }
@@ -32,17 +64,10 @@ fn volume() -> List<Entry> {
 
 const policy = "keep legal\nkeep-newest 1 */backups/*\nwhole vm\nvalue 1 scratch older-than 30d\n"
 
-// With no entries, the walk isn't expected.
-fn run(entries: [Entry], rules_text: Str, arguments: Str) -> u8 {
-  Fs.files["rules"] = rules_text.bytes
-  Env.arguments = "v --rules rules {arguments}".words().map(word => copy word)
-  if not entries.is_empty() { Walk.entries.answer_next(entries) }
-  main()
-}
-
 test "a plan that reaches the target" {
-  expect run(volume(), policy, "--free 5M") == 0
-  expect Stdout.out.utf8_lossy() == """
+  ran = run(volume(), policy, "--free 5M")
+  expect ran.exit_code == 0
+  expect ran.out == """
     Plan for v. Nothing has been deleted.
 
          FREES    LOSS  PATH                   REASON
@@ -62,8 +87,9 @@ test "a plan that reaches the target" {
 }
 
 test "a plan that falls short" {
-  expect run(volume(), policy, "--free 1G") == 1
-  expect Stdout.out.utf8_lossy().ends_with(
+  ran = run(volume(), policy, "--free 1G")
+  expect ran.exit_code == 1
+  expect ran.out.ends_with(
     "Frees:     16.0 MiB (16,781,312 bytes)\nLoss:      2,327.55 points, the least possible\n"
       + "Shortfall: 1008.0 MiB (1,056,960,512 bytes). No more can be freed.\n"
   )
@@ -72,27 +98,31 @@ test "a plan that falls short" {
 test "a shortfall doesn't speak for what couldn't be read" {
   var entries = walk_of([file("private/")])
   entries[1].obstacle = :unreadable
-  expect run(entries, "", "--free 1") == 1
-  expect Stdout.out.ends_with("Shortfall: 1 B. No more can be freed from what could be read.\n")
+  ran = run(entries, "", "--free 1")
+  expect ran.exit_code == 1
+  expect ran.out.ends_with("Shortfall: 1 B. No more can be freed from what could be read.\n")
 }
 
 test "a backup that's locked is one of those that are kept, and its space is accounted for" {
   var entries = walk_of([file("1.tar", 8, 400), file("2.tar", 12, 300)])
   entries[2].obstacle = :locked
-  expect run(entries, "keep-newest 1 *.tar", "--free 8K") == 0
-  expect Stdout.out.contains("v/1.tar  newer ones are kept (line 1)")
-  expect Stdout.out.contains("12.0 KiB  1 file, it's immutable or append-only\n")
+  ran = run(entries, "keep-newest 1 *.tar", "--free 8K")
+  expect ran.exit_code == 0
+  expect ran.out.contains("v/1.tar  newer ones are kept (line 1)")
+  expect ran.out.contains("12.0 KiB  1 file, it's immutable or append-only\n")
 }
 
 test "a line names what must go with it by its whole path, and says if there's more" {
   files = [link("a", 8, 1, 3), link("b", 8, 1, 3), link("c", 8, 1, 3)]
-  expect run(walk_of(files), "", "--free 1") == 0
-  expect Stdout.out.contains(", hard-linked with v/b and more, which must go too\n")
+  ran = run(walk_of(files), "", "--free 1")
+  expect ran.exit_code == 0
+  expect ran.out.contains(", hard-linked with v/b and more, which must go too\n")
 }
 
 test "what's protected can be listed" {
-  expect run(volume(), policy, "--free 1 --show-protected") == 0
-  expect Stdout.out.utf8_lossy().contains(
+  ran = run(volume(), policy, "--free 1 --show-protected")
+  expect ran.exit_code == 0
+  expect ran.out.contains(
     "\nProtected:\n  v/alpha/backups/2.tar  line 2: keep-newest 1 */backups/*\n"
       + "  v/legal/  line 1: keep legal\n\n"
   )
@@ -101,8 +131,9 @@ test "what's protected can be listed" {
 test "there are warnings for a rule that matches nothing and for what's left alone" {
   var entries = walk_of([file("a\nb/")])
   entries[1].obstacle = :mount_point
-  expect run(entries, "keep leagl", "--free 0") == 0
-  expect Stdout.out.utf8_lossy().contains(
+  ran = run(entries, "keep leagl", "--free 0")
+  expect ran.exit_code == 0
+  expect ran.out.contains(
     "Nothing is proposed for removal.\n\nWarnings:\n  line 1 matches nothing: keep leagl\n"
       + "  $'v/a\\nb/' is left alone: something else is mounted on it\n"
   )
@@ -110,34 +141,36 @@ test "there are warnings for a rule that matches nothing and for what's left alo
 
 test "there's no plan if the walk reports a path outside the folder" {
   stray = Entry { path: "v/./../etc".bytes, kind: :file, blocks: 8 }
-  expect run(volume() + [stray], policy, "--free 1") == 2 and Stdout.out.is_empty()
-  expect Log.lines == [`cleanup-plan: "v/./../etc" is outside the folder`]
+  ran = run(volume() + [stray], policy, "--free 1")
+  expect ran.exit_code == 2 and ran.out.is_empty()
+  expect ran.log == [`cleanup-plan: "v/./../etc" is outside the folder`]
 }
 
 test "there's no plan if a rule is wrong" {
-  expect run([], "keep a\nwhole", "--free 1") == 2 and Stdout.out.is_empty()
-  expect Log.lines == [`cleanup-plan: "rules": line 2: expected whole PATTERN`]
+  ran = run(no_walk, "keep a\nwhole", "--free 1")
+  expect ran.exit_code == 2 and ran.out.is_empty()
+  expect ran.log == [`cleanup-plan: "rules": line 2: expected whole PATTERN`]
 }
 
 test "the target has to be a size" {
-  expect run([], policy, each("", "--free lots", "--free -1", "--free 65P")) == 2
-  expect Stdout.out.is_empty()
+  ran = run(no_walk, policy, each("", "--free lots", "--free -1", "--free 65P"))
+  expect ran.exit_code == 2
+  expect ran.out.is_empty()
 }
 
 test "a second rules file is refused, so that the first isn't ignored" {
-  Fs.files["a"] = "keep legal\n".bytes
-  Fs.files["b"] = "value 1 scratch\n".bytes
   first = each("--rules a", "--rules=a", "-r a", "-ra")
-  second = each("--rules b", "--rules=b", "-r b", "-rb", "--rules a")
-  Env.arguments = "v {first} --free 4K {second}".words().map(word => copy word)
-  expect main() == 2 and Stdout.out.is_empty()
-  expect Log.lines[0].contains("--rules was given twice")
+  second = each("--rules rules", "--rules=rules", "-r rules", "-rrules", "--rules a")
+  ran = run(no_walk, "value 1 scratch\n", "{first} --free 4K", rules_option: second)
+  expect ran.exit_code == 2 and ran.out.is_empty()
+  expect ran.log[0].contains("--rules was given twice")
 }
 
 test "a second target is refused" {
-  arguments = "{each("--free 4K", "-f 4K")} {each("--free 8K", "--free=4K", "-f 8K")} --paths"
-  expect run([], "# no rules\n", arguments) == 2 and Stdout.out.is_empty()
-  expect Log.lines[0].contains("--free was given twice")
+  options = "{each("--free 4K", "-f 4K")} {each("--free 8K", "--free=4K", "-f 8K")} --paths"
+  ran = run(no_walk, "# no rules\n", options)
+  expect ran.exit_code == 2 and ran.out.is_empty()
+  expect ran.log[0].contains("--free was given twice")
 }
 
 test "a plan that the search isn't sure of doesn't say that it's the least" {
@@ -149,8 +182,9 @@ test "a plan that the search isn't sure of doesn't say that it's the least" {
     }
   }
 
-  expect run(walk_of(files), "whole s*", "--free 201K") == 0
-  expect Stdout.out.utf8_lossy().contains(" points, the least found; no plan can lose under ")
+  ran = run(walk_of(files), "whole s*", "--free 201K")
+  expect ran.exit_code == 0
+  expect ran.out.contains(" points, the least found; no plan can lose under ")
 }
 
 // A folder with logs of 1 MiB and an image of 1 GiB, and hard-linked copies of it.
@@ -166,9 +200,10 @@ fn work_with_snapshots(log_count: Int, snapshot_count: Int) -> List<Entry> {
 }
 
 test "a linked snapshot goes with 20 logs, and not with the disk image" {
-  expect run(work_with_snapshots(30, 1), "whole snap*", "--free 20M --paths") == 0
-  expect Stderr.bytes.contains("Loss:      4,009.97 points")
-  listed = Stdout.out.utf8_lossy().lines().map(line => copy line)
+  ran = run(work_with_snapshots(30, 1), "whole snap*", "--free 20M --paths")
+  expect ran.exit_code == 0
+  expect ran.err.contains("Loss:      4,009.97 points")
+  listed = ran.out.lines().map(line => copy line)
   expect listed[0] == "v/snap0/" and listed.size == 21
   expect listed[1..].all(path => path.ends_with(".log"))
 }
@@ -177,36 +212,30 @@ test "the disk image is spared whenever the logs can reach the target" {
   (log_count, snapshot_count) = each((30, 1), (30, 3), (30, 25), (1000, 1), (1000, 3))
   mib = each(1, 17, log_count * 2 / 3, log_count)
   entries = work_with_snapshots(log_count, snapshot_count)
-  expect run(entries, "whole snap*", "--free {mib}M --paths") == 0
-  expect not Stdout.out.contains("disk.img")
-  expect Stdout.out.count(byte => byte == '\n') == snapshot_count + mib
+  ran = run(entries, "whole snap*", "--free {mib}M --paths")
+  expect ran.exit_code == 0
+  expect not ran.out.contains("disk.img")
+  expect ran.out.count("\n") == snapshot_count + mib
 }
 
 test "a rule can't send control characters to the terminal" {
   rules_text = "keep 'a\u{1b}'\nkeep 'b\u{1b}'"
-  expect run(walk_of([file("a\u{1b}")]), rules_text, "--free 0 --show-protected") == 0
-  expect Stdout.out.contains("line 2 matches nothing") and not Stdout.out.has(0x1b)
+  ran = run(walk_of([file("a\u{1b}")]), rules_text, "--free 0 --show-protected")
+  expect ran.exit_code == 0
+  expect ran.out.contains("line 2 matches nothing") and not ran.out.has(0x1b)
 }
 
-// Plans for a folder v, whose files of 4 KiB have just been written in the order given. Other
-// options may follow the target.
-fn run_on_new_files(paths: Str, rules_text: Str, target: Str) -> u8 {
+// Files of 4 KiB that have just been written, in the order given.
+fn new_files(paths: Str) -> List<Entry> {
   names = paths.words().list()
-  entries = walk_of(List.filled_by(names.size, at => Sample {
-    path: names[at],
-    age: 1s * (names.size - at),
-  }))
-
-  Fs.files["rules"] = rules_text.bytes
-  Env.arguments = "v --free {target} --rules rules".words().map(word => copy word)
-  Walk.entries.answer_next(entries)
-  main()
+  walk_of(List.filled_by(names.size, at => Sample { path: names[at], age: 1s * (names.size - at) }))
 }
 
 test "a checksum or a half-written copy doesn't push out the only backup" {
   paths = "p/backups/1.tar p/backups/1.tar.sha256 p/backups/2.tar.part scratch"
-  expect run_on_new_files(paths, "keep-newest 1 */backups/*", "8K") == 1
-  expect Stdout.out.utf8_lossy() == """
+  ran = run(new_files(paths), "keep-newest 1 */backups/*", "--free 8K")
+  expect ran.exit_code == 1
+  expect ran.out == """
     Plan for v. Nothing has been deleted.
 
          FREES  LOSS  PATH       REASON
@@ -225,7 +254,8 @@ test "a checksum or a half-written copy doesn't push out the only backup" {
 
 test "a folder with only a half-written copy doesn't push out the only backup" {
   paths = "db/1/dump.tar db/2/dump.tar.part"
-  expect run_on_new_files(paths, "keep-newest 1 db/*", "4K --paths") == 1 and Stdout.out.is_empty()
+  ran = run(new_files(paths), "keep-newest 1 db/*", "--free 4K --paths")
+  expect ran.exit_code == 1 and ran.out.is_empty()
 }
 
 test "a folder is a backup only by a file with data, and with no such ending on the way to it" {
@@ -239,26 +269,30 @@ test "a folder is a backup only by a file with data, and with no such ending on 
     file("db/2016-01-05/copy.tmp/dump.tar"),
   ])
 
-  expect run(entries, "dated db/*\nkeep-newest 1 db/*\n", "--free 8K --paths") == 1
-  expect Stdout.out == "v/db/2016-01-01/dump.tar\n" and Stderr.bytes.contains("Shortfall:")
+  ran = run(entries, "dated db/*\nkeep-newest 1 db/*\n", "--free 8K --paths")
+  expect ran.exit_code == 1
+  expect ran.out == "v/db/2016-01-01/dump.tar\n" and ran.err.contains("Shortfall:")
 }
 
 test "an ending above the match doesn't matter" {
   paths = "db.tmp/2016-01-10/dump.tar db.tmp/2016-01-20/dump.tar db.tmp/2016-02-01/dump.tar.partial"
-  expect run_on_new_files(paths, "dated db.tmp/*\nkeep-monthly 1 db.tmp/*\n", "8K --paths") == 1
-  expect Stdout.out == "v/db.tmp/2016-01-10/\n" and Stderr.bytes.contains("Shortfall:")
+  ran = run(new_files(paths), "dated db.tmp/*\nkeep-monthly 1 db.tmp/*\n", "--free 8K --paths")
+  expect ran.exit_code == 1
+  expect ran.out == "v/db.tmp/2016-01-10/\n" and ran.err.contains("Shortfall:")
 }
 
 test "an empty file's space counts if it goes" {
   var entries = walk_of([file("reserved", 64)])
   entries[1].length = 0
-  expect run(entries, "", "--free 64K --paths") == 0 and Stdout.out == "v/reserved\n"
+  ran = run(entries, "", "--free 64K --paths")
+  expect ran.exit_code == 0 and ran.out == "v/reserved\n"
 }
 
 test "a folder's matches are all kept if none is a backup" {
   paths = "in/a.md5 in/b.sha1 in/c.sha512 in/d.sig in/e.partial/data in/f.tmp"
-  expect run_on_new_files(paths, "keep-newest 1 in/*", "4K") == 1
-  expect Stdout.out.utf8_lossy() == """
+  ran = run(new_files(paths), "keep-newest 1 in/*", "--free 4K")
+  expect ran.exit_code == 1
+  expect ran.out == """
     Plan for v. Nothing has been deleted.
 
     Nothing is proposed for removal.
@@ -274,9 +308,8 @@ test "a folder's matches are all kept if none is a backup" {
     """
 }
 
-fn warnings_printed() -> List<Text> {
-  printed = Stdout.out.utf8_lossy()
-  (_, some(rest)) = printed.cut_text("\nWarnings:\n") else return []
+fn Outcome.warnings(self) -> List<Text> {
+  (_, some(rest)) = @out.cut_text("\nWarnings:\n") else return []
   rest.cut_text("\n\n").0.lines().map(line => copy line.trim_prefix("  "))
 }
 
@@ -291,8 +324,9 @@ const names_link = "names a symbolic link, which isn't followed:"
 
 test "a keep rule that names symbolic links tells of the first, and counts the rest" {
   entries = with_links(["b/link", "a/link", "a b/link", "a/file"])
-  expect run(entries, "keep b/link\nkeep link newer-than 0h\nkeep a/*", "--free 0") == 0
-  expect warnings_printed() == [
+  ran = run(entries, "keep b/link\nkeep link newer-than 0h\nkeep a/*", "--free 0")
+  expect ran.exit_code == 0
+  expect ran.warnings() == [
     "line 1 {names_link} v/b/link",
     "line 2 {names_link} 'v/a b/link' and 2 more",
     "line 3 {names_link} v/a/link",
@@ -301,13 +335,15 @@ test "a keep rule that names symbolic links tells of the first, and counts the r
 
 test "a link gets no warning for being in a kept folder, or from another kind of rule" {
   rule = each("keep a", "keep-newest 1 a/*", "whole *", "value 1 link")
-  expect run(with_links(["a/link"]), rule, "--free 0") == 0 and warnings_printed().is_empty()
+  ran = run(with_links(["a/link"]), rule, "--free 0")
+  expect ran.exit_code == 0 and ran.warnings().is_empty()
 }
 
 test "a misspelled choice gets a warning" {
   paths = "hr/a.pdf legal/a.pdf"
-  expect run_on_new_files(paths, `keep /{leagl,hr}`, "4K") == 0
-  expect Stdout.out.utf8_lossy() == """
+  ran = run(new_files(paths), `keep /{leagl,hr}`, "--free 4K")
+  expect ran.exit_code == 0
+  expect ran.out == """
     Plan for v. Nothing has been deleted.
 
          FREES  LOSS  PATH           REASON
@@ -328,12 +364,10 @@ test "a misspelled choice gets a warning" {
 
 test "each choice that matches nothing is told once, in order, with its closing slash" {
   paths = "db/1.tar notes vm/disk"
-  expect run_on_new_files(
-    paths,
-    "whole \{vm,notes,img,img}/\nkeep /gone\nkeep-newest 1 \{db,web}/*.\{tar,zip}",
-    "12K",
-  ) == 1
-  expect Stdout.out.utf8_lossy() == """
+  rules_text = "whole \{vm,notes,img,img}/\nkeep /gone\nkeep-newest 1 \{db,web}/*.\{tar,zip}"
+  ran = run(new_files(paths), rules_text, "--free 12K")
+  expect ran.exit_code == 1
+  expect ran.out == """
     Plan for v. Nothing has been deleted.
 
          FREES  LOSS  PATH     REASON
@@ -361,8 +395,9 @@ test "each choice that matches nothing is told once, in order, with its closing 
 
 test "there's one warning if no choice matches, and none for a value's choices" {
   paths = "a.log"
-  expect run_on_new_files(paths, "keep /\{legal,hr}\nvalue 1 *.\{log,bak}", "4K") == 0
-  expect Stdout.out.utf8_lossy() == """
+  ran = run(new_files(paths), "keep /\{legal,hr}\nvalue 1 *.\{log,bak}", "--free 4K")
+  expect ran.exit_code == 0
+  expect ran.out == """
     Plan for v. Nothing has been deleted.
 
          FREES  LOSS  PATH     REASON
@@ -380,8 +415,9 @@ test "there's one warning if no choice matches, and none for a value's choices" 
 
 test "a choice counts even if another matches all that it does" {
   paths = "a.pdf b.log"
-  expect run_on_new_files(paths, `keep {*.pdf,a.*}`, "4K") == 0
-  expect Stdout.out.utf8_lossy() == """
+  ran = run(new_files(paths), `keep {*.pdf,a.*}`, "--free 4K")
+  expect ran.exit_code == 0
+  expect ran.out == """
     Plan for v. Nothing has been deleted.
 
          FREES  LOSS  PATH     REASON
@@ -400,11 +436,12 @@ test "a choice counts even if another matches all that it does" {
 test "a line's choices come before its link, and what's left alone comes last" {
   var entries = with_links(["a", "link"])
   entries[1].obstacle = :locked
-  expect run(entries, "keep '\{link,x y,\u{1b}}'\nvalue 1 \{a,x}\nkeep x", "--free 0") == 0
-  warnings = warnings_printed()
+  ran = run(entries, "keep '\{link,x y,\u{1b}}'\nvalue 1 \{a,x}\nkeep x", "--free 0")
+  expect ran.exit_code == 0
+  warnings = ran.warnings()
   [spaced, escaped, ..] = warnings else panic("too few warnings")
   expect spaced.starts_with("line 1 matches nothing for x y: keep '")
-  expect escaped.starts_with("line 1 matches nothing for ") and not Stdout.out.has(0x1b)
+  expect escaped.starts_with("line 1 matches nothing for ") and not ran.out.has(0x1b)
   expect warnings[2..] == [
     "line 1 {names_link} v/link",
     "line 3 matches nothing: keep x",
@@ -415,8 +452,9 @@ test "a line's choices come before its link, and what's left alone comes last" {
 test "each dated line tells of its outermost matches with no date, after its choices" {
   entries = with_links(["a/link", "a/x y/z", "b/20160101/z"])
   rules_text = "dated \{a,c}/*\ndated 'x y'\ndated z\ndated b/*\ndated gone"
-  expect run(entries, rules_text, "--free 0") == 0
-  expect warnings_printed() == [
+  ran = run(entries, rules_text, "--free 0")
+  expect ran.exit_code == 0
+  expect ran.warnings() == [
     `line 1 matches nothing for c/*: dated {a,c}/*`,
     "line 1 finds no date in: v/a/link and 1 more",
     "line 2 finds no date in: 'v/a/x y/'",
@@ -427,8 +465,9 @@ test "each dated line tells of its outermost matches with no date, after its cho
 test "keep-newest goes by names after a copy has reset the files' times" {
   paths = "db/db-2016-03-01.tar db/db-20160215.tar db/db-2016-01-31.copied-2016-04-01.tar"
   rules_text = "keep-newest 1 db/*\ndated db/*"
-  expect run_on_new_files(paths, rules_text, "8K") == 0
-  expect Stdout.out.utf8_lossy() == """
+  ran = run(new_files(paths), rules_text, "--free 8K")
+  expect ran.exit_code == 0
+  expect ran.out == """
     Plan for v. Nothing has been deleted.
 
          FREES  LOSS  PATH                                      REASON
@@ -450,8 +489,9 @@ test "each calendar line counts on its own, and the first that keeps a backup is
     + "db/2015-12-27.tar db/2015-11-30.tar db/2015-11-10.tar db/2015-08-15.tar "
     + "db/2015-07-01.tar"
   rules_text = "dated db/*\nkeep-daily 1 db/*\nkeep-weekly 3 db/*\nkeep-monthly 4 db/*"
-  expect run_on_new_files(paths, rules_text, "16K --show-protected") == 1
-  expect Stdout.out.utf8_lossy() == """
+  ran = run(new_files(paths), rules_text, "--free 16K --show-protected")
+  expect ran.exit_code == 1
+  expect ran.out == """
     Plan for v. Nothing has been deleted.
 
          FREES  LOSS  PATH                 REASON
@@ -485,8 +525,9 @@ test "a yearly backup keeps its checksum, and what's unfinished or in the future
     + "a/2015-09-01.tar.sha256 a/2015-03-01.tar a/2015-03-01.tar.sha256 a/2014-06-01.tar "
     + "b/2010-01-01.tar"
   rules_text = "dated */*\nkeep-yearly 2 */*"
-  expect run_on_new_files(paths, rules_text, "16K") == 1
-  expect Stdout.out.utf8_lossy() == """
+  ran = run(new_files(paths), rules_text, "--free 16K")
+  expect ran.exit_code == 1
+  expect ran.out == """
     Plan for v. Nothing has been deleted.
 
          FREES  LOSS  PATH                       REASON
@@ -508,8 +549,9 @@ test "a yearly backup keeps its checksum, and what's unfinished or in the future
 test "matches with no date are protected, and get one warning" {
   paths = "db/2016-01-01.tar db/2016-01-02.tar db/latest.tar db/2016-02-30.tar db/120160301.tar"
   rules_text = "dated \{db,web}/*\nkeep-newest 1 db/*"
-  expect run_on_new_files(paths, rules_text, "8K") == 1
-  expect Stdout.out.utf8_lossy() == """
+  ran = run(new_files(paths), rules_text, "--free 8K")
+  expect ran.exit_code == 1
+  expect ran.out == """
     Plan for v. Nothing has been deleted.
 
          FREES  LOSS  PATH                 REASON
@@ -536,8 +578,9 @@ test "a snapshot is dated by its own name, and not by those in it" {
     + "snap/2016-01-01_09-00-00/2099-01-01.sql snap/2016-01-01_09-00-00/schema.sql notes"
   rules_text =
     "dated snap/*\ndated *.sql\nwhole snap/*\nkeep-daily 5 snap/*\nvalue 1 snap older-than 1y"
-  expect run_on_new_files(paths, rules_text, "4K") == 0
-  expect Stdout.out.utf8_lossy() == """
+  ran = run(new_files(paths), rules_text, "--free 4K")
+  expect ran.exit_code == 0
+  expect ran.out == """
     Plan for v. Nothing has been deleted.
 
          FREES  LOSS  PATH                         REASON
@@ -557,8 +600,9 @@ test "newer-than still protects new files with old names, and calendar rules war
   paths =
     "db/2016-01-01.tar db/2016-01-02.tar logs/2016-01-01.log logs/2099-01-01.log " + "web/site.tar"
   rules_text = "dated \{db,logs}/*\nkeep db newer-than 7d\nkeep-monthly 1 web/*.\{tar,zip}\nkeep-weekly 2 /gone"
-  expect run_on_new_files(paths, rules_text, "8K") == 0
-  expect Stdout.out.utf8_lossy() == """
+  ran = run(new_files(paths), rules_text, "--free 8K")
+  expect ran.exit_code == 0
+  expect ran.out == """
     Plan for v. Nothing has been deleted.
 
          FREES  LOSS  PATH     REASON
@@ -581,27 +625,32 @@ test "newer-than still protects new files with old names, and calendar rules war
 
 test "a folder can be a backup though its data has no date" {
   paths = "db/a/2016-01-01.tar db/b/latest.tar"
-  expect run_on_new_files(paths, "dated db/*/*\nkeep-newest 1 db/*", "4K") == 0
-  expect Stdout.out.contains("v/db/a/2016-01-01.tar  newer ones are kept (line 2)")
+  ran = run(new_files(paths), "dated db/*/*\nkeep-newest 1 db/*", "--free 4K")
+  expect ran.exit_code == 0
+  expect ran.out.contains("v/db/a/2016-01-01.tar  newer ones are kept (line 2)")
 }
 
 test "a checksum with only a date can go while its backup, with a time too, is kept" {
   paths = "db/2016-01-05_120000.tar db/2016-01-05.sha256"
-  expect run_on_new_files(paths, "dated db/*\nkeep-daily 7 db/*", "8K") == 1
-  expect Stdout.out.contains("v/db/2016-01-05.sha256") and not Stdout.out.contains(".tar")
+  ran = run(new_files(paths), "dated db/*\nkeep-daily 7 db/*", "--free 8K")
+  expect ran.exit_code == 1
+  expect ran.out.contains("v/db/2016-01-05.sha256") and not ran.out.contains(".tar")
 }
 
 test "a split archive's parts are separate backups, unless they share a time" {
   paths = "db/2016-01-05.tar.001 db/2016-01-05.tar.002"
-  expect run_on_new_files(paths, "keep-newest 1 db/*", "4K --paths") == 0
-  expect Stdout.out == "v/db/2016-01-05.tar.001\n"
-  expect run_on_new_files(paths, "dated db/*\nkeep-newest 1 db/*", "4K --paths") == 1
+  ran = run(new_files(paths), "keep-newest 1 db/*", "--free 4K --paths")
+  expect ran.exit_code == 0
+  expect ran.out == "v/db/2016-01-05.tar.001\n"
+  by_names = run(new_files(paths), "dated db/*\nkeep-newest 1 db/*", "--free 4K --paths")
+  expect by_names.exit_code == 1
 }
 
 test "a checksum that's added to an old backup folder makes it the newest" {
   paths = "db/1/dump.tar db/2/dump.tar db/1/dump.tar.sha256"
-  expect run_on_new_files(paths, "keep-newest 1 db/*", "4K --paths") == 0
-  expect Stdout.out == "v/db/2/dump.tar\n"
+  ran = run(new_files(paths), "keep-newest 1 db/*", "--free 4K --paths")
+  expect ran.exit_code == 0
+  expect ran.out == "v/db/2/dump.tar\n"
 }
 
 test "dated reads neither an offset nor a time without seconds" {
@@ -609,108 +658,114 @@ test "dated reads neither an offset nor a time without seconds" {
     ("2016-10-30_010000", "2016-10-30_2300"),
     ("2016-10-30T02:30:00+02:00", "2016-10-30T02:10:00+01:00"),
   )
-  expect run_on_new_files("{earlier} {later}", "dated *\nkeep-newest 1 *", "4K --paths") == 0
-  expect Stdout.out == "v/{later}\n"
+  ran = run(new_files("{earlier} {later}"), "dated *\nkeep-newest 1 *", "--free 4K --paths")
+  expect ran.exit_code == 0
+  expect ran.out == "v/{later}\n"
 }
 
 test "a rule for folders passes over a link to one, with no warning" {
   rule = each("whole */*", "keep */*/", "keep */*/**")
-  expect run(with_links(["a/data/x", "b/link"]), rule, "--free 1G") == 1
-  expect Stdout.out.contains("v/b/link") and warnings_printed().is_empty()
+  ran = run(with_links(["a/data/x", "b/link"]), rule, "--free 1G")
+  expect ran.exit_code == 1
+  expect ran.out.contains("v/b/link") and ran.warnings().is_empty()
 }
 
 test "a class matches only ASCII" {
-  expect run_on_new_files("Anna Émile", "keep /[[:upper:]]*", "8K --paths") == 1
-  expect Stdout.out == "v/Émile\n"
+  ran = run(new_files("Anna Émile"), "keep /[[:upper:]]*", "--free 8K --paths")
+  expect ran.exit_code == 1
+  expect ran.out == "v/Émile\n"
 }
 
 test "there's no plan if a calendar rule is wrong" {
   rules_text = "dated db/*\nkeep-daily 7 db/*\nkeep-monthly 0 db/*"
-  expect run([], rules_text, "--free 4K") == 2
-  expect Stdout.out.is_empty()
-  expect Log.lines == [`cleanup-plan: "rules": line 3: a count is a whole number, from 1 up`]
+  ran = run(no_walk, rules_text, "--free 4K")
+  expect ran.exit_code == 2
+  expect ran.out.is_empty()
+  expect ran.log == [`cleanup-plan: "rules": line 3: a count is a whole number, from 1 up`]
 }
 
 test "a list has the plan's paths in order, and a folder's ends with a slash" {
   paths = "db/2016-01-01.tar db/2016-01-02.tar scratch/a scratch/b vm/disk work/notes"
   rules_text = "dated db/*\nkeep-newest 1 db/*\nvalue 1 scratch\nwhole vm\nvalue 5 vm\n"
-  expect run_on_new_files(paths, rules_text, "16K --paths") == 0
-  expect Stdout.out == "v/db/2016-01-01.tar\nv/scratch/\nv/vm/\n"
-  expect Stderr.bytes.contains("REASON")
-}
-
-// Lists up to four files, in a folder that may have any name.
-fn list_files_in(folder: Str, names: [Text]) -> u8 {
-  Fs.files["rules"] = "# no rules\n".bytes
-  Env.arguments = [folder, "--free", "16K", "--rules", "rules", "--paths"]
-  Walk.entries.answer_next(walk_of(names.map(name => file(name))).map(entry => {
-    Entry { ..entry, path: entry.path.replace(samples.start, "{folder}/.") }
-  }))
-
-  main()
+  ran = run(new_files(paths), rules_text, "--free 16K --paths")
+  expect ran.exit_code == 0
+  expect ran.out == "v/db/2016-01-01.tar\nv/scratch/\nv/vm/\n"
+  expect ran.err.contains("REASON")
 }
 
 test "a list has no quotes or escapes" {
-  expect list_files_in("my files/", ["a b.txt", `back\slash`, "it's [1]*.log", "résumé.pdf"]) == 0
-  expect Stderr.bytes.contains("Frees:")
-  expect Stdout.out
+  files = [file("a b.txt"), file(`back\slash`), file("it's [1]*.log"), file("résumé.pdf")]
+  ran = run(walk_of(files), "# no rules\n", "--free 16K --paths", folder: "my files/")
+  expect ran.exit_code == 0
+  expect ran.err.contains("Frees:")
+  expect ran.out
     == "my files/a b.txt\nmy files/back\\slash\nmy files/it's [1]*.log\nmy files/résumé.pdf\n"
 }
 
 test "a shortfall still has its list, and what's protected isn't in it" {
   paths = "legal/deed logs/a.log logs/audit.pdf"
-  expect run_on_new_files(paths, "keep /legal\nkeep *.pdf\n", "1M --paths --show-protected") == 1
-  expect Stdout.out == "v/logs/a.log\n" and Stderr.bytes.contains("Protected:")
+  ran = run(new_files(paths), "keep /legal\nkeep *.pdf\n", "--free 1M --paths --show-protected")
+  expect ran.exit_code == 1
+  expect ran.out == "v/logs/a.log\n" and ran.err.contains("Protected:")
 }
 
 test "a list is empty if nothing is proposed" {
-  expect run_on_new_files("legal/deed", "keep /legal\n", "4K --paths") == 1
-  expect Stdout.out.is_empty() and Stderr.bytes.contains("Shortfall:")
+  ran = run(new_files("legal/deed"), "keep /legal\n", "--free 4K --paths")
+  expect ran.exit_code == 1
+  expect ran.out.is_empty() and ran.err.contains("Shortfall:")
 }
 
 test "a list has no warnings in it" {
   paths = "db/a/2016-01-01.tar db/b/latest.tar"
-  expect run_on_new_files(paths, "dated db/*/*\nkeep-newest 1 db/*\n", "4K --paths") == 0
-  expect Stdout.out == "v/db/a/2016-01-01.tar\n" and Stderr.bytes.contains("Warnings:")
+  ran = run(new_files(paths), "dated db/*/*\nkeep-newest 1 db/*\n", "--free 4K --paths")
+  expect ran.exit_code == 0
+  expect ran.out == "v/db/a/2016-01-01.tar\n" and ran.err.contains("Warnings:")
 }
 
 test "there's no list if there's no plan" {
-  expect run([], "keep /legal\nkeep-daily db/*\n", "--free 4K --paths") == 2
-  expect Stdout.out.is_empty() and Log.lines[0].contains("line 2")
+  ran = run(no_walk, "keep /legal\nkeep-daily db/*\n", "--free 4K --paths")
+  expect ran.exit_code == 2
+  expect ran.out.is_empty() and ran.log[0].contains("line 2")
 }
 
 test "there's no list if a line feed would make a path read as a protected one" {
   entries = walk_of([file("a"), file("legal/deed"), file("x\nv/legal"), file("y\n")])
-  expect run(entries, "keep /legal", "--free {each("12K", "1G")} --paths") == 2
-  expect Stdout.out.is_empty()
-  expect Stderr.bytes == "cleanup-plan: can't list a path with a line feed: $'v/x\\nv/legal'\n"
+  ran = run(entries, "keep /legal", "--free {each("12K", "1G")} --paths")
+  expect ran.exit_code == 2
+  expect ran.out.is_empty()
+  expect ran.err == "cleanup-plan: can't list a path with a line feed: $'v/x\\nv/legal'\n"
 }
 
 test "there's no list if the folder's own name has a line feed" {
-  expect list_files_in("v\nx", ["a"]) == 2
-  expect Stdout.out.is_empty() and Stderr.bytes.contains(`line feed: $'v\nx/a'`)
+  ran = run(walk_of([file("a")]), "# no rules\n", "--free 16K --paths", folder: "v\nx")
+  expect ran.exit_code == 2
+  expect ran.out.is_empty() and ran.err.contains(`line feed: $'v\nx/a'`)
 }
 
 test "a line feed doesn't steer the plan to another file" {
   entries = walk_of([file("a\n"), file("b")])
-  expect run(entries, "value 1000 b", "--free 4K --paths") == 2 and Stdout.out.is_empty()
+  ran = run(entries, "value 1000 b", "--free 4K --paths")
+  expect ran.exit_code == 2 and ran.out.is_empty()
 }
 
 test "a line feed does no harm in a name that stays, or that goes with its folder" {
   entries = walk_of([file("kept\n"), file("old/a\n"), file("old/b"), file("spare\n")])
-  expect run(entries, "keep kept?\nvalue 1 old", "--free 8K --paths --show-protected") == 0
-  expect Stdout.out == "v/old/\n"
+  ran = run(entries, "keep kept?\nvalue 1 old", "--free 8K --paths --show-protected")
+  expect ran.exit_code == 0
+  expect ran.out == "v/old/\n"
 }
 
 test "a list that couldn't all be written doesn't pass for a good one" {
   Stdout.write_unbuffered.answer_next(each(:torn(7), :failed(:other)))
-  expect run(volume(), policy, "--free {each("5M", "1G")} --paths") == 3
-  expect Log.lines[0].starts_with("cleanup-plan: the list is incomplete: ")
+  ran = run(volume(), policy, "--free {each("5M", "1G")} --paths")
+  expect ran.exit_code == 3
+  expect ran.log[0].starts_with("cleanup-plan: the list is incomplete: ")
 }
 
 test "there's no list if the plan's text was lost" {
   Stderr.write.answer_next(:failed(:other))
-  expect run(volume(), policy, "--free 5M --paths") == 3 and Stdout.out.is_empty()
+  ran = run(volume(), policy, "--free 5M --paths")
+  expect ran.exit_code == 3 and ran.out.is_empty()
 }
 
 // Returns what a walk would report once the listed paths have been removed.
@@ -745,10 +800,10 @@ test "what one plan leaves of a nightly folder doesn't cost January its backup i
     ]
   }))
 
-  expect run(entries, "keep-monthly 12 db/*", "--free 1M --paths") == 0
-  first = replace(edit Stdout.out, []).utf8_lossy()
-  exit_code = run(carry_out(entries, first), "keep-monthly 12 db/*", "--free 1M --paths")
-  expect (first, Stdout.out.utf8_lossy(), exit_code) == ("v/db/01-31/\n", "", 1)
+  first = run(entries, "keep-monthly 12 db/*", "--free 1M --paths")
+  expect first.exit_code == 0 and first.out == "v/db/01-31/\n"
+  second = run(carry_out(entries, first.out), "keep-monthly 12 db/*", "--free 1M --paths")
+  expect second.exit_code == 1 and second.out.is_empty()
 }
 
 const nightly_paths = "db/a/2016-01-30_235000.schema db/a/2016-01-31_002000.data "
@@ -757,22 +812,25 @@ const nightly_paths = "db/a/2016-01-30_235000.schema db/a/2016-01-31_002000.data
 
 test "a folder that a calendar rule matches goes whole, though a part would be cheaper" {
   rules_text = "dated db/*/*\nkeep-monthly 12 db/*\nvalue 1 *.data\n"
-  expect run_on_new_files(nightly_paths, rules_text, "4K --paths") == 0
-  expect Stdout.out == "v/db/b/\n" and Stderr.bytes.contains("all or nothing (line 2)")
+  ran = run(new_files(nightly_paths), rules_text, "--free 4K --paths")
+  expect ran.exit_code == 0
+  expect ran.out == "v/db/b/\n" and ran.err.contains("all or nothing (line 2)")
 }
 
 test "a folder that a calendar rule matches stays whole if anything in it is protected" {
   rules_text = "dated db/*/*\nkeep-monthly 12 db/*\nkeep *.schema\n"
-  expect run_on_new_files(nightly_paths, rules_text, "4K --paths") == 1
-  expect Stdout.out.is_empty() and Stderr.bytes.contains("Shortfall:")
-  expect Stderr.bytes.contains("1 file, all or nothing (line 2), and part of it must stay")
+  ran = run(new_files(nightly_paths), rules_text, "--free 4K --paths")
+  expect ran.exit_code == 1
+  expect ran.out.is_empty() and ran.err.contains("Shortfall:")
+  expect ran.err.contains("1 file, all or nothing (line 2), and part of it must stay")
 }
 
 const two_days = "db/2016-01-01/data db/2016-01-01/schema db/2016-01-02/data db/2016-01-02/schema"
 
 test "a reason gives the calendar line that makes a folder all or nothing" {
-  expect run_on_new_files(two_days, "dated db/*\nkeep-daily 1 db/*\n", "4K") == 0
-  expect Stdout.out.utf8_lossy() == """
+  ran = run(new_files(two_days), "dated db/*\nkeep-daily 1 db/*\n", "--free 4K")
+  expect ran.exit_code == 0
+  expect ran.out == """
     Plan for v. Nothing has been deleted.
 
          FREES  LOSS  PATH              REASON
@@ -790,14 +848,16 @@ test "a reason gives the calendar line that makes a folder all or nothing" {
 
 test "a reason gives a whole line before a calendar line, wherever it stands" {
   rules_text = "dated db/*\nkeep-daily 1 db/*\nwhole db/*\nkeep-yearly 1 db/*"
-  expect run_on_new_files(two_days, rules_text, "4K") == 0
-  expect Stdout.out.contains("newer ones are kept (line 4), all or nothing (line 3)")
+  ran = run(new_files(two_days), rules_text, "--free 4K")
+  expect ran.exit_code == 0
+  expect ran.out.contains("newer ones are kept (line 4), all or nothing (line 3)")
 }
 
 test "keep-newest alone lets part of a folder go" {
   rules_text = "dated db/*\nkeep-newest 1 db/*\nvalue 1 data\n"
-  expect run_on_new_files(two_days, rules_text, "4K --paths") == 0
-  expect Stdout.out == "v/db/2016-01-01/data\n" and Stderr.bytes.contains("Frees:")
+  ran = run(new_files(two_days), rules_text, "--free 4K --paths")
+  expect ran.exit_code == 0
+  expect ran.out == "v/db/2016-01-01/data\n" and ran.err.contains("Frees:")
 }
 
 // A candidate's line, as the operator reads it.
@@ -826,8 +886,8 @@ fn has_total(printed: Str, label: Str, bytes: Int) -> Bool {
 test "acting on the printed lines keeps the rules, and frees what they say" (seed: u64, kib: u8) {
   modeled = model.random_volume(seed, each(Shape.all), Clock.now())
   target = Int(kib) % 64 * 1024
-  exit_code = run(modeled.entries(), modeled.rules_text(), "--free {target}")
-  printed = Stdout.out.utf8_lossy()
+  ran = run(modeled.entries(), modeled.rules_text(), "--free {target}")
+  printed = ran.out
   rows = read_rows(printed, modeled)
   gone = modeled.names.filter(name => rows.any(row => row.name.takes(name)))
   for name in gone {
@@ -856,30 +916,28 @@ test "acting on the printed lines keeps the rules, and frees what they say" (see
     .replace(".", "")
     .contains("\nLoss:      {total_loss.ceil_div(1024).zero_pad(3)} points")
   if freed >= target {
-    expect exit_code == 0 and not printed.contains("Shortfall")
+    expect ran.exit_code == 0 and not printed.contains("Shortfall")
   } else {
-    expect exit_code == 1 and has_total(printed, "Shortfall:", target - freed)
+    expect ran.exit_code == 1 and has_total(printed, "Shortfall:", target - freed)
     expect freed == bytes_freed_by(modeled.names.filter(name => modeled.may_go(name)))
   }
 }
 
 test "--paths moves the same plan to standard error, and lists its lines" (seed: u64, kib: u8) {
   modeled = model.random_volume(seed, each(Shape.all), Clock.now())
-  arguments = "--free {kib % 64}K {each("", "--show-protected")}"
-  exit_code = run(modeled.entries(), modeled.rules_text(), arguments)
-  printed = Stdout.out.utf8_lossy()
-  expect Stderr.bytes.is_empty()
+  options = "--free {kib % 64}K {each("", "--show-protected")}"
+  plain = run(modeled.entries(), modeled.rules_text(), options)
+  expect plain.err.is_empty()
 
-  Stdout.out.clear()
-  expect run(modeled.entries(), modeled.rules_text(), "{arguments} --paths") == exit_code
-  expect Stderr.bytes == printed
-  expect Stdout.out == read_rows(printed, modeled).map(row => "v/{row.name.path}\n").join("")
+  listed = run(modeled.entries(), modeled.rules_text(), "{options} --paths")
+  expect listed.exit_code == plain.exit_code and listed.err == plain.out
+  expect listed.out == read_rows(plain.out, modeled).map(row => "v/{row.name.path}\n").join("")
 }
 
 test "a line's reason tells of the other lines that it shares freed files with" (seed: u64) {
   modeled = model.random_volume(seed, each(Shape.all), Clock.now())
-  _ = run(modeled.entries(), modeled.rules_text(), "--free 1G")
-  rows = read_rows(Stdout.out.utf8_lossy(), modeled)
+  ran = run(modeled.entries(), modeled.rules_text(), "--free 1G")
+  rows = read_rows(ran.out, modeled)
   freed = model.files_freed_by(modeled.names.filter(name => rows.any(row => row.name.takes(name))))
   for row in rows {
     own = freed.filter(names => names.any(name => row.name.takes(name)))
@@ -897,14 +955,16 @@ test "a line's reason tells of the other lines that it shares freed files with" 
 
 test "a plan has just the warnings that the model gives, in its order" (seed: u64) {
   modeled = model.random_volume(seed, each(Shape.all), Clock.now())
-  expect run(modeled.entries(), modeled.rules_text(), "--free 0") == 0
-  expect warnings_printed() == modeled.warnings()
+  ran = run(modeled.entries(), modeled.rules_text(), "--free 0")
+  expect ran.exit_code == 0
+  expect ran.warnings() == modeled.warnings()
 }
 
 test "freeing all that may go leaves the newest backup of each of the latest periods" (seed: u64) {
   modeled = model.random_volume(seed, :history, Clock.now())
-  expect run(modeled.entries(), modeled.rules_text(), "--free 1G") == 1
-  rows = read_rows(Stdout.out.utf8_lossy(), modeled)
+  ran = run(modeled.entries(), modeled.rules_text(), "--free 1G")
+  expect ran.exit_code == 1
+  rows = read_rows(ran.out, modeled)
   for backup in modeled.history() {
     expect not rows.any(row => row.name.takes(backup) or backup.takes(row.name))
   }
@@ -912,8 +972,9 @@ test "freeing all that may go leaves the newest backup of each of the latest per
 
 test "a reason has the model's age, and its lines for newer ones and all or nothing" (seed: u64) {
   modeled = model.random_volume(seed, each(Shape.all), Clock.now())
-  expect run(modeled.entries(), modeled.rules_text(), "--free 1G") == 1
-  for row in read_rows(Stdout.out.utf8_lossy(), modeled) {
+  ran = run(modeled.entries(), modeled.rules_text(), "--free 1G")
+  expect ran.exit_code == 1
+  for row in read_rows(ran.out, modeled) {
     expect row.text.cut_text(", hard-linked").0.ends_with(" {modeled.age_text(row.name)}")
     if modeled.superseding_line(row.name) is some(line) {
       expect row.text.contains("newer ones are kept (line {line})")
@@ -939,7 +1000,7 @@ fn read_protected(printed: Str, modeled: Volume) -> List<Name> {
 
 test "all that a plan protects is still protected once it's been carried out" (seed: u64) {
   modeled = model.random_volume(seed, each(Shape.all), Clock.now())
-  arguments = "--free {each("1", "20K")} --show-protected --paths"
+  options = "--free {each("1", "20K")} --show-protected --paths"
 
   // With a value for each name, any file may go first, and not just an old one.
   var rng = random.new(seed), rules_text = modeled.rules_text()
@@ -947,10 +1008,11 @@ test "all that a plan protects is still protected once it's been carried out" (s
 
   var entries = modeled.entries(), protected = List<Name>()
   for _ in 0..4 {
-    expect run(entries, rules_text, arguments) is 0 | 1
-    now_protected = read_protected(replace(edit Stderr.bytes, []).utf8_lossy(), modeled)
+    ran = run(entries, rules_text, options)
+    expect ran.exit_code is 0 | 1
+    now_protected = read_protected(ran.err, modeled)
     expect protected.filter(name => not now_protected.has(name)).map(name => name.path) == []
     protected = now_protected
-    entries = carry_out(entries, replace(edit Stdout.out, []).utf8_lossy())
+    entries = carry_out(entries, ran.out)
   }
 }

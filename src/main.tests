@@ -2,7 +2,7 @@
 // the command line and of what stops a plan. Each other subject has a file in end_to_end/.
 import system { FakeDisk, FakeEnv, FakeLog, FakeStdout }
 import unix { FakeStderr }
-import ./end_to_end/volumes { mixed_rules, mixed_volume }
+import ./end_to_end/volumes { mixed_rules, mixed_volume, new_files }
 import ./samples
 import ./walk { Entry }
 
@@ -68,6 +68,12 @@ test "a second target is refused" {
   ran = run(no_walk, "# no rules\n", options)
   expect ran.exit_code == 2 and ran.out.is_empty()
   expect ran.log[0].contains("--free was given twice")
+}
+
+test "a switch may be given twice" {
+  entries = new_files("a")
+  ran = run(entries, "# no rules\n", "--free 4K --paths --paths")
+  expect ran.exit_code == 0 and ran.out == "v/a\n" and ran.err.contains("Frees:")
 }
 
 test "there's no plan if a rule is wrong" {

@@ -73,3 +73,44 @@ test "a reason gives a whole line before a calendar line, wherever it stands" {
   expect ran.exit_code == 0
   expect ran.out.contains("newer ones are kept (line 4), all or nothing (line 3)")
 }
+
+test "a reason gives the last whole line that names the outermost folder" {
+  entries = new_files("vm/disks/a vm/notes")
+  ran = run(entries, "whole vm\nwhole /vm/\nwhole disks\nvalue 1 disks\n", "--free 4K")
+  expect ran.exit_code == 0
+  expect ran.out == """
+    Plan for v. Nothing has been deleted.
+
+         FREES  LOSS  PATH   REASON
+       8.0 KiB  0.99  v/vm/  all or nothing (line 2), 2 files, values 1 to 100, newest 0 days old
+
+    Target:    4.0 KiB (4,096 bytes)
+    Frees:     8.0 KiB (8,192 bytes)
+    Loss:      0.99 points, the least possible
+
+    """
+}
+
+test "all or nothing goes by the last calendar line, and not by a keep-newest after it" {
+  entries = new_files("db/2016-01-01/data db/2016-01-02/data")
+  ran = run(
+    entries,
+    "dated db/*\nkeep-daily 1 db/*\nkeep-yearly 1 db/*\nkeep-newest 1 db/*\n",
+    "--free 4K",
+  )
+  expect ran.exit_code == 0
+  expect ran.out == """
+    Plan for v. Nothing has been deleted.
+
+         FREES  LOSS  PATH              REASON
+       4.0 KiB  0.49  v/db/2016-01-01/  newer ones are kept (line 4), all or nothing (line 3), 1 file, default value, newest dated 2016-01-01
+
+    Can't be freed:
+       4.0 KiB  1 file, line 2: keep-daily 1 db/*
+
+    Target:    4.0 KiB (4,096 bytes)
+    Frees:     4.0 KiB (4,096 bytes)
+    Loss:      0.49 points, the least possible
+
+    """
+}

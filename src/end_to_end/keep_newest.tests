@@ -97,3 +97,24 @@ test "a checksum that's added to an old backup folder makes it the newest" {
   expect ran.exit_code == 0
   expect ran.out == "v/db/2/dump.tar\n"
 }
+
+test "a closing ** has the files as its backups, and not their folder" {
+  entries = new_files("backups/2016-01-01.tar backups/2016-01-02.tar")
+  ran = run(entries, "dated *.tar\nkeep-newest 1 backups/**\n", "--free 5000")
+  expect ran.exit_code == 1
+  expect ran.out == """
+    Plan for v. Nothing has been deleted.
+
+         FREES  LOSS  PATH                      REASON
+       4.0 KiB  0.49  v/backups/2016-01-01.tar  newer ones are kept (line 2), default value, dated 2016-01-01
+
+    Can't be freed:
+       4.0 KiB  1 file, line 2: keep-newest 1 backups/**
+
+    Target:    4.9 KiB (5,000 bytes)
+    Frees:     4.0 KiB (4,096 bytes)
+    Loss:      0.49 points, the least possible
+    Shortfall: 904 B. No more can be freed.
+
+    """
+}

@@ -2,7 +2,7 @@
 import ../main { run }
 import ../samples { Sample, link }
 import ../walk { Entry }
-import ./volumes { walk_of }
+import ./volumes { new_files, walk_of }
 
 // A folder with logs of 1 MiB and an image of 1 GiB, and hard-linked copies of it.
 fn work_with_snapshots(log_count: Int, snapshot_count: Int) -> List<Entry> {
@@ -47,4 +47,39 @@ test "a plan that the search isn't sure of doesn't say that it's the least" {
   ran = run(walk_of(files), "whole s*", "--free 201K")
   expect ran.exit_code == 0
   expect ran.out.contains(" points, the least found; no plan can lose under ")
+}
+
+test "of two equal plans, it's always the same one that's chosen" {
+  entries = new_files("a/1 a/2 a/3 b/1 b/2 c/1 c/2")
+  ran = run(entries, "whole /*\n", "--free 16K")
+  expect ran.exit_code == 0
+  expect ran.out == """
+    Plan for v. Nothing has been deleted.
+
+         FREES  LOSS  PATH  REASON
+       8.0 KiB  1.96  v/b/  all or nothing (line 1), 2 files, default value, newest 0 days old
+       8.0 KiB  1.96  v/c/  all or nothing (line 1), 2 files, default value, newest 0 days old
+
+    Target:    16.0 KiB (16,384 bytes)
+    Frees:     16.0 KiB (16,384 bytes)
+    Loss:      3.91 points, the least possible
+
+    """
+}
+
+test "the last value that applies to a file is the one that it loses" {
+  entries = new_files("scratch/a.log scratch/b.db work/c")
+  ran = run(entries, "value 900 scratch\nvalue 1 scratch\nvalue 5 *.db\n", "--free 8K")
+  expect ran.exit_code == 0
+  expect ran.out == """
+    Plan for v. Nothing has been deleted.
+
+         FREES  LOSS  PATH        REASON
+       8.0 KiB  0.06  v/scratch/  everything in it goes, 2 files, values 1 to 5, newest 0 days old
+
+    Target:    8.0 KiB (8,192 bytes)
+    Frees:     8.0 KiB (8,192 bytes)
+    Loss:      0.06 points, the least possible
+
+    """
 }

@@ -56,6 +56,12 @@ test "there's no list if a line feed would make a path read as a protected one" 
   expect ran.err == "cleanup-plan: can't list a path with a line feed: $'v/x\\nv/legal'\n"
 }
 
+test "there's no list if what follows a line feed is a protected name" {
+  entries = walk_of([file("legal/deed"), file("old\nlegal")])
+  ran = run(entries, "keep /legal\n", "--free 4K --paths")
+  expect ran.exit_code == 2 and ran.out.is_empty() and ran.err.contains("line feed")
+}
+
 test "there's no list if the folder's own name has a line feed" {
   ran = run(walk_of([file("a")]), "# no rules\n", "--free 16K --paths", folder: "v\nx")
   expect ran.exit_code == 2

@@ -4,10 +4,10 @@ import os
 import random
 import re
 import shutil
-import subprocess
-import time
 
-NOW = time.time()
+from support.fixtures import make_file
+from support.program import plan, remove_listed, rows_of
+
 RULES = """
 keep *.kept
 keep-newest 2 */snapshots/*
@@ -15,13 +15,6 @@ whole */snapshots/*
 whole vm
 value 1 scratch older-than 30d
 """
-
-
-def make_file(path, kib, days_old):
-    os.makedirs(os.path.dirname(path), exist_ok=True)
-    with open(path, "wb") as file:
-        os.posix_fallocate(file.fileno(), 0, kib * 1024)
-    os.utime(path, (NOW - days_old * 86400,) * 2)
 
 
 def make_volume(rng, snapshots, loose_files):
@@ -36,7 +29,7 @@ def make_volume(rng, snapshots, loose_files):
                 if day > 0 and number > 0 and rng.random() < 0.7:
                     os.link(f"volume/{project}/snapshots/{day - 1}/{number}", path)
                 else:
-                    make_file(path, 4 * rng.randint(1, 20), snapshots - day)
+                    make_file(path, 4096 * rng.randint(1, 20), snapshots - day)
                 every_file.append(path)
                 if day >= snapshots - 2:
                     protected.append(path)
@@ -49,7 +42,7 @@ def make_volume(rng, snapshots, loose_files):
             os.makedirs(os.path.dirname(path), exist_ok=True)
             os.link(rng.choice(every_file[16 * snapshots:] or every_file), path)
         else:
-            make_file(path, 4 * rng.randint(1, 3), rng.randrange(200))
+            make_file(path, 4096 * rng.randint(1, 3), rng.randrange(200))
         every_file.append(path)
         if is_kept or top == "outside":
             protected.append(path)
@@ -65,20 +58,19 @@ def bytes_in_use():
     return sum({status.st_ino: status.st_blocks * 512 for status in statuses}.values())
 
 
-def plan(target):
+def list_for(target):
     """Returns the list of paths to remove, and the bytes that they're promised to free."""
-    command = [os.environ["PROGRAM"], "volume", "--rules", "rules", "--free", str(target)]
-    run = subprocess.run(command, capture_output=True, text=True)
-    frees = re.search(r"^Frees: .*?([\d,]+) (bytes\)|B)$", run.stdout, re.M)
+    run = plan(RULES, target)
+    frees = re.search(r"^Frees: .*?([\d,]+) (bytes\)|B)$", run.out, re.M)
     assert frees, run
     promised = int(frees[1].replace(",", ""))
-    assert run.returncode == (0 if promised >= target else 1), run
-    paths = re.findall(r"^ +[\d.]+ \w+ +[\d,.]+  (volume/\S+)", run.stdout, re.M)
+    assert run.exit_code == (0 if promised >= target else 1), run
 
-    listed = subprocess.run(command + ["--paths"], capture_output=True, text=True)
-    assert (listed.returncode, listed.stderr) == (run.returncode, run.stdout), listed
-    assert listed.stdout == "".join(path + "\n" for path in paths), listed
-    return listed.stdout, promised
+    listed = plan(RULES, target, "--paths")
+    assert (listed.exit_code, listed.err) == (run.exit_code, run.out), listed
+    assert listed.out == "".join(row.path + "\n" for row in rows_of(run.out)), listed
+    assert all(path.startswith("volume/") for path in listed.out.splitlines()), listed
+    return listed.out, promised
 
 
 def check(seed, snapshots, loose_files, fraction):
@@ -86,22 +78,20 @@ def check(seed, snapshots, loose_files, fraction):
     whole_sizes = {folder: len(files_in(folder)) for folder in wholes}
     before = bytes_in_use()
     target = int(before * fraction)
-    paths, promised = plan(target)
+    paths, promised = list_for(target)
     assert bytes_in_use() == before
 
     assert all(path.endswith("/") == os.path.isdir(path) for path in paths.splitlines()), seed
-    subprocess.run(["xargs", "-r", "-d", "\n", "rm", "-r", "--"], input=paths, text=True, check=True)
+    remove_listed(paths)
     assert before - bytes_in_use() == promised, seed
     assert all(map(os.path.exists, protected)), seed
     assert all(len(files_in(folder)) in (0, size) for folder, size in whole_sizes.items()), seed
     if promised < target:
-        assert plan(1) == ("", 0), seed
+        assert list_for(1) == ("", 0), seed
     for folder in ("volume", "outside"):
         shutil.rmtree(folder, ignore_errors=True)
 
 
-with open("rules", "w") as rules:
-    rules.write(RULES)
 for seed in range(20):
     check(seed, snapshots=3 + seed % 8, loose_files=40, fraction=(seed + 1) / 20)
 check(20, snapshots=100, loose_files=50_000, fraction=0.2)

@@ -4,8 +4,9 @@ Python's calendar."""
 import datetime
 import os
 import random
-import re
-import subprocess
+
+from support.fixtures import make_file
+from support.program import plan, rows_of
 
 FORMS = ["db-%Y-%m-%d.tar", "%Y%m%d%H%M%S.tar", "%Y-%m-%dT%H:%M:%S.tar", "v2_%Y%m%d_%H-%M-%S.tar"]
 CALENDAR = [
@@ -14,18 +15,17 @@ CALENDAR = [
     ("monthly", 12, lambda made: (made.year, made.month)),
     ("yearly", 5, lambda made: made.year),
 ]
+RULES = "".join(f"keep-{name} {count} */*\n" for name, count, _ in CALENDAR) + "dated */*\n"
 
 
 def make_dumps(rng, folder, form):
     """Returns when each dump was made, by its path. A tenth of the nights have none."""
-    os.makedirs(folder)
     dumps = {}
     start = datetime.datetime(rng.randrange(1970, 2015), 1, 1)
     for night in rng.sample(range(2200), 2000):
         made = start + datetime.timedelta(night, rng.randrange(86400))
         path = f"{folder}/{made.strftime(form)}"
-        with open(path, "wb") as file:
-            os.posix_fallocate(file.fileno(), 0, 4096)
+        make_file(path)
         dumps[path] = made
     return dumps
 
@@ -40,15 +40,10 @@ def kept_of(dumps):
 
 def proposed():
     # Far from UTC, so that a slip into local time would show.
-    run = subprocess.run([os.environ["PROGRAM"], "volume", "--rules", "rules", "--free", "1T"],
-                         capture_output=True, text=True, env={**os.environ, "TZ": "EAST-14"})
-    assert run.returncode == 1 and "Warnings" not in run.stdout, run
-    return dict(re.findall(r"^ +[\d.]+ \w+ +[\d,.]+  (volume/\S+) .*, dated (.*)$", run.stdout, re.M))
+    run = plan(RULES, "1T", env={"TZ": "EAST-14"})
+    assert run.exit_code == 1 and "Warnings" not in run.out, run
+    return {row.path: row.reason.partition(", dated ")[2] for row in rows_of(run.out)}
 
-
-with open("rules", "w") as rules:
-    rules.writelines(f"keep-{name} {count} */*\n" for name, count, _ in CALENDAR)
-    rules.write("dated */*\n")
 
 expected = {}
 for seed in range(12):

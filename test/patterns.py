@@ -7,6 +7,9 @@ import random
 import re
 import subprocess
 
+from support.fixtures import make_file
+from support.program import plan, rows_of
+
 FOLDERS = ["a", "b", ".h", "a/a", "a/b", "a/b/a", "b/.h", "b/.h/b"]
 FILES = [f"{folder}{name}" for folder in [""] + [f"{f}/" for f in FOLDERS] for name in ("x", "y")]
 NAMES = ["a", "b", "x", ".h", "*", "*", "**", "**", "?", "[ab]", "[!a]"]
@@ -36,28 +39,21 @@ def files_under(tops):
     return {file for file in FILES if any(f"{file}/".startswith(f"{top}/") for top in tops)}
 
 
-def plan_with(rules):
-    with open("rules", "w") as file:
-        file.write(rules)
-    command = [os.environ["PROGRAM"], "volume", "--rules", "rules", "--free", "1G"]
-    return subprocess.run(command, capture_output=True, text=True)
-
-
 def kept_by(rules):
     """Returns the files that are left when all that may go has gone, or none for a refused rule."""
-    run = plan_with(rules)
-    if run.returncode == 2:
+    run = plan(rules, "1G")
+    if run.exit_code == 2:
         return None
-    assert run.returncode == 1, run
-    lines = re.findall(r"^ +[\d.]+ \w+ +[\d,.]+  volume/(\S+?)/? ", run.stdout, re.M)
-    return set(FILES) - files_under(lines)
+    assert run.exit_code == 1, run
+    proposed = [os.path.relpath(row.path, "volume") for row in rows_of(run.out)]
+    return set(FILES) - files_under(proposed)
 
 
 def check_choices(action, written):
     expanded = subprocess.run(["bash", "-fc", f"echo {written}"], stdout=subprocess.PIPE, text=True)
     choices = list(dict.fromkeys(expanded.stdout.split()))
     rule = f"{action} {written}"
-    printed = plan_with("\n".join([rule] + [f"{action} {choice}" for choice in choices])).stdout
+    printed = plan("\n".join([rule] + [f"{action} {choice}" for choice in choices]), "1G").out
     idle = [choice for choice in choices if f" matches nothing: {action} {choice}\n" in printed]
     expected = [f"nothing for {choice}: {rule}" for choice in idle]
     if idle == choices:
@@ -66,9 +62,7 @@ def check_choices(action, written):
 
 
 for path in FILES:
-    os.makedirs(os.path.dirname(f"volume/{path}"), exist_ok=True)
-    with open(f"volume/{path}", "wb") as file:
-        os.posix_fallocate(file.fileno(), 0, 4096)
+    make_file(f"volume/{path}")
 
 for seed in range(400):
     written, patterns = random_pattern(random.Random(seed))

@@ -5,6 +5,7 @@ import shutil
 import stat
 import threading
 
+from support.fixtures import make_file
 from support.walker import build, walk
 
 KINDS = {stat.S_IFDIR: "folder", stat.S_IFREG: "file", stat.S_IFLNK: "symlink"}
@@ -14,16 +15,9 @@ def obstacles_in(folder):
     return {path: entry[1] for path, entry in walk(folder).items()}
 
 
-def make_file(path, size=5000):
-    os.makedirs(os.path.dirname(path), exist_ok=True)
-    with open(path, "wb") as file:
-        file.write(os.urandom(size))
-        os.fsync(file.fileno())
-
-
 def check_every_field():
     for name in ("a/b/file", "a/.hidden", "two\nlines", os.fsdecode(b"b\xffd"), "sparse"):
-        make_file(f"plain/{name}")
+        make_file(f"plain/{name}", 5000, synced=True)  # Its blocks mustn't change after lstat.
     make_file("plain/empty", 0)
     os.truncate("plain/sparse", 1 << 30)
     os.link("plain/a/b/file", "plain/hard-link")

@@ -4,8 +4,8 @@ import collections
 import os
 import shutil
 import subprocess
-import sys
 
+from support.fixtures import make_file, skip
 from support.walker import build, walk
 
 STRACE = ["strace", "-y", "-o", "trace"]
@@ -15,9 +15,7 @@ def make_volume():
     # "long" has too many names for one read.
     long_names = [f"long/{number:0250}" for number in range(150)]
     for path in ["file", "a/file", "a/b/file", "a/b/other", "c/file", *long_names]:
-        os.makedirs(os.path.dirname(f"volume/{path}"), exist_ok=True)
-        with open(f"volume/{path}", "w") as file:
-            file.write("data")
+        make_file(f"volume/{path}")
     os.mkdir("volume/a/empty")
     os.symlink("../c", "volume/a/link")
 
@@ -53,9 +51,7 @@ def check(truth, fault, may_give_up):
 
 
 if not shutil.which("strace") or subprocess.run([*STRACE, "true"]).returncode != 0:
-    with open(os.environ["SKIP_FILE"], "w") as reason:
-        reason.write("strace isn't installed, or isn't allowed")
-    sys.exit(0)
+    skip("strace isn't installed, or isn't allowed")
 
 build()
 make_volume()

@@ -2,14 +2,18 @@
 # Runs the built program, $PROGRAM, on real folders. It starts in an empty one.
 set -eu
 
-# Runs the program, saves what it prints in the files out and err, and checks its exit code.
+# The files that `plan` uses. To change one for a single run, set it in a subshell.
+rules=rules out=out err=err
+
+# Runs the program with $rules, sends what it prints to $out and $err, and checks its exit code.
 plan() {
   expected_code=$1
   shift
+  rm -f out err
   code=0
-  "$PROGRAM" --rules rules "$@" > out 2> err || code=$?
+  "$PROGRAM" --rules "$rules" "$@" > "$out" 2> "$err" || code=$?
   if [ "$code" != "$expected_code" ]; then
-    echo "$*: expected exit code $expected_code, but got $code: $(cat out err)"
+    echo "$*: expected exit code $expected_code, but got $code: $(cat out err 2> /dev/null)"
     exit 1
   fi
 }
@@ -77,7 +81,7 @@ done
 make_file v/app/releases/r1/bin 8 1
 ln -s releases/r1 v/app/current
 echo 'keep app/current' > link-rules
-"$PROGRAM" --rules link-rules v --free 1 > out
+(rules=link-rules; plan 0 v --free 1)
 has out v/app/releases/r1/bin
 has out "  line 1 names a symbolic link, which isn't followed: v/app/current"
 
@@ -114,19 +118,13 @@ has out closed/above/open
 has out "closed/above/private/ is left alone: it couldn't be read"
 
 # A plan that couldn't all be written doesn't pass for a good one.
-code=0
-"$PROGRAM" --rules rules volume --free 1 > /dev/full 2> err || code=$?
-test "$code" = 3
+(out=/dev/full; plan 3 volume --free 1)
 has err 'the plan is incomplete'
 
 # Nor does a list, and there's none without the plan's text.
-code=0
-"$PROGRAM" --rules rules volume --free 1 --paths > /dev/full 2> err || code=$?
-test "$code" = 3
+(out=/dev/full; plan 3 volume --free 1 --paths)
 has err 'the list is incomplete'
-code=0
-"$PROGRAM" --rules rules volume --free 1 --paths > out 2> /dev/full || code=$?
-test "$code" = 3
+(err=/dev/full; plan 3 volume --free 1 --paths)
 test ! -s out
 
 # A line feed in the folder's own name would split every path, but such a name can't even be walked.

@@ -1,12 +1,20 @@
-// Picks the backups that keep-newest, keep-daily and the like keep: the newest of each of the
-// latest periods that have one. To err toward keeping, matches with the same time stay together,
-// and no period is used up by a match that has no data but byproducts, is dated in the future or
-// lacks the date that its name should have. A match that the walk couldn't see all of is always
-// kept, since it may be the newest.
+// Picks the matches that keep-newest and the calendar rules keep. A rule has COUNT slots in each
+// folder, for the latest times or the latest periods that have a backup. To err toward keeping,
+// matches with the same time stay together, and no slot is used up by a match that has no data but
+// byproducts, is dated in the future or lacks the date that its name should have. A match that the
+// walk couldn't see all of is always kept, since it may be the newest.
 import ./dating { Contents, Dating, are_contents, has_data, is_partly_unseen, time_of }
 import ./periods { Period, period_of, periods_are_in_order }
-import ./rules { Count }
+import ./rules { Quota }
 import ./tree { Tree }
+
+// Each different time is a slot of its own to keep-newest, and each period is to a calendar rule.
+pub spec fn slot_of(quota: Quota, time: Int) -> Int {
+  match quota {
+    :newest(_) => time
+    :calendar(_, period) => period_of(period, time)
+  }
+}
 
 pub spec fn is_backup_in(tree: Tree, datings: [Dating], now: Int, node: Int, folder: Int) -> Bool {
   tree.nodes.get(node) is some(found)
@@ -16,12 +24,12 @@ pub spec fn is_backup_in(tree: Tree, datings: [Dating], now: Int, node: Int, fol
     and time_of(tree, datings, node) <= now
 }
 
-// Whether the folder has backups in `count` different periods after the one with this number.
+// Whether the folder has backups in `count` different slots after the one with this number.
 pub spec fn has_later(
   tree: Tree,
   datings: [Dating],
   matches: [Int],
-  period: Period,
+  quota: Quota,
   now: Int,
   folder: Int,
   number: Int,
@@ -30,10 +38,10 @@ pub spec fn has_later(
   decreases count
 
   count <= 0 or any other in matches {
-    later = period_of(period, time_of(tree, datings, other))
+    later = slot_of(quota, time_of(tree, datings, other))
     is_backup_in(tree, datings, now, other, folder)
       and later > number
-      and has_later(tree, datings, matches, period, now, folder, later, count - 1)
+      and has_later(tree, datings, matches, quota, now, folder, later, count - 1)
   }
 }
 
@@ -58,8 +66,7 @@ pub spec fn is_among_newest(
   tree: Tree,
   datings: [Dating],
   matches: [Int],
-  count: Int,
-  period: Period,
+  quota: Quota,
   now: Int,
   node: Int,
 ) -> Bool {
@@ -69,25 +76,26 @@ pub spec fn is_among_newest(
   matches.has(node)
     and tree.nodes.get(node) is some(found)
     and (is_partly_unseen(tree, node)
-      or not (has_newer_in_period(tree, datings, matches, period, now, found.parent, time)
+      or not ((quota is :calendar(_, period)
+          and has_newer_in_period(tree, datings, matches, period, now, found.parent, time))
         or has_later(
           tree,
           datings,
           matches,
-          period,
+          quota,
           now,
           found.parent,
-          period_of(period, time),
-          count,
+          slot_of(quota, time),
+          quota.count(),
         )))
 }
 
-// Whether `numbers` has each period that the folder has a backup in once, latest first.
-pub spec fn are_periods_in(
+// Whether `numbers` has each slot that the folder has a backup in once, latest first.
+pub spec fn are_slots_in(
   tree: Tree,
   datings: [Dating],
   matches: [Int],
-  period: Period,
+  quota: Quota,
   now: Int,
   folder: Int,
   numbers: [Int],
@@ -95,13 +103,13 @@ pub spec fn are_periods_in(
   numbers.strictly_sorted((a, b) => a > b)
     and (every at in matches {
       if is_backup_in(tree, datings, now, at, folder) {
-        numbers.has(period_of(period, time_of(tree, datings, at)))
+        numbers.has(slot_of(quota, time_of(tree, datings, at)))
       }
     })
     and (every number in numbers {
       any at in matches {
         is_backup_in(tree, datings, now, at, folder)
-          and period_of(period, time_of(tree, datings, at)) == number
+          and slot_of(quota, time_of(tree, datings, at)) == number
       }
     })
 }
@@ -110,22 +118,31 @@ pub proof fn later_by_place(
   tree: Tree,
   datings: [Dating],
   matches: [Int],
-  period: Period,
+  quota: Quota,
   now: Int,
   folder: Int,
   numbers: [Int],
   count: Int,
 ) {
-  require are_periods_in(tree, datings, matches, period, now, folder, numbers), count >= 1
+  require are_slots_in(tree, datings, matches, quota, now, folder, numbers), count >= 1
   decreases count
   claim every at in matches {
-    number = period_of(period, time_of(tree, datings, at))
-    has_later(tree, datings, matches, period, now, folder, number, count)
+    number = slot_of(quota, time_of(tree, datings, at))
+    has_later(tree, datings, matches, quota, now, folder, number, count)
       == (count <= numbers.size and numbers[count - 1] > number)
   }
 
   if count > 1 {
-    later_by_place(tree, datings, matches, period, now, folder, numbers, count - 1)
+    later_by_place(tree, datings, matches, quota, now, folder, numbers, count - 1)
+  }
+}
+
+fn slot_number(quota: Quota, time: i128) -> i128 {
+  claim result == slot_of(quota, time)
+
+  match quota {
+    :newest(_) => time
+    :calendar(_, period) => period.number(time)
   }
 }
 
@@ -136,55 +153,55 @@ fn is_backup(tree: Tree, datings: [Dating], contents: [Contents], now: i128, at:
   contents[at].has_data and contents[at].modified <= now and datings.get(at) != :dateless
 }
 
-// Returns the periods that the backups are in, latest first and with no repeats.
-fn periods_with(contents: [Contents], backups: [Size], period: Period) -> List<i128> {
+// Returns the slots that the backups are in, latest first and with no repeats.
+fn slots_with(contents: [Contents], backups: [Size], quota: Quota) -> List<i128> {
   proved require every at in backups { at < contents.size }
   claim result.strictly_sorted((a, b) => a > b)
-  claim every at in backups { result.has(period_of(period, contents[at].modified)) }
+  claim every at in backups { result.has(slot_of(quota, contents[at].modified)) }
   claim every number in result {
-    any at in backups { period_of(period, contents[at].modified) == number }
+    any at in backups { slot_of(quota, contents[at].modified) == number }
   }
 
-  var numbers = backups.map(at => period.number(contents[at].modified))
+  var numbers = backups.map(at => slot_number(quota, contents[at].modified))
   numbers.sort_with((a, b) => a > b)
   numbers.dedup()
   numbers
 }
 
-// Returns the earliest period that each folder keeps. One with too few isn't there, and keeps all.
+// Returns the earliest slot that each folder keeps. One with too few isn't there, and keeps all.
 fn find_earliest_kept(
   tree: Tree,
   datings: [Dating],
   contents: [Contents],
   matches: [Size],
-  count: Count,
-  period: Period,
+  quota: Quota,
   now: i128,
 ) -> Map<Size, i128> {
   proved require are_contents(tree, datings, contents)
   proved require every at in matches { at < tree.nodes.size }
   claim every at in matches {
-    number = period_of(period, time_of(tree, datings, at))
-    has_later(tree, datings, matches, period, now, tree.nodes[at].parent, number, count)
+    number = slot_of(quota, time_of(tree, datings, at))
+    has_later(tree, datings, matches, quota, now, tree.nodes[at].parent, number, quota.count())
       == (result.get(tree.nodes[at].parent) is some(earliest) and earliest > number)
   }
 
+  count = quota.count()
   var earliest_kept = Map<Size, i128>()
   by_folder = matches.group_by(at => tree.nodes[at].parent)
   for folder, siblings in by_folder {
     invariant every at in matches {
       parent = tree.nodes[at].parent
-      number = period_of(period, time_of(tree, datings, at))
+      number = slot_of(quota, time_of(tree, datings, at))
       if _rest.has(parent) {
         not earliest_kept.has(parent)
       } else {
-        has_later(tree, datings, matches, period, now, parent, number, count)
+        has_later(tree, datings, matches, quota, now, parent, number, count)
           == (earliest_kept.get(parent) is some(earliest) and earliest > number)
       }
     }
 
     backups = siblings.filter(at => is_backup(tree, datings, contents, now, at))
-    numbers = periods_with(contents, backups, period)
+    numbers = slots_with(contents, backups, quota)
     prove every at in matches {
       if tree.nodes[at].parent == folder { siblings.has(at) }
     }
@@ -199,8 +216,8 @@ fn find_earliest_kept(
         and contents[at].modified == time_of(tree, datings, at)
     }
 
-    prove are_periods_in(tree, datings, matches, period, now, folder, numbers)
-    proof later_by_place(tree, datings, matches, period, now, folder, numbers, count)
+    prove are_slots_in(tree, datings, matches, quota, now, folder, numbers)
+    proof later_by_place(tree, datings, matches, quota, now, folder, numbers, count)
     if numbers.get(count - 1) is some(earliest) { earliest_kept[folder] = earliest }
   }
 
@@ -226,7 +243,6 @@ fn find_newest_times(
   }
 
   var newest_times = Map<(Size, i128), i128>()
-  if period == :instant { return newest_times }  // Nothing is newer within one instant.
   for done, at in matches {
     invariant every other in matches[..done] {
       folder = tree.nodes[other].parent
@@ -251,32 +267,37 @@ fn find_newest_times(
   newest_times
 }
 
-// Returns the matches that are the newest of the `count` latest periods in their folders.
+// Returns the matches that the quota keeps in their folders.
 pub fn newest_of(
   tree: Tree,
   datings: [Dating],
   contents: [Contents],
   matches: [Size],
-  count: Count,
-  period: Period,
+  quota: Quota,
   now: i128,
 ) -> List<Size> {
   proved require are_contents(tree, datings, contents)
   proved require every at in matches { at < tree.nodes.size }
   claim every at in result { at < tree.nodes.size }
   claim every at in 0..tree.nodes.size {
-    result.has(at) == is_among_newest(tree, datings, matches, count, period, now, at)
+    result.has(at) == is_among_newest(tree, datings, matches, quota, now, at)
   }
 
-  earliest_kept = find_earliest_kept(tree, datings, contents, matches, count, period, now)
+  earliest_kept = find_earliest_kept(tree, datings, contents, matches, quota, now)
+  in_slots = matches.filter(at => {
+    is_too_old = earliest_kept.get(tree.nodes[at].parent) is some(earliest)
+      and earliest > slot_number(quota, contents[at].modified)
+    contents[at].is_partly_unseen or not is_too_old
+  })
+
+  // A period can have several times, and keeps only its newest.
+  :calendar(_, period) = quota else return in_slots
   newest_times = find_newest_times(tree, datings, contents, matches, period, now)
-  matches.filter(at => {
-    folder = tree.nodes[at].parent
+  in_slots.filter(at => {
     time = contents[at].modified
-    number = period.number(time)
-    is_too_old = earliest_kept.get(folder) is some(earliest) and earliest > number
-    is_outdone = newest_times.get((folder, number)) is some(newest) and newest > time
-    contents[at].is_partly_unseen or not (is_too_old or is_outdone)
+    is_outdone = newest_times.get((tree.nodes[at].parent, period.number(time))) is some(newest)
+      and newest > time
+    contents[at].is_partly_unseen or not is_outdone
   })
 }
 
@@ -287,27 +308,27 @@ pub proof fn a_newer_backup_stays(
   tree: Tree,
   datings: [Dating],
   matches: [Int],
-  count: Int,
-  period: Period,
+  quota: Quota,
   now: Int,
   node: Int,
 ) {
-  require count >= 1, 0 <= node < tree.nodes.size, matches.has(node)
-  require not is_among_newest(tree, datings, matches, count, period, now, node)
+  require 0 <= node < tree.nodes.size, matches.has(node)
+  require not is_among_newest(tree, datings, matches, quota, now, node)
   decreases max(now - time_of(tree, datings, node), 0)
   claim any other in matches {
     is_backup_in(tree, datings, now, other, tree.nodes[node].parent)
       and time_of(tree, datings, other) > time_of(tree, datings, node)
-      and is_among_newest(tree, datings, matches, count, period, now, other)
+      and is_among_newest(tree, datings, matches, quota, now, other)
   }
 
   prove every other in matches {
     if time_of(tree, datings, other) <= time_of(tree, datings, node) {
-      period_of(period, time_of(tree, datings, other))
-        <= period_of(period, time_of(tree, datings, node))
+      slot_of(quota, time_of(tree, datings, other)) <= slot_of(quota, time_of(tree, datings, node))
     }
   } by {
-    periods_are_in_order(period, time_of(tree, datings, other), time_of(tree, datings, node))
+    if quota is :calendar(_, period) {
+      periods_are_in_order(period, time_of(tree, datings, other), time_of(tree, datings, node))
+    }
   }
 
   folder = tree.nodes[node].parent
@@ -316,8 +337,7 @@ pub proof fn a_newer_backup_stays(
       and time_of(tree, datings, other) > time_of(tree, datings, node)
   })
 
-  if place is some(at)
-      and not is_among_newest(tree, datings, matches, count, period, now, matches[at]) {
-    a_newer_backup_stays(tree, datings, matches, count, period, now, matches[at])
+  if place is some(at) and not is_among_newest(tree, datings, matches, quota, now, matches[at]) {
+    a_newer_backup_stays(tree, datings, matches, quota, now, matches[at])
   }
 }

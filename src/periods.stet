@@ -1,8 +1,7 @@
 // Numbers the calendar's periods, in UTC. Times are in nanoseconds since 1970.
 import time
 
-// keep-newest goes by instants, so each different time is a period of its own.
-pub type Period = instant | day | week | month | year
+pub type Period = day | week | month | year
 
 const day_nanoseconds = 86_400 * 1_000_000_000
 
@@ -28,7 +27,6 @@ pub spec fn period_of(period: Period, at_time: Int) -> Int {
 
   day = at_time.floor_div(day_nanoseconds)
   match period {
-    :instant => at_time
     :day => day
     :week => (day + days_since_monday).floor_div(7)
     :month => month_of(day)
@@ -49,7 +47,6 @@ pub fn Period.number(self, at_time: i128) -> i128 {
   claim result == period_of(self, at_time)
 
   match self {
-    :instant => at_time
     :day => day_number(at_time)
     :week => (day_number(at_time) + days_since_monday).floor_div(7)
     :month => month_number(day_number(at_time))

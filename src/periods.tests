@@ -16,7 +16,7 @@ test "a period begins at midnight on its first day, and lasts until the next one
     expect begins_at(:week, start) == (date.weekday() == 1)
     expect begins_at(:month, start) == (date.day == 1)
     expect begins_at(:year, start) == (date.day == 1 and date.month == 1)
-    for period in [Period.day, :week, :month, :year] {
+    for period in Period.all {
       expect period.number(start) == period.number(start + day_nanoseconds - 1)
     }
   }

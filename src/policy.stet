@@ -37,8 +37,7 @@ pub spec fn is_under(tree: Tree, tops: [Int], node: Int) -> Bool {
 // A folder is all or nothing if `whole` or a calendar rule names it.
 pub spec fn is_whole(tree: Tree, all_rules: [Rule], folder: Int) -> Bool {
   tree.nodes.get(folder)?.kind == :folder and any rule in all_rules {
-    rule.action is :whole | :keep_newest(_, :day | :week | :month | :year)
-      and is_named(tree, rule, folder)
+    rule.action is :whole | :keep_backups(:calendar(_, _)) and is_named(tree, rule, folder)
   }
 }
 
@@ -104,9 +103,8 @@ pub spec fn protects(tree: Tree, all_rules: [Rule], now: Int, rule: Rule, node: 
     :keep(some(limit)) => is_under(tree, matches, node)
       and not (is_older(age_of(tree, all_rules, now, node), limit)
         and is_older(age_on_disk(tree, all_rules, now, node), limit))
-    :keep_newest(count, period) => any backup in 0..tree.nodes.size {
-      is_among_newest(tree, datings, matches, count, period, now, backup)
-        and is_within(tree, node, backup)
+    :keep_backups(quota) => any backup in 0..tree.nodes.size {
+      is_among_newest(tree, datings, matches, quota, now, backup) and is_within(tree, node, backup)
     }
     :dated => any top in matches {
       dating_of(tree, all_rules, top) == :dateless and is_within(tree, node, top)

@@ -2,14 +2,13 @@
 // says what each rule protects, and these claims are about the harm that must never happen. None of
 // this runs. A rule is named by its place in the list.
 import ./backups {
-  a_newer_backup_stays, are_periods_in, is_among_newest, is_backup_in, later_by_place,
+  a_newer_backup_stays, are_slots_in, is_among_newest, is_backup_in, later_by_place, slot_of,
 }
 import ./dating { has_data, is_byproduct, is_data, time_of }
-import ./periods { Period, period_of }
 import ./policy {
   dating_of, datings_of, is_dated_match, is_named, keeps_rules, matches_of, protects,
 }
-import ./rules { Count, Rule }
+import ./rules { Quota, Rule }
 import ./stamps { stamp_of }
 import ./tree { Tree, is_within, within_is_transitive }
 
@@ -19,18 +18,16 @@ spec fn stays_whole(tree: Tree, gone: [Bool], top: Int) -> Bool {
   }
 }
 
-// The removal keeps the rules, and one of them keeps this many backups for this period.
+// The removal keeps the rules, and one of them keeps backups by this quota.
 spec fn keeps_backups(
   tree: Tree,
   all_rules: [Rule],
   now: Int,
   gone: [Bool],
   index: Int,
-  count: Count,
-  period: Period,
+  quota: Quota,
 ) -> Bool {
-  keeps_rules(tree, all_rules, now, gone)
-    and all_rules.get(index)?.action == :keep_newest(count, period)
+  keeps_rules(tree, all_rules, now, gone) and all_rules.get(index)?.action == :keep_backups(quota)
 }
 
 proof fn kept_backup_stays(
@@ -39,13 +36,12 @@ proof fn kept_backup_stays(
   now: Int,
   gone: [Bool],
   index: Int,
-  count: Count,
-  period: Period,
+  quota: Quota,
 ) {
-  require keeps_backups(tree, all_rules, now, gone, index, count, period)
+  require keeps_backups(tree, all_rules, now, gone, index, quota)
   claim every backup in 0..tree.nodes.size {
     matches = matches_of(tree, all_rules[index])
-    if is_among_newest(tree, datings_of(tree, all_rules), matches, count, period, now, backup) {
+    if is_among_newest(tree, datings_of(tree, all_rules), matches, quota, now, backup) {
       stays_whole(tree, gone, backup)
     }
   }
@@ -59,26 +55,25 @@ pub proof fn latest_periods_keep_their_newest(
   now: Int,
   gone: [Bool],
   index: Int,
-  count: Count,
-  period: Period,
+  quota: Quota,
   folder: Int,
   numbers: [Int],
 ) {
-  require keeps_backups(tree, all_rules, now, gone, index, count, period)
-  require are_periods_in(
+  require keeps_backups(tree, all_rules, now, gone, index, quota)
+  require are_slots_in(
     tree,
     datings_of(tree, all_rules),
     matches_of(tree, all_rules[index]),
-    period,
+    quota,
     now,
     folder,
     numbers,
   )
-  claim every place in 0..min(count, numbers.size) {
+  claim every place in 0..min(quota.count(), numbers.size) {
     datings = datings_of(tree, all_rules)
     backups = matches_of(tree, all_rules[index]).filter(at => {
       is_backup_in(tree, datings, now, at, folder)
-        and period_of(period, time_of(tree, datings, at)) == numbers[place]
+        and slot_of(quota, time_of(tree, datings, at)) == numbers[place]
     })
 
     every backup in backups {
@@ -89,8 +84,17 @@ pub proof fn latest_periods_keep_their_newest(
   }
 
   matches = matches_of(tree, all_rules[index])
-  later_by_place(tree, datings_of(tree, all_rules), matches, period, now, folder, numbers, count)
-  kept_backup_stays(tree, all_rules, now, gone, index, count, period)
+  later_by_place(
+    tree,
+    datings_of(tree, all_rules),
+    matches,
+    quota,
+    now,
+    folder,
+    numbers,
+    quota.count(),
+  )
+  kept_backup_stays(tree, all_rules, now, gone, index, quota)
 }
 
 // Whether the file is something to restore the match from. It isn't empty, and nothing on the way
@@ -171,11 +175,10 @@ pub proof fn nothing_goes_without_a_successor(
   now: Int,
   gone: [Bool],
   index: Int,
-  count: Count,
-  period: Period,
+  quota: Quota,
   node: Int,
 ) {
-  require keeps_backups(tree, all_rules, now, gone, index, count, period)
+  require keeps_backups(tree, all_rules, now, gone, index, quota)
   require is_named(tree, all_rules[index], node), not stays_whole(tree, gone, node)
   claim any other in matches_of(tree, all_rules[index]) {
     datings = datings_of(tree, all_rules)
@@ -186,8 +189,8 @@ pub proof fn nothing_goes_without_a_successor(
   }
 
   matches = matches_of(tree, all_rules[index])
-  kept_backup_stays(tree, all_rules, now, gone, index, count, period)
-  a_newer_backup_stays(tree, datings_of(tree, all_rules), matches, count, period, now, node)
+  kept_backup_stays(tree, all_rules, now, gone, index, quota)
+  a_newer_backup_stays(tree, datings_of(tree, all_rules), matches, quota, now, node)
   prove every other in matches {
     if has_data(tree, other) { has_contents(tree, other) }
   } by {
@@ -203,11 +206,10 @@ pub proof fn calendar_match_leaves_no_remnant(
   now: Int,
   gone: [Bool],
   index: Int,
-  count: Count,
-  period: Period,
+  quota: Quota,
   folder: Int,
 ) {
-  require keeps_backups(tree, all_rules, now, gone, index, count, period), period != :instant
+  require keeps_backups(tree, all_rules, now, gone, index, quota), quota is :calendar(_, _)
   require is_named(tree, all_rules[index], folder), tree.nodes.get(folder)?.kind == :folder
   claim stays_whole(tree, gone, folder) or every at in 0..gone.size {
     if is_within(tree, at, folder) { gone[at] }

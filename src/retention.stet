@@ -91,9 +91,7 @@ fn find_matches(tree: Tree, all_rules: [Rule]) -> List<List<Size>> {
 
 // What's left of a folder can be older than the folder was. Under a calendar rule, it could then
 // take the place of an earlier period's backup.
-fn makes_whole(action: Action) -> Bool {
-  action is :whole or (action is :keep_newest(_, period) and period != :instant)
-}
+fn makes_whole(action: Action) -> Bool { action is :whole | :keep_backups(:calendar(_, _)) }
 
 // Returns the outermost all-or-nothing folder that each node is, or is in. Its rule is the last
 // `whole` that names it, or else the last calendar rule that does.
@@ -268,9 +266,8 @@ fn apply_rule(
 
       protect(edit standings, kept, index)
     }
-    :keep_newest(count, period) => {
-      kept =
-        with_insides(tree, backups.newest_of(tree, datings, contents, matches, count, period, now))
+    :keep_backups(quota) => {
+      kept = with_insides(tree, backups.newest_of(tree, datings, contents, matches, quota, now))
       prove every at in 0..tree.nodes.size {
         kept.has(at) == protects(tree, all_rules, now, all_rules[index], at)
       }

@@ -8,10 +8,21 @@ pub type Value = Int where 1 <= it <= 1000
 pub type Count = Int where it >= 1
 pub const default_value = 100
 
-// Ages are in seconds. keep-daily and the like are keep-newest with longer periods.
+// Which backups a rule keeps in each folder.
+pub type Quota =
+  | newest(Count)            // Those with the latest COUNT times.
+  | calendar(Count, Period)  // The newest of each of the latest COUNT periods that have one.
+
+pub fn Quota.count(self) -> Count {
+  match self {
+    :newest(count) | :calendar(count, _) => count
+  }
+}
+
+// Ages are in seconds.
 pub type Action =
   | keep(newer_than: Int?)
-  | keep_newest(Count, Period)
+  | keep_backups(Quota)
   | dated
   | whole
   | value(Value, older_than: Int?)
@@ -30,23 +41,17 @@ pub type Rule {
   matcher: Matcher,
 }
 
-pub table Mistake  | message: Str {
-  open_quote       | "a quote isn't closed, or the line ends with a backslash"
-  unknown_rule     | "a rule begins with keep, keep-newest, keep-daily, keep-weekly, keep-monthly, keep-yearly, dated, whole or value"
-  bad_keep         | "expected keep PATTERN [newer-than AGE]"
-  bad_keep_newest  | "expected keep-newest COUNT PATTERN"
-  bad_keep_daily   | "expected keep-daily COUNT PATTERN"
-  bad_keep_weekly  | "expected keep-weekly COUNT PATTERN"
-  bad_keep_monthly | "expected keep-monthly COUNT PATTERN"
-  bad_keep_yearly  | "expected keep-yearly COUNT PATTERN"
-  bad_dated        | "expected dated PATTERN"
-  bad_whole        | "expected whole PATTERN"
-  bad_value        | "expected value NUMBER PATTERN [older-than AGE]"
-  count_range      | "a count is a whole number, from 1 up"
-  value_range      | "a value is a whole number from 1 to 1000"
-  bad_age          | "an age is a number of hours, days, weeks or years, such as 12h, 30d, 2w or 1y"
-  bad_path         | "a pattern names something below the folder, so no name in it can be empty, . or .."
+pub table Mistake | message: Str {
+  open_quote      | "a quote isn't closed, or the line ends with a backslash"
+  unknown_rule    | "a rule begins with keep, keep-newest, keep-daily, keep-weekly, keep-monthly, keep-yearly, dated, whole or value"
+  count_range     | "a count is a whole number, from 1 up"
+  value_range     | "a value is a whole number from 1 to 1000"
+  bad_age         | "an age is a number of hours, days, weeks or years, such as 12h, 30d, 2w or 1y"
+  bad_path        | "a pattern names something below the folder, so no name in it can be empty, . or .."
 }
+
+// A line begins with a rule's word, but the rest isn't in that rule's form.
+data WrongForm { word: Text, operands: Text }
 
 pub data BadRule { line: Int, message: Text }
 
@@ -75,31 +80,42 @@ fn parse_value(word: Str) -> Value {
   Value.of(word.to_int() else fail Mistake.value_range) else fail Mistake.value_range
 }
 
+table calendar_period(word: Str) -> Period? {
+  "keep-daily"   => :day
+  "keep-weekly"  => :week
+  "keep-monthly" => :month
+  "keep-yearly"  => :year
+  else           => none
+}
+
+// Reads what follows keep-newest or a calendar rule's word.
+fn parse_count_and_pattern(word: Str, operands: [Text]) -> (Count, Text) {
+  [count, pattern] = operands else fail WrongForm { word, operands: "COUNT PATTERN" }
+  (parse_count(count), pattern)
+}
+
 // Returns what a line does, and its pattern.
-fn parse_action(words: [Text]) -> (Action, Text) {
-  match words {
-    ["keep", pattern] => (:keep(none), pattern)
-    ["keep", pattern, "newer-than", age] => (:keep(parse_age(age)), pattern)
-    ["keep", ..] => fail Mistake.bad_keep
-    ["keep-newest", count, pattern] => (:keep_newest(parse_count(count), :instant), pattern)
-    ["keep-newest", ..] => fail Mistake.bad_keep_newest
-    ["keep-daily", count, pattern] => (:keep_newest(parse_count(count), :day), pattern)
-    ["keep-daily", ..] => fail Mistake.bad_keep_daily
-    ["keep-weekly", count, pattern] => (:keep_newest(parse_count(count), :week), pattern)
-    ["keep-weekly", ..] => fail Mistake.bad_keep_weekly
-    ["keep-monthly", count, pattern] => (:keep_newest(parse_count(count), :month), pattern)
-    ["keep-monthly", ..] => fail Mistake.bad_keep_monthly
-    ["keep-yearly", count, pattern] => (:keep_newest(parse_count(count), :year), pattern)
-    ["keep-yearly", ..] => fail Mistake.bad_keep_yearly
-    ["dated", pattern] => (:dated, pattern)
-    ["dated", ..] => fail Mistake.bad_dated
-    ["whole", pattern] => (:whole, pattern)
-    ["whole", ..] => fail Mistake.bad_whole
-    ["value", value, pattern] => (:value(parse_value(value), none), pattern)
-    ["value", value, pattern, "older-than", age] =>
+fn parse_action(word: Str, operands: [Text]) -> (Action, Text) {
+  match (word, operands) {
+    ("keep", [pattern]) => (:keep(none), pattern)
+    ("keep", [pattern, "newer-than", age]) => (:keep(parse_age(age)), pattern)
+    ("keep", _) => fail WrongForm { word, operands: "PATTERN [newer-than AGE]" }
+    ("keep-newest", _) => {
+      (count, pattern) = parse_count_and_pattern(word, operands)
+      (:keep_backups(:newest(count)), pattern)
+    }
+    ("dated", [pattern]) => (:dated, pattern)
+    ("whole", [pattern]) => (:whole, pattern)
+    ("dated" | "whole", _) => fail WrongForm { word, operands: "PATTERN" }
+    ("value", [value, pattern]) => (:value(parse_value(value), none), pattern)
+    ("value", [value, pattern, "older-than", age]) =>
       (:value(parse_value(value), parse_age(age)), pattern)
-    ["value", ..] => fail Mistake.bad_value
-    else => fail Mistake.unknown_rule
+    ("value", _) => fail WrongForm { word, operands: "NUMBER PATTERN [older-than AGE]" }
+    else => {
+      period = calendar_period(word) else fail Mistake.unknown_rule
+      (count, pattern) = parse_count_and_pattern(word, operands)
+      (:keep_backups(:calendar(count, period)), pattern)
+    }
   }
 }
 
@@ -154,7 +170,7 @@ fn parse_pattern(written: Str, only_folders: Bool) -> (Matcher, List<Choice>) {
 fn parse_line(line: Int, source: Str) -> Rule? {
   words = shlex.split(source, skip_comments: true) else fail Mistake.open_quote
   if words.is_empty() { return none }
-  (action, written) = parse_action(words)
+  (action, written) = parse_action(words[0], words[1..])
   only_folders = written.ends_with("/") or action is :whole
   (matcher, choices) = parse_pattern(written, only_folders)
   text = words.map(word => if word.has(' ') { shlex.quote(word) } else { word }).join(" ")
@@ -169,6 +185,7 @@ pub fn parse(source: Str) -> List<Rule> {
     rule = parse_line(line, text) catch e {
       fail match e {
         Mistake(mistake) => BadRule { line, message: mistake.message }
+        WrongForm(form) => BadRule { line, message: "expected {form.word} {form.operands}" }
         glob.Error(error) => BadRule { line, message: "bad pattern: {error.kind.message}" }
       }
     }

@@ -13,7 +13,7 @@ test "each kind of rule is read, around comments and blank lines" {
   expected: List<Action> = [
     :keep(none),
     :keep(1_209_600),
-    :keep_newest(3, :instant),
+    :keep_backups(:newest(3)),
     :whole,
     :value(1000, none),
     :value(1, 129_600),
@@ -27,10 +27,10 @@ test "each kind of rule is read, around comments and blank lines" {
 test "each calendar rule is read with its period" {
   rules = parse("keep-daily 7 a\nkeep-weekly 4 a\nkeep-monthly 12 a\nkeep-yearly 5 a")
   expected: List<Action> = [
-    :keep_newest(7, :day),
-    :keep_newest(4, :week),
-    :keep_newest(12, :month),
-    :keep_newest(5, :year),
+    :keep_backups(:calendar(7, :day)),
+    :keep_backups(:calendar(4, :week)),
+    :keep_backups(:calendar(12, :month)),
+    :keep_backups(:calendar(5, :year)),
   ]
   expect rules.map(rule => rule.action) == expected
 }
@@ -68,22 +68,10 @@ test "a mistake is reported with its line" {
   cases: List<(Text, Mistake)> = [
     ("keep 'a", :open_quote),
     ("kep a", :unknown_rule),
-    ("keep", :bad_keep),
-    ("keep my files", :bad_keep),
-    ("keep a older-than 1d", :bad_keep),
-    ("keep-newest a", :bad_keep_newest),
     ("keep-newest 0 a", :count_range),
     ("keep-newest all a", :count_range),
-    ("keep-daily a", :bad_keep_daily),
-    ("keep-weekly 1 a b", :bad_keep_weekly),
-    ("keep-monthly", :bad_keep_monthly),
-    ("keep-yearly 1 a newer-than 1y", :bad_keep_yearly),
     ("keep-daily 0 a", :count_range),
     ("keep-hourly 1 a", :unknown_rule),
-    ("dated", :bad_dated),
-    ("dated a b", :bad_dated),
-    ("whole a b", :bad_whole),
-    ("value 5", :bad_value),
     ("value 0 a", :value_range),
     ("value 1001 a", :value_range),
     ("keep a newer-than 30", :bad_age),
@@ -100,6 +88,24 @@ test "a mistake is reported with its line" {
   ]
   (text, mistake) = each(cases)
   expect parse("keep x\n{text}") fails BadRule { line: 2, message: mistake.message }
+}
+
+test "a rule with the wrong operands is told its form" {
+  (text, form) = each(
+    ("keep", "keep PATTERN [newer-than AGE]"),
+    ("keep my files", "keep PATTERN [newer-than AGE]"),
+    ("keep a older-than 1d", "keep PATTERN [newer-than AGE]"),
+    ("keep-newest a", "keep-newest COUNT PATTERN"),
+    ("keep-daily a", "keep-daily COUNT PATTERN"),
+    ("keep-weekly 1 a b", "keep-weekly COUNT PATTERN"),
+    ("keep-monthly", "keep-monthly COUNT PATTERN"),
+    ("keep-yearly 1 a newer-than 1y", "keep-yearly COUNT PATTERN"),
+    ("dated", "dated PATTERN"),
+    ("dated a b", "dated PATTERN"),
+    ("whole a b", "whole PATTERN"),
+    ("value 5", "value NUMBER PATTERN [older-than AGE]"),
+  )
+  expect parse("keep x\n{text}") fails BadRule { line: 2, message: "expected {form}" }
 }
 
 expect parse("keep !a") fails BadRule { line: 1, .. }

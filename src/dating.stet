@@ -1,4 +1,5 @@
 // Works out how new each node is, and whether it could be a backup.
+import ./nanoseconds
 import ./tree { Node, Tree, is_within, within_is_transitive }
 
 // What the `dated` rules say of a node. Only the outermost match counts.
@@ -17,7 +18,7 @@ pub data Contents {
 
 // When the node itself counts as modified. With no datings, that's the time on disk.
 pub spec fn own_time(tree: Tree, datings: [Dating], node: Int) -> i128 {
-  if datings.get(node) is some(:named(stamp)) { return i128(stamp.micros()) * 1000 }
+  if datings.get(node) is some(:named(stamp)) { return nanoseconds.of(stamp) }
   tree.nodes.get(node)?.modified else 0
 }
 
@@ -178,7 +179,7 @@ fn find_data(tree: Tree) -> List<Bool> {
 fn modified_at(tree: Tree, datings: [Dating], at: Size) -> i128 {
   claim result == own_time(tree, datings, at)
 
-  if datings.get(at) is some(:named(stamp)) { return i128(stamp.micros()) * 1000 }
+  if datings.get(at) is some(:named(stamp)) { return nanoseconds.of(stamp) }
   tree.nodes[at].modified
 }
 

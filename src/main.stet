@@ -9,6 +9,7 @@ import io
 import settings
 import system
 import unix { Stderr }
+import ./nanoseconds
 import ./quoting
 import ./report { Survey }
 import ./rules { Rule }
@@ -77,14 +78,16 @@ fn take_survey(options: Options) -> Survey {
     }
   }
 
-  claim if succeeds { last Clock.now() returned now and result.time == now }
+  claim if succeeds {
+    last Clock.now() returned now and result.now == nanoseconds.of(now)
+  }
 
   all_rules = read_rules(options.rules.path())
   folder = options.folder.text()
   found = read_tree(grants.readable(options.folder.path()), folder)
 
   // The time is read after the walk, so that a file written meanwhile isn't dated in the future.
-  Survey.new(folder, found, all_rules, Clock.now())
+  Survey.new(folder, found, all_rules, nanoseconds.of(Clock.now()))
 }
 
 fn main() -> u8 {

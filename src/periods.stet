@@ -1,9 +1,8 @@
 // Numbers the calendar's periods, in UTC. Times are in nanoseconds since 1970.
 import time
+import ./nanoseconds
 
 pub type Period = day | week | month | year
-
-const day_nanoseconds = 86_400 * 1_000_000_000
 
 // January 1, 1970 was a Thursday, three days into its week.
 const days_since_monday = 3
@@ -25,7 +24,7 @@ spec fn month_of(day: Int) -> Int {
 pub spec fn period_of(period: Period, at_time: Int) -> Int {
   opaque
 
-  day = at_time.floor_div(day_nanoseconds)
+  day = at_time.floor_div(nanoseconds.day)
   match period {
     :day => day
     :week => (day + days_since_monday).floor_div(7)
@@ -41,7 +40,7 @@ fn month_number(day: i128) -> i128 {
   day.floor_div(cycle_days) * cycle_months + date.year * 12 + date.month - 1
 }
 
-fn day_number(at_time: i128) -> i128 { at_time.floor_div(day_nanoseconds) }
+fn day_number(at_time: i128) -> i128 { at_time.floor_div(nanoseconds.day) }
 
 pub fn Period.number(self, at_time: i128) -> i128 {
   claim result == period_of(self, at_time)
@@ -77,5 +76,5 @@ pub proof fn periods_are_in_order(period: Period, earlier: Int, later: Int) {
   require earlier <= later
   claim period_of(period, earlier) <= period_of(period, later)
 
-  months_are_in_order(earlier.floor_div(day_nanoseconds), later.floor_div(day_nanoseconds))
+  months_are_in_order(earlier.floor_div(nanoseconds.day), later.floor_div(nanoseconds.day))
 }

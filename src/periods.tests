@@ -1,3 +1,5 @@
+const day_nanoseconds = 86_400 * 1_000_000_000
+
 fn begins_at(period: Period, at_time: i128) -> Bool {
   step = period.number(at_time) - period.number(at_time - 1)
   expect step == 0 or step == 1

@@ -23,25 +23,23 @@ pub type Survey {
   pub readonly folder: Text,
   pub readonly tree: Tree,
   pub readonly rules: List<Rule>,
-  pub readonly time: Moment,
+  pub readonly now: i128,
   retention: Retention,
 }
-  claim follow_rules(@tree, @rules, @time.micros() * 1000, @retention.standings)
+  claim follow_rules(@tree, @rules, @now, @retention.standings)
   claim are_all_doubts(@tree, @rules, @retention.doubts)
 
 pub fn Survey.new(
   take folder: Text,
   take tree: Tree,
   take all_rules: List<Rule>,
-  time: Moment,
+  now: i128,
 ) -> Survey {
-  applied = retention.apply(tree, all_rules, time)
-  Survey { folder, tree, rules: all_rules, time, retention: applied }
+  applied = retention.apply(tree, all_rules, now)
+  Survey { folder, tree, rules: all_rules, now, retention: applied }
 }
 
-pub spec fn Survey.permits(self, gone: [Bool]) -> Bool {
-  keeps_rules(@tree, @rules, @time.micros() * 1000, gone)
-}
+pub spec fn Survey.permits(self, gone: [Bool]) -> Bool { keeps_rules(@tree, @rules, @now, gone) }
 
 // The plan keeps the rules and frees what it promises. It only falls short if every plan would.
 pub spec fn Survey.bears_out(self, plan: Plan, target: Int) -> Bool {
@@ -60,7 +58,7 @@ pub fn Survey.plan(self, target: Size) -> Plan {
   prove every gone: List<Bool> {
     @permits(gone) == is_allowed(@tree, @retention.standings, gone)
   } by {
-    marks_are_rules(@tree, @rules, @time.micros() * 1000, @retention.standings, gone)
+    marks_are_rules(@tree, @rules, @now, @retention.standings, gone)
   }
 
   planner.plan(@tree, @retention.standings, target)
@@ -76,19 +74,11 @@ fn Survey.lines_of(self, plan: Plan) -> List<Candidate> {
   // Removing a line's path never takes something protected with it.
   claim every line in result {
     every at, node in @tree.nodes {
-      if takes(@tree.nodes[line.node].path, node.path) {
-        not is_protected(@tree, @rules, @time.micros() * 1000, at)
-      }
+      if takes(@tree.nodes[line.node].path, node.path) { not is_protected(@tree, @rules, @now, at) }
     }
   }
 
-  proof marks_are_rules(
-    @tree,
-    @rules,
-    @time.micros() * 1000,
-    @retention.standings,
-    plan.removal.gone,
-  )
+  proof marks_are_rules(@tree, @rules, @now, @retention.standings, plan.removal.gone)
   candidates.list(@tree, @rules, @retention.standings, plan.removal.gone)
 }
 

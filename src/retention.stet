@@ -4,6 +4,7 @@ import system
 import ./backups
 import ./dating { Contents, Dating, are_contents, contents_of, newest_stamps }
 import ./doubts { Doubts, are_doubts }
+import ./nanoseconds { day, second }
 import ./policy {
   age_of, dating_of, datings_of, is_dated_match, is_named, is_protected, is_under, is_whole,
   matches_of, protects, unit_of,
@@ -12,9 +13,6 @@ import ./rules { Action, Rule, Value }
 import ./stamps { stamp_of }
 import ./tree { Tree }
 import ./walk { Obstacle }
-
-const second = 1_000_000_000
-const day = 86_400 * second
 
 // Why a node is protected. Here and below, a rule is named by its place in the list.
 pub type Hold = rule(Size) | obstacle(Obstacle)
@@ -283,11 +281,10 @@ fn apply_rule(
   }
 }
 
-pub fn apply(tree: Tree, all_rules: [Rule], at_time: Moment) -> Retention {
-  claim follow_rules(tree, all_rules, at_time.micros() * 1000, result.standings)
+pub fn apply(tree: Tree, all_rules: [Rule], now: i128) -> Retention {
+  claim follow_rules(tree, all_rules, now, result.standings)
   claim are_all_doubts(tree, all_rules, result.doubts)
 
-  now = i128(at_time.micros()) * 1000
   matches = find_matches(tree, all_rules)
   datings = find_datings(tree, all_rules, matches)
   contents = contents_of(tree, datings)

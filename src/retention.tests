@@ -189,7 +189,7 @@ test "a backup that the walk couldn't see all of is kept, since it may be the ne
 }
 
 test "every standing agrees with the model's" (seed: u64) {
-  volume = model.random_volume(seed, each(Shape.all), now())
+  volume = model.random_volume(seed, each(Shape.all), samples.moment())
   tree = Tree.build(samples.start, volume.entries())
   standings = apply(tree, rules.parse(volume.rules_text()), now()).standings
   for name in volume.names {
@@ -208,7 +208,7 @@ fn standings_of(entries: [Entry], text: Str) -> List<Standing> {
 }
 
 test "locking a file protects it, and changes nothing for any other" (seed: u64, pick: u8) {
-  volume = model.random_volume(seed, each(Shape.all), now())
+  volume = model.random_volume(seed, each(Shape.all), samples.moment())
   var entries = volume.entries().sorted_by(entry => copy entry.path)
   before = standings_of(entries, volume.rules_text())
   inode = entries[Int(pick) % entries.size].inode

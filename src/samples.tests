@@ -1,4 +1,5 @@
 // Makes small trees for the other tests.
+import ./nanoseconds
 import ./tree { Tree }
 import ./walk { Entry }
 
@@ -24,7 +25,7 @@ pub fn link(path: Str, kib: Size, inode: u64, links: u64) -> Sample {
 
 // Returns what a walk would report at that time. It adds the folders on the way to each path, as
 // very old ones.
-pub fn entries_of(samples: [Sample], walked_at: Moment = now()) -> List<Entry> {
+pub fn entries_of(samples: [Sample], walked_at: Moment = moment()) -> List<Entry> {
   var entries: List<Entry> = [Entry { path: start, kind: :folder }], folders = Set<Text>()
   for at, sample in samples {
     for end, byte in sample.path.bytes {
@@ -62,4 +63,6 @@ pub fn paths_where(tree: Tree, is_wanted: fn(Size) -> Bool) -> Text {
   paths.join(" ")
 }
 
-pub fn now() -> Moment { Moment.from_seconds(now_seconds) }
+pub fn moment() -> Moment { Moment.from_seconds(now_seconds) }
+
+pub fn now() -> i128 { nanoseconds.of(moment()) }

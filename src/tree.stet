@@ -1,5 +1,6 @@
 // Checks what the walk reported, and rebuilds the tree from it.
 import codec
+import ./nanoseconds
 import ./walk { Entry, Kind, Obstacle }
 
 // The loss of any more than this, which is 16 PiB, might not fit in an Int.
@@ -253,7 +254,7 @@ fn find_files(entries: [Entry]) -> FileTable {
 fn FileTable.node_of(self, entry: Entry, at: Size, path: [u8], parent: Size) -> Node {
   file = @of_entry[at]
   is_changed = file is some(index) and @is_changed[index]
-  modified = i128(entry.modified_seconds) * 1_000_000_000 + i128(entry.modified_nanoseconds)
+  modified = i128(entry.modified_seconds) * nanoseconds.second + i128(entry.modified_nanoseconds)
   obstacle: Obstacle? = if is_changed { :changed } else { entry.obstacle }
   Node { path, parent, kind: entry.kind, obstacle, is_empty: entry.length == 0, modified, file }
 }

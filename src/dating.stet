@@ -1,5 +1,8 @@
 // Works out how new each node is, and whether it could be a backup.
+import ./matching { are_matches, is_named }
 import ./nanoseconds
+import ./rules { Rule }
+import ./stamps { stamp_of }
 import ./tree { Node, Tree, is_within, within_is_transitive }
 
 // What the `dated` rules say of a node. Only the outermost match counts.
@@ -8,6 +11,70 @@ pub type Dating =
   | named(Moment)  // It's a match with this date in its name, or is in one.
   | dateless       // It's a match with no date in its name.
   | in_dateless
+
+pub spec fn is_dated_match(tree: Tree, all_rules: [Rule], node: Int) -> Bool {
+  any rule in all_rules { rule.action is :dated and is_named(tree, rule, node) }
+}
+
+// The outermost match of any `dated` rule decides for all that's in it.
+pub spec fn dating_of(tree: Tree, all_rules: [Rule], node: Int) -> Dating {
+  decreases node
+
+  if not 0 < node < tree.nodes.size { return :unmatched }
+  match dating_of(tree, all_rules, tree.nodes[node].parent) {
+    :named(stamp) => :named(stamp)
+    :dateless | :in_dateless => :in_dateless
+    :unmatched if not is_dated_match(tree, all_rules, node) => :unmatched
+    :unmatched => if stamp_of(tree.nodes[node].path) is some(stamp) {
+      :named(stamp)
+    } else {
+      :dateless
+    }
+  }
+}
+
+pub spec fn datings_of(tree: Tree, all_rules: [Rule]) -> [Dating] {
+  opaque
+
+  claim result.size == tree.nodes.size
+  claim every node in 0..tree.nodes.size { result[node] == dating_of(tree, all_rules, node) }
+
+  range_list(0, tree.nodes.size).map(node => dating_of(tree, all_rules, node))
+}
+
+// Returns what the `dated` rules say of each node.
+pub fn find_datings(tree: Tree, all_rules: [Rule], matches: [List<Size>]) -> List<Dating> {
+  proved require are_matches(tree, all_rules, matches)
+  claim result == datings_of(tree, all_rules)
+
+  var is_match = List.filled(tree.nodes.size, false)
+  for index, rule in all_rules {
+    if rule.action is not :dated { continue }
+    for place, found in matches[index] {
+      invariant every at in 0..tree.nodes.size {
+        is_match[at]
+          == (is_dated_match(tree, all_rules[..index], at) or matches[index][..place].has(at))
+      }
+
+      is_match[found] = true
+    }
+  }
+
+  var datings = List<Dating>.filled(tree.nodes.size, :unmatched)
+  for at in 1..tree.nodes.size {
+    invariant every done in 0..at { datings[done] == dating_of(tree, all_rules, done) }
+
+    node = tree.nodes[at]
+    datings[at] = match datings[node.parent] {
+      :named(stamp) => :named(stamp)
+      :dateless | :in_dateless => :in_dateless
+      :unmatched if not is_match[at] => :unmatched
+      :unmatched => if stamp_of(node.path) is some(stamp) { :named(stamp) } else { :dateless }
+    }
+  }
+
+  datings
+}
 
 pub data Contents {
   modified: i128,
@@ -256,13 +323,13 @@ pub fn contents_of(tree: Tree, datings: [Dating]) -> List<Contents> {
 // Returns the date in a name that each node's newest file has its time from, if it does. A name
 // wins a tie with a time on disk.
 pub fn newest_stamps(tree: Tree, datings: [Dating], contents: [Contents]) -> List<Moment?> {
-  var stamps = List<Moment?>.filled(tree.nodes.size, none)
+  var found = List<Moment?>.filled(tree.nodes.size, none)
   for at, node in reverse tree.nodes {
-    if node.kind != :folder and datings[at] is :named(stamp) { stamps[at] = stamp }
-    if stamps[at] is some(stamp) and contents[at].modified == contents[node.parent].modified {
-      stamps[node.parent] = stamp
+    if node.kind != :folder and datings[at] is :named(stamp) { found[at] = stamp }
+    if found[at] is some(stamp) and contents[at].modified == contents[node.parent].modified {
+      found[node.parent] = stamp
     }
   }
 
-  stamps
+  found
 }

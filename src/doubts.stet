@@ -1,7 +1,7 @@
 // Finds the signs that a rule does less than it seems to, for a plan to warn of.
 import system
 import ./dating { Dating }
-import ./policy { is_named, matches_of }
+import ./matching { is_named, matches_of }
 import ./rules { Choice, Rule }
 import ./tree { Tree }
 

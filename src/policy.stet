@@ -1,33 +1,10 @@
 // Says what the rules mean for a tree, for claims to use. None of this runs. `now` is in
 // nanoseconds since 1970.
-import system
 import ./backups { is_among_newest }
-import ./dating { Dating, time_of }
+import ./dating { dating_of, datings_of, time_of }
+import ./matching { is_named, matches_of }
 import ./rules { Rule }
-import ./stamps { stamp_of }
 import ./tree { Tree, is_within }
-
-// Whether the rule's pattern names this very node. No pattern names the folder itself.
-pub spec fn is_named(tree: Tree, rule: Rule, node: Int) -> Bool {
-  opaque
-
-  0 < node < tree.nodes.size
-    and rule.matches(
-      system.decode_file_name(tree.nodes[node].path),
-      tree.nodes[node].kind == :folder,
-    )
-}
-
-pub spec fn matches_of(tree: Tree, rule: Rule) -> [Int] {
-  claim every node in result { is_named(tree, rule, node) }
-  claim every node in 0..tree.nodes.size {
-    if is_named(tree, rule, node) { result.has(node) }
-  }
-
-  nodes = range_list(1, tree.nodes.size)
-  prove every node in 1..tree.nodes.size { nodes[node - 1] == node }
-  nodes.filter(node => is_named(tree, rule, node))
-}
 
 // Whether the node is one of `tops`, or is in one.
 pub spec fn is_under(tree: Tree, tops: [Int], node: Int) -> Bool {
@@ -48,36 +25,6 @@ pub spec fn unit_of(tree: Tree, all_rules: [Rule], node: Int) -> Int? {
   if not 0 < node < tree.nodes.size { return none }
   if unit_of(tree, all_rules, tree.nodes[node].parent) is some(outer) { return outer }
   if is_whole(tree, all_rules, node) { node } else { none }
-}
-
-pub spec fn is_dated_match(tree: Tree, all_rules: [Rule], node: Int) -> Bool {
-  any rule in all_rules { rule.action is :dated and is_named(tree, rule, node) }
-}
-
-// The outermost match of any `dated` rule decides for all that's in it.
-pub spec fn dating_of(tree: Tree, all_rules: [Rule], node: Int) -> Dating {
-  decreases node
-
-  if not 0 < node < tree.nodes.size { return :unmatched }
-  match dating_of(tree, all_rules, tree.nodes[node].parent) {
-    :named(stamp) => :named(stamp)
-    :dateless | :in_dateless => :in_dateless
-    :unmatched if not is_dated_match(tree, all_rules, node) => :unmatched
-    :unmatched => if stamp_of(tree.nodes[node].path) is some(stamp) {
-      :named(stamp)
-    } else {
-      :dateless
-    }
-  }
-}
-
-pub spec fn datings_of(tree: Tree, all_rules: [Rule]) -> [Dating] {
-  opaque
-
-  claim result.size == tree.nodes.size
-  claim every node in 0..tree.nodes.size { result[node] == dating_of(tree, all_rules, node) }
-
-  range_list(0, tree.nodes.size).map(node => dating_of(tree, all_rules, node))
 }
 
 // All that's in an all-or-nothing folder has the age of its newest file.

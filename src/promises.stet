@@ -4,10 +4,9 @@
 import ./backups {
   a_newer_backup_stays, are_slots_in, is_among_newest, is_backup_in, later_by_place, slot_of,
 }
-import ./dating { has_data, is_byproduct, is_data, time_of }
-import ./policy {
-  dating_of, datings_of, is_dated_match, is_named, keeps_rules, matches_of, protects,
-}
+import ./dating { dating_of, datings_of, has_data, is_byproduct, is_data, is_dated_match, time_of }
+import ./matching { is_named, matches_of }
+import ./policy { keeps_rules, protects }
 import ./rules { Quota, Rule }
 import ./stamps { stamp_of }
 import ./tree { Tree, is_within, within_is_transitive }

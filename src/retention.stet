@@ -1,16 +1,14 @@
 // Applies the rules to the tree, to say what's protected, what's all or nothing and what things are
 // worth.
-import system
 import ./backups
-import ./dating { Contents, Dating, are_contents, contents_of, newest_stamps }
-import ./doubts { Doubts, are_doubts }
-import ./nanoseconds { day, second }
-import ./policy {
-  age_of, dating_of, datings_of, is_dated_match, is_named, is_protected, is_under, is_whole,
-  matches_of, protects, unit_of,
+import ./dating {
+  Contents, Dating, are_contents, contents_of, datings_of, find_datings, newest_stamps,
 }
+import ./doubts { Doubts, are_doubts }
+import ./matching { are_matches, find_matches, matches_of }
+import ./nanoseconds { day, second }
+import ./policy { age_of, is_protected, is_under, is_whole, protects, unit_of }
 import ./rules { Action, Rule, Value }
-import ./stamps { stamp_of }
 import ./tree { Tree }
 import ./walk { Obstacle }
 
@@ -63,30 +61,6 @@ fn with_insides(tree: Tree, tops: [Size]) -> List<Size> {
   covered
 }
 
-spec fn are_matches(tree: Tree, all_rules: [Rule], matches: [List<Size>]) -> Bool {
-  matches.size == all_rules.size
-    and every index, rule in all_rules { matches[index] == matches_of(tree, rule) }
-}
-
-// Returns the nodes that each rule's pattern names.
-fn find_matches(tree: Tree, all_rules: [Rule]) -> List<List<Size>> {
-  claim are_matches(tree, all_rules, result)
-
-  var matches = List.filled(all_rules.size, List<Size>())
-  for at in 1..tree.nodes.size {
-    invariant every index, rule in all_rules {
-      matches[index] == range_list(1, at).filter(node => is_named(tree, rule, node))
-    }
-
-    path = system.decode_file_name(tree.nodes[at].path)
-    for index, rule in all_rules {
-      if rule.matches(path, tree.nodes[at].kind == :folder) { matches[index].push(at) }
-    }
-  }
-
-  matches
-}
-
 // What's left of a folder can be older than the folder was. Under a calendar rule, it could then
 // take the place of an earlier period's backup.
 fn makes_whole(action: Action) -> Bool { action is :whole | :keep_backups(:calendar(_, _)) }
@@ -128,40 +102,6 @@ fn find_units(tree: Tree, all_rules: [Rule], matches: [List<Size>]) -> List<Unit
   }
 
   units
-}
-
-// Returns what the `dated` rules say of each node.
-fn find_datings(tree: Tree, all_rules: [Rule], matches: [List<Size>]) -> List<Dating> {
-  proved require are_matches(tree, all_rules, matches)
-  claim result == datings_of(tree, all_rules)
-
-  var is_match = List.filled(tree.nodes.size, false)
-  for index, rule in all_rules {
-    if rule.action is not :dated { continue }
-    for place, found in matches[index] {
-      invariant every at in 0..tree.nodes.size {
-        is_match[at]
-          == (is_dated_match(tree, all_rules[..index], at) or matches[index][..place].has(at))
-      }
-
-      is_match[found] = true
-    }
-  }
-
-  var datings = List<Dating>.filled(tree.nodes.size, :unmatched)
-  for at in 1..tree.nodes.size {
-    invariant every done in 0..at { datings[done] == dating_of(tree, all_rules, done) }
-
-    node = tree.nodes[at]
-    datings[at] = match datings[node.parent] {
-      :named(stamp) => :named(stamp)
-      :dateless | :in_dateless => :in_dateless
-      :unmatched if not is_match[at] => :unmatched
-      :unmatched => if stamp_of(node.path) is some(stamp) { :named(stamp) } else { :dateless }
-    }
-  }
-
-  datings
 }
 
 // Whether the standings have each node's all-or-nothing folder and age.

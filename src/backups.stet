@@ -3,7 +3,9 @@
 // matches with the same time stay together, and no slot is used up by a match that has no data but
 // byproducts, is dated in the future or lacks the date that its name should have. A match that the
 // walk couldn't see all of is always kept, since it may be the newest.
-import ./dating { Contents, Dating, are_contents, has_data, is_partly_unseen, time_of }
+import ./contents { has_data, is_partly_unseen }
+import ./dating { Dating, time_of }
+import ./facts { Facts }
 import ./periods { Period, period_of, periods_are_in_order }
 import ./rules { Quota }
 import ./tree { Tree }
@@ -146,78 +148,81 @@ fn slot_number(quota: Quota, time: i128) -> i128 {
   }
 }
 
-fn is_backup(tree: Tree, datings: [Dating], contents: [Contents], now: i128, at: Size) -> Bool {
-  proved require are_contents(tree, datings, contents), at < tree.nodes.size
-  claim result == is_backup_in(tree, datings, now, at, tree.nodes[at].parent)
+fn is_backup(facts: Facts, at: Size) -> Bool {
+  proved require at < facts.tree.nodes.size
+  claim result
+    == is_backup_in(facts.tree, facts.datings, facts.now, at, facts.tree.nodes[at].parent)
 
-  contents[at].has_data and contents[at].modified <= now and datings.get(at) != :dateless
+  facts.with_data[at] and facts.times[at] <= facts.now and facts.datings.get(at) != :dateless
 }
 
 // Returns the slots that the backups are in, latest first and with no repeats.
-fn slots_with(contents: [Contents], backups: [Size], quota: Quota) -> List<i128> {
-  proved require every at in backups { at < contents.size }
+fn slots_with(facts: Facts, backups: [Size], quota: Quota) -> List<i128> {
+  proved require every at in backups { at < facts.tree.nodes.size }
   claim result.strictly_sorted((a, b) => a > b)
-  claim every at in backups { result.has(slot_of(quota, contents[at].modified)) }
+  claim every at in backups { result.has(slot_of(quota, facts.times[at])) }
   claim every number in result {
-    any at in backups { slot_of(quota, contents[at].modified) == number }
+    any at in backups { slot_of(quota, facts.times[at]) == number }
   }
 
-  var numbers = backups.map(at => slot_number(quota, contents[at].modified))
+  var numbers = backups.map(at => slot_number(quota, facts.times[at]))
   numbers.sort_with((a, b) => a > b)
   numbers.dedup()
   numbers
 }
 
 // Returns the earliest slot that each folder keeps. One with too few isn't there, and keeps all.
-fn find_earliest_kept(
-  tree: Tree,
-  datings: [Dating],
-  contents: [Contents],
-  matches: [Size],
-  quota: Quota,
-  now: i128,
-) -> Map<Size, i128> {
-  proved require are_contents(tree, datings, contents)
-  proved require every at in matches { at < tree.nodes.size }
+fn find_earliest_kept(facts: Facts, matches: [Size], quota: Quota) -> Map<Size, i128> {
+  proved require every at in matches { at < facts.tree.nodes.size }
   claim every at in matches {
-    number = slot_of(quota, time_of(tree, datings, at))
-    has_later(tree, datings, matches, quota, now, tree.nodes[at].parent, number, quota.count())
-      == (result.get(tree.nodes[at].parent) is some(earliest) and earliest > number)
+    number = slot_of(quota, time_of(facts.tree, facts.datings, at))
+    has_later(
+      facts.tree,
+      facts.datings,
+      matches,
+      quota,
+      facts.now,
+      facts.tree.nodes[at].parent,
+      number,
+      quota.count(),
+    ) == (result.get(facts.tree.nodes[at].parent) is some(earliest) and earliest > number)
   }
 
   count = quota.count()
   var earliest_kept = Map<Size, i128>()
-  by_folder = matches.group_by(at => tree.nodes[at].parent)
+  by_folder = matches.group_by(at => facts.tree.nodes[at].parent)
   for folder, siblings in by_folder {
     invariant every at in matches {
-      parent = tree.nodes[at].parent
-      number = slot_of(quota, time_of(tree, datings, at))
+      parent = facts.tree.nodes[at].parent
+      number = slot_of(quota, time_of(facts.tree, facts.datings, at))
       if _rest.has(parent) {
         not earliest_kept.has(parent)
       } else {
-        has_later(tree, datings, matches, quota, now, parent, number, count)
+        has_later(facts.tree, facts.datings, matches, quota, facts.now, parent, number, count)
           == (earliest_kept.get(parent) is some(earliest) and earliest > number)
       }
     }
 
-    backups = siblings.filter(at => is_backup(tree, datings, contents, now, at))
-    numbers = slots_with(contents, backups, quota)
+    backups = siblings.filter(at => is_backup(facts, at))
+    numbers = slots_with(facts, backups, quota)
     prove every at in matches {
-      if tree.nodes[at].parent == folder { siblings.has(at) }
+      if facts.tree.nodes[at].parent == folder { siblings.has(at) }
     }
 
     prove every at in matches {
-      if is_backup_in(tree, datings, now, at, folder) { backups.has(at) }
+      if is_backup_in(facts.tree, facts.datings, facts.now, at, folder) { backups.has(at) }
     }
 
     prove every at in backups {
       matches.has(at)
-        and is_backup_in(tree, datings, now, at, folder)
-        and contents[at].modified == time_of(tree, datings, at)
+        and is_backup_in(facts.tree, facts.datings, facts.now, at, folder)
+        and facts.times[at] == time_of(facts.tree, facts.datings, at)
     }
 
-    prove are_slots_in(tree, datings, matches, quota, now, folder, numbers)
-    proof later_by_place(tree, datings, matches, quota, now, folder, numbers, count)
+    prove are_slots_in(facts.tree, facts.datings, matches, quota, facts.now, folder, numbers)
+    proof later_by_place(
+      facts.tree, facts.datings, matches, quota, facts.now, folder, numbers, count,
+    )
     if numbers.get(count - 1) is some(earliest) { earliest_kept[folder] = earliest }
   }
 
@@ -225,42 +230,35 @@ fn find_earliest_kept(
 }
 
 // Returns the time of the newest backup, for each folder and the number of each of its periods.
-fn find_newest_times(
-  tree: Tree,
-  datings: [Dating],
-  contents: [Contents],
-  matches: [Size],
-  period: Period,
-  now: i128,
-) -> Map<(Size, i128), i128> {
-  proved require are_contents(tree, datings, contents)
-  proved require every at in matches { at < tree.nodes.size }
+fn find_newest_times(facts: Facts, matches: [Size], period: Period) -> Map<(Size, i128), i128> {
+  proved require every at in matches { at < facts.tree.nodes.size }
   claim every at in matches {
-    folder = tree.nodes[at].parent
-    time = contents[at].modified
-    has_newer_in_period(tree, datings, matches, period, now, folder, time)
+    folder = facts.tree.nodes[at].parent
+    time = facts.times[at]
+    has_newer_in_period(facts.tree, facts.datings, matches, period, facts.now, folder, time)
       == (result.get((folder, period.number(time))) is some(newest) and newest > time)
   }
 
   var newest_times = Map<(Size, i128), i128>()
   for done, at in matches {
     invariant every other in matches[..done] {
-      folder = tree.nodes[other].parent
-      made = contents[other].modified
-      if is_backup_in(tree, datings, now, other, folder) {
+      folder = facts.tree.nodes[other].parent
+      made = facts.times[other]
+      if is_backup_in(facts.tree, facts.datings, facts.now, other, folder) {
         newest_times.get((folder, period.number(made))) is some(newest) and newest >= made
       }
     }
 
     invariant every key, newest in newest_times {
       period_of(period, newest) == key.1 and any other in matches {
-        is_backup_in(tree, datings, now, other, key.0) and time_of(tree, datings, other) == newest
+        is_backup_in(facts.tree, facts.datings, facts.now, other, key.0)
+          and time_of(facts.tree, facts.datings, other) == newest
       }
     }
 
-    if not is_backup(tree, datings, contents, now, at) { continue }
-    time = contents[at].modified
-    key = (tree.nodes[at].parent, period.number(time))
+    if not is_backup(facts, at) { continue }
+    time = facts.times[at]
+    key = (facts.tree.nodes[at].parent, period.number(time))
     newest_times[key] = max(time, newest_times.get(key) else time)
   }
 
@@ -268,36 +266,29 @@ fn find_newest_times(
 }
 
 // Returns the matches that the quota keeps in their folders.
-pub fn newest_of(
-  tree: Tree,
-  datings: [Dating],
-  contents: [Contents],
-  matches: [Size],
-  quota: Quota,
-  now: i128,
-) -> List<Size> {
-  proved require are_contents(tree, datings, contents)
-  proved require every at in matches { at < tree.nodes.size }
-  claim every at in result { at < tree.nodes.size }
-  claim every at in 0..tree.nodes.size {
-    result.has(at) == is_among_newest(tree, datings, matches, quota, now, at)
+pub fn newest_of(facts: Facts, matches: [Size], quota: Quota) -> List<Size> {
+  proved require every at in matches { at < facts.tree.nodes.size }
+  claim every at in result { at < facts.tree.nodes.size }
+  claim every at in 0..facts.tree.nodes.size {
+    result.has(at) == is_among_newest(facts.tree, facts.datings, matches, quota, facts.now, at)
   }
 
-  earliest_kept = find_earliest_kept(tree, datings, contents, matches, quota, now)
+  earliest_kept = find_earliest_kept(facts, matches, quota)
   in_slots = matches.filter(at => {
-    is_too_old = earliest_kept.get(tree.nodes[at].parent) is some(earliest)
-      and earliest > slot_number(quota, contents[at].modified)
-    contents[at].is_partly_unseen or not is_too_old
+    is_too_old = earliest_kept.get(facts.tree.nodes[at].parent) is some(earliest)
+      and earliest > slot_number(quota, facts.times[at])
+    facts.partly_unseen[at] or not is_too_old
   })
 
   // A period can have several times, and keeps only its newest.
   :calendar(_, period) = quota else return in_slots
-  newest_times = find_newest_times(tree, datings, contents, matches, period, now)
+  newest_times = find_newest_times(facts, matches, period)
   in_slots.filter(at => {
-    time = contents[at].modified
-    is_outdone = newest_times.get((tree.nodes[at].parent, period.number(time))) is some(newest)
+    time = facts.times[at]
+    is_outdone = newest_times.get((facts.tree.nodes[at].parent, period.number(time)))
+        is some(newest)
       and newest > time
-    contents[at].is_partly_unseen or not is_outdone
+    facts.partly_unseen[at] or not is_outdone
   })
 }
 

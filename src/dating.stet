@@ -1,9 +1,9 @@
-// Works out how new each node is, and whether it could be a backup.
+// Works out how new each node is, by its files' times on disk and the dates in names.
 import ./matching { are_matches, is_named }
 import ./nanoseconds
 import ./rules { Rule }
 import ./stamps { stamp_of }
-import ./tree { Node, Tree, is_within, within_is_transitive }
+import ./tree { Tree, is_within, within_is_transitive }
 
 // What the `dated` rules say of a node. Only the outermost match counts.
 pub type Dating =
@@ -76,14 +76,10 @@ pub fn find_datings(tree: Tree, all_rules: [Rule], matches: [List<Size>]) -> Lis
   datings
 }
 
-pub data Contents {
-  modified: i128,
-  modified_on_disk: i128,  // What `modified` would be with no `dated` rules.
-  has_data: Bool,
-  is_partly_unseen: Bool,
-}
+// With these, no name has a date, and every node goes by its time on disk.
+const no_datings: List<Dating> = []
 
-// When the node itself counts as modified. With no datings, that's the time on disk.
+// When the node itself counts as modified.
 pub spec fn own_time(tree: Tree, datings: [Dating], node: Int) -> i128 {
   if datings.get(node) is some(:named(stamp)) { return nanoseconds.of(stamp) }
   tree.nodes.get(node)?.modified else 0
@@ -109,139 +105,8 @@ pub spec fn time_of(tree: Tree, datings: [Dating], node: Int) -> Int {
   files.map(inner => own_time(tree, datings, inner)).max() else own_time(tree, datings, node)
 }
 
-pub spec fn is_data(tree: Tree, node: Int) -> Bool {
-  0 <= node < tree.nodes.size
-    and tree.nodes[node].kind == :file
-    and not tree.nodes[node].is_empty
-    and tree.nodes[node].file is some(file)
-    and tree.files[file].bytes > 0
-}
-
-// Whether the path's last name is that of a checksum, a signature or a half-written copy.
-pub spec fn is_byproduct(path: [u8]) -> Bool {
-  opaque
-
-  path.ends_with(".md5")
-    or path.ends_with(".sha1")
-    or path.ends_with(".sha256")
-    or path.ends_with(".sha512")
-    or path.ends_with(".sig")
-    or path.ends_with(".part")
-    or path.ends_with(".partial")
-    or path.ends_with(".tmp")
-}
-
-// Whether the node is a plain file with both length and space, or has one in it at any depth. A
-// byproduct has no data, whatever is in it.
-pub spec fn has_data(tree: Tree, node: Int) -> Bool {
-  opaque
-
-  decreases tree.nodes.size - node
-
-  0 <= node < tree.nodes.size
-    and not is_byproduct(tree.nodes[node].path)
-    and (is_data(tree, node) or any inner in node + 1..tree.nodes.size {
-      tree.nodes[inner].parent == node and has_data(tree, inner)
-    })
-}
-
-// The walk doesn't enter a folder that has an obstacle, and may have no time for what's unreadable.
-pub spec fn is_unseen(node: Node) -> Bool {
-  node.obstacle == :unreadable or (node.kind == :folder and node.obstacle is not none)
-}
-
-// Whether the node may be newer than `time_of` says.
-pub spec fn is_partly_unseen(tree: Tree, node: Int) -> Bool {
-  opaque
-  any inner in 0..tree.nodes.size {
-    is_unseen(tree.nodes[inner]) and is_within(tree, inner, node)
-  }
-}
-
-pub spec fn are_contents(tree: Tree, datings: [Dating], contents: [Contents]) -> Bool {
-  contents.size == tree.nodes.size and every at in 0..contents.size {
-    contents[at].modified == time_of(tree, datings, at)
-      and contents[at].modified_on_disk == time_of(tree, [], at)
-      and contents[at].has_data == has_data(tree, at)
-      and contents[at].is_partly_unseen == is_partly_unseen(tree, at)
-  }
-}
-
-spec fn has_marked(tree: Tree, marks: [Bool], node: Int) -> Bool {
-  any inner in 0..marks.size { marks[inner] and is_within(tree, inner, node) }
-}
-
-// Returns whether each node is marked, or has one that's marked in it.
-fn spread_upward(tree: Tree, marks: [Bool]) -> List<Bool> {
-  require marks.size == tree.nodes.size
-  claim result.size == tree.nodes.size
-  claim every at in 0..tree.nodes.size { result[at] == has_marked(tree, marks, at) }
-
-  var found = copy marks
-  for at, node in reverse tree.nodes {
-    invariant every other in 0..tree.nodes.size {
-      (if found[other] { has_marked(tree, marks, other) }) and (if marks[other] { found[other] })
-    }
-
-    invariant every done in at..tree.nodes.size {
-      if found[done] { found[tree.nodes[done].parent] }
-    }
-
-    prove every inner in 0..tree.nodes.size {
-      if is_within(tree, inner, at) { is_within(tree, inner, node.parent) }
-    } by {
-      within_is_transitive(tree, inner, at, node.parent)
-    }
-
-    if found[at] { found[node.parent] = true }
-  }
-
-  prove every inner in 0..tree.nodes.size {
-    every outer in 0..tree.nodes.size {
-      if found[inner] and is_within(tree, inner, outer) { found[outer] }
-    }
-  }
-
-  found
-}
-
-const byproduct_endings: List<Text> = [
-  ".md5", ".sha1", ".sha256", ".sha512", ".sig", ".part", ".partial", ".tmp",
-]
-
-fn has_byproduct_ending(path: [u8]) -> Bool {
-  claim result == is_byproduct(path)
-
-  byproduct_endings.any(ending => path.ends_with(ending))
-}
-
-// Returns whether each node has data.
-fn find_data(tree: Tree) -> List<Bool> {
-  claim result.size == tree.nodes.size
-  claim every at in 0..tree.nodes.size { result[at] == has_data(tree, at) }
-
-  var found = tree.nodes.map(node => {
-    node.kind == :file
-      and not node.is_empty
-      and node.file is some(file)
-      and tree.files[file].bytes > 0
-  })
-
-  for at, node in reverse tree.nodes {
-    invariant every done in at..tree.nodes.size { found[done] == has_data(tree, done) }
-    invariant every later in 0..at {
-      found[later]
-        == (is_data(tree, later) or any done in at..tree.nodes.size {
-          tree.nodes[done].parent == later and has_data(tree, done)
-        })
-    }
-
-    if found[at] and has_byproduct_ending(node.path) { found[at] = false }
-    if found[at] { found[node.parent] = true }
-  }
-
-  found
-}
+// What `time_of` would be with no `dated` rules.
+pub spec fn time_on_disk(tree: Tree, node: Int) -> Int { time_of(tree, no_datings, node) }
 
 fn modified_at(tree: Tree, datings: [Dating], at: Size) -> i128 {
   claim result == own_time(tree, datings, at)
@@ -299,36 +164,28 @@ fn find_newest(tree: Tree, datings: [Dating]) -> List<i128?> {
   newest
 }
 
-pub fn contents_of(tree: Tree, datings: [Dating]) -> List<Contents> {
-  claim are_contents(tree, datings, result)
+pub fn find_times(tree: Tree, datings: [Dating]) -> List<i128> {
+  claim result.size == tree.nodes.size
+  claim every at in 0..tree.nodes.size { result[at] == time_of(tree, datings, at) }
 
   newest = find_newest(tree, datings)
-  newest_on_disk = find_newest(tree, [])
-  unseen_marks = tree.nodes.map(node => {
-    node.obstacle is some(obstacle) and (obstacle == :unreadable or node.kind == :folder)
-  })
+  List.filled_by(tree.nodes.size, at => newest[at] else modified_at(tree, datings, at))
+}
 
-  with_data = find_data(tree)
-  with_unseen = spread_upward(tree, unseen_marks)
-  List.filled_by(tree.nodes.size, at => {
-    Contents {
-      modified: newest[at] else modified_at(tree, datings, at),
-      modified_on_disk: newest_on_disk[at] else tree.nodes[at].modified,
-      has_data: with_data[at],
-      is_partly_unseen: with_unseen[at],
-    }
-  })
+pub fn find_times_on_disk(tree: Tree) -> List<i128> {
+  claim result.size == tree.nodes.size
+  claim every at in 0..tree.nodes.size { result[at] == time_on_disk(tree, at) }
+
+  find_times(tree, no_datings)
 }
 
 // Returns the date in a name that each node's newest file has its time from, if it does. A name
 // wins a tie with a time on disk.
-pub fn newest_stamps(tree: Tree, datings: [Dating], contents: [Contents]) -> List<Moment?> {
+pub fn newest_stamps(tree: Tree, datings: [Dating], times: [i128]) -> List<Moment?> {
   var found = List<Moment?>.filled(tree.nodes.size, none)
   for at, node in reverse tree.nodes {
     if node.kind != :folder and datings[at] is :named(stamp) { found[at] = stamp }
-    if found[at] is some(stamp) and contents[at].modified == contents[node.parent].modified {
-      found[node.parent] = stamp
-    }
+    if found[at] is some(stamp) and times[at] == times[node.parent] { found[node.parent] = stamp }
   }
 
   found

@@ -1,7 +1,7 @@
 // Says what the rules mean for a tree, for claims to use. None of this runs. `now` is in
 // nanoseconds since 1970.
 import ./backups { is_among_newest }
-import ./dating { dating_of, datings_of, time_of }
+import ./dating { dating_of, datings_of, time_of, time_on_disk }
 import ./matching { is_named, matches_of }
 import ./rules { Rule }
 import ./tree { Tree, is_within }
@@ -34,7 +34,7 @@ pub spec fn age_of(tree: Tree, all_rules: [Rule], now: Int, node: Int) -> Int {
 
 // The age that the node would have with no `dated` rules.
 pub spec fn age_on_disk(tree: Tree, all_rules: [Rule], now: Int, node: Int) -> Int {
-  now - time_of(tree, [], unit_of(tree, all_rules, node) else node)
+  now - time_on_disk(tree, unit_of(tree, all_rules, node) else node)
 }
 
 // Something that's exactly `seconds` old counts as newer.

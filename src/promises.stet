@@ -4,7 +4,8 @@
 import ./backups {
   a_newer_backup_stays, are_slots_in, is_among_newest, is_backup_in, later_by_place, slot_of,
 }
-import ./dating { dating_of, datings_of, has_data, is_byproduct, is_data, is_dated_match, time_of }
+import ./contents { has_data, is_byproduct, is_data }
+import ./dating { dating_of, datings_of, is_dated_match, time_of }
 import ./matching { is_named, matches_of }
 import ./policy { keeps_rules, protects }
 import ./rules { Quota, Rule }
@@ -108,7 +109,7 @@ spec fn restores(tree: Tree, file: Int, top: Int) -> Bool {
     }
 }
 
-spec fn has_contents(tree: Tree, top: Int) -> Bool {
+spec fn has_file_to_restore(tree: Tree, top: Int) -> Bool {
   any file in 0..tree.nodes.size { restores(tree, file, top) }
 }
 
@@ -141,10 +142,10 @@ proof fn restores_parent(tree: Tree, file: Int, inner: Int) {
 }
 
 // What the rules count as data is something to restore from.
-proof fn data_is_contents(tree: Tree, top: Int) {
+proof fn data_restores(tree: Tree, top: Int) {
   require has_data(tree, top)
   decreases tree.nodes.size - top
-  claim has_contents(tree, top)
+  claim has_file_to_restore(tree, top)
 
   if is_data(tree, top) {
     prove every at in 0..tree.nodes.size {
@@ -155,9 +156,11 @@ proof fn data_is_contents(tree: Tree, top: Int) {
     }
   } else {
     prove every inner in top + 1..tree.nodes.size {
-      if tree.nodes[inner].parent == top and has_data(tree, inner) { has_contents(tree, top) }
+      if tree.nodes[inner].parent == top and has_data(tree, inner) {
+        has_file_to_restore(tree, top)
+      }
     } by {
-      data_is_contents(tree, inner)
+      data_restores(tree, inner)
       prove every file in 0..tree.nodes.size {
         if restores(tree, file, inner) { restores(tree, file, top) }
       } by {
@@ -183,7 +186,7 @@ pub proof fn nothing_goes_without_a_successor(
     datings = datings_of(tree, all_rules)
     is_backup_in(tree, datings, now, other, tree.nodes[node].parent)
       and time_of(tree, datings, other) > time_of(tree, datings, node)
-      and has_contents(tree, other)
+      and has_file_to_restore(tree, other)
       and stays_whole(tree, gone, other)
   }
 
@@ -191,9 +194,9 @@ pub proof fn nothing_goes_without_a_successor(
   kept_backup_stays(tree, all_rules, now, gone, index, quota)
   a_newer_backup_stays(tree, datings_of(tree, all_rules), matches, quota, now, node)
   prove every other in matches {
-    if has_data(tree, other) { has_contents(tree, other) }
+    if has_data(tree, other) { has_file_to_restore(tree, other) }
   } by {
-    data_is_contents(tree, other)
+    data_restores(tree, other)
   }
 }
 

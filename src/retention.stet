@@ -1,10 +1,9 @@
 // Applies the rules to the tree, to say what's protected, what's all or nothing and what things are
 // worth.
 import ./backups
-import ./dating {
-  Contents, Dating, are_contents, contents_of, datings_of, find_datings, newest_stamps,
-}
+import ./dating { datings_of, find_datings, newest_stamps }
 import ./doubts { Doubts, are_doubts }
+import ./facts { Facts }
 import ./matching { are_matches, find_matches, matches_of }
 import ./nanoseconds { day, second }
 import ./policy { age_of, is_protected, is_under, is_whole, protects, unit_of }
@@ -167,37 +166,34 @@ fn set_value(edit standings: List<Standing>, nodes: [Size], value: Value, rule: 
 fn is_older_than(age: i128, seconds: Int) -> Bool { age > i128(seconds) * second }
 
 fn apply_rule(
-  tree: Tree,
-  datings: [Dating],
-  contents: [Contents],
+  facts: Facts,
   all_rules: [Rule],
   index: Size,
   matches: [Size],
-  now: i128,
   edit standings: List<Standing>,
 ) {
-  proved require index < all_rules.size and matches == matches_of(tree, all_rules[index])
-  proved require datings == datings_of(tree, all_rules), are_contents(tree, datings, contents)
-  proved require are_dated(tree, all_rules, now, standings)
-  claim are_dated(tree, all_rules, now, standings)
-  claim every at in 0..tree.nodes.size {
+  proved require index < all_rules.size and matches == matches_of(facts.tree, all_rules[index])
+  proved require facts.datings == datings_of(facts.tree, all_rules)
+  proved require are_dated(facts.tree, all_rules, facts.now, standings)
+  claim are_dated(facts.tree, all_rules, facts.now, standings)
+  claim every at in 0..facts.tree.nodes.size {
     (standings[at].hold is not none)
       == ((old standings)[at].hold is not none
-        or protects(tree, all_rules, now, all_rules[index], at))
+        or protects(facts.tree, all_rules, facts.now, all_rules[index], at))
   }
 
   match all_rules[index].action {
     :whole => {}
     :dated => {
-      dateless = matches.filter(at => datings[at] == :dateless)
-      protect(edit standings, with_insides(tree, dateless), index)
+      dateless = matches.filter(at => facts.datings[at] == :dateless)
+      protect(edit standings, with_insides(facts.tree, dateless), index)
     }
     :keep(newer_than) => {
-      var kept = with_insides(tree, matches)
+      var kept = with_insides(facts.tree, matches)
       if newer_than is some(limit) {
         // A date in a name only ever adds to what this protects.
         kept.retain(at => {
-          age_on_disk = now - contents[standings[at].unit?.folder else at].modified_on_disk
+          age_on_disk = facts.now - facts.times_on_disk[standings[at].unit?.folder else at]
           not is_older_than(min(standings[at].age, age_on_disk), limit)
         })
       }
@@ -205,16 +201,16 @@ fn apply_rule(
       protect(edit standings, kept, index)
     }
     :keep_backups(quota) => {
-      kept = with_insides(tree, backups.newest_of(tree, datings, contents, matches, quota, now))
-      prove every at in 0..tree.nodes.size {
-        kept.has(at) == protects(tree, all_rules, now, all_rules[index], at)
+      kept = with_insides(facts.tree, backups.newest_of(facts, matches, quota))
+      prove every at in 0..facts.tree.nodes.size {
+        kept.has(at) == protects(facts.tree, all_rules, facts.now, all_rules[index], at)
       }
 
       protect(edit standings, kept, index)
-      supersede(edit standings, with_insides(tree, matches), index)
+      supersede(edit standings, with_insides(facts.tree, matches), index)
     }
     :value(value, older_than) => {
-      var valued = with_insides(tree, matches)
+      var valued = with_insides(facts.tree, matches)
       if older_than is some(limit) { valued.retain(at => is_older_than(standings[at].age, limit)) }
       set_value(edit standings, valued, value, index)
     }
@@ -227,13 +223,13 @@ pub fn apply(tree: Tree, all_rules: [Rule], now: i128) -> Retention {
 
   matches = find_matches(tree, all_rules)
   datings = find_datings(tree, all_rules, matches)
-  contents = contents_of(tree, datings)
-  stamps = newest_stamps(tree, datings, contents)
+  facts = Facts(tree, datings, now)
+  stamps = newest_stamps(tree, datings, facts.times)
   units = find_units(tree, all_rules, matches)
   var standings = List.filled_by(tree.nodes.size, at => Standing {
     hold: tree.nodes[at].obstacle.map(obstacle => Hold.obstacle(obstacle)),
     unit: units[at],
-    age: now - contents[units[at]?.folder else at].modified,
+    age: now - facts.times[units[at]?.folder else at],
     stamp: stamps[units[at]?.folder else at],
   })
 
@@ -244,7 +240,7 @@ pub fn apply(tree: Tree, all_rules: [Rule], now: i128) -> Retention {
           or any earlier in 0..index { protects(tree, all_rules, now, all_rules[earlier], at) })
     }
 
-    apply_rule(tree, datings, contents, all_rules, index, matches[index], now, edit standings)
+    apply_rule(facts, all_rules, index, matches[index], edit standings)
   }
 
   found = List.filled_by(

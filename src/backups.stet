@@ -6,237 +6,168 @@
 import ./contents { has_data, is_partly_unseen }
 import ./dating { Dating, time_of }
 import ./facts { Facts }
-import ./periods { Period, period_of, periods_are_in_order }
+import ./periods { period_of, periods_are_in_order }
 import ./rules { Quota }
 import ./tree { Tree }
 
+// One rule's matches, with all that decides which of them it keeps.
+pub spec data Series { tree: Tree, datings: [Dating], now: Int, matches: [Int], quota: Quota }
+
+pub spec fn series_in(facts: Facts, matches: [Int], quota: Quota) -> Series {
+  Series { tree: facts.tree, datings: facts.datings, now: facts.now, matches, quota }
+}
+
+pub spec fn Series.time(self, node: Int) -> Int { time_of(@tree, @datings, node) }
+
 // Each different time is a slot of its own to keep-newest, and each period is to a calendar rule.
-pub spec fn slot_of(quota: Quota, time: Int) -> Int {
-  match quota {
-    :newest(_) => time
-    :calendar(_, period) => period_of(period, time)
+pub spec fn Series.slot(self, node: Int) -> Int {
+  match @quota {
+    :newest(_) => @time(node)
+    :calendar(_, period) => period_of(period, @time(node))
   }
 }
 
-pub spec fn is_backup_in(tree: Tree, datings: [Dating], now: Int, node: Int, folder: Int) -> Bool {
-  tree.nodes.get(node) is some(found)
-    and found.parent == folder
-    and datings.get(node) != :dateless
-    and has_data(tree, node)
-    and time_of(tree, datings, node) <= now
+pub spec fn is_backup(tree: Tree, datings: [Dating], now: Int, node: Int) -> Bool {
+  datings.get(node) != :dateless and has_data(tree, node) and time_of(tree, datings, node) <= now
 }
 
-// Whether the folder has backups in `count` different slots after the one with this number.
-pub spec fn has_later(
-  tree: Tree,
-  datings: [Dating],
-  matches: [Int],
-  quota: Quota,
-  now: Int,
-  folder: Int,
-  number: Int,
-  count: Int,
-) -> Bool {
+pub spec fn Series.is_backup_in(self, node: Int, folder: Int) -> Bool {
+  @tree.nodes.get(node)?.parent == folder and is_backup(@tree, @datings, @now, node)
+}
+
+// Whether the folder has backups in `count` different slots after this one.
+pub spec fn Series.has_later(self, folder: Int, slot: Int, count: Int) -> Bool {
   decreases count
 
-  count <= 0 or any other in matches {
-    later = slot_of(quota, time_of(tree, datings, other))
-    is_backup_in(tree, datings, now, other, folder)
-      and later > number
-      and has_later(tree, datings, matches, quota, now, folder, later, count - 1)
+  count <= 0 or any other in @matches {
+    @is_backup_in(other, folder)
+      and @slot(other) > slot
+      and @has_later(folder, @slot(other), count - 1)
   }
 }
 
-// Whether the folder has a backup that's newer than `time`, and is in the same period.
-pub spec fn has_newer_in_period(
-  tree: Tree,
-  datings: [Dating],
-  matches: [Int],
-  period: Period,
-  now: Int,
-  folder: Int,
-  time: Int,
-) -> Bool {
-  any other in matches {
-    is_backup_in(tree, datings, now, other, folder)
-      and time_of(tree, datings, other) > time
-      and period_of(period, time_of(tree, datings, other)) == period_of(period, time)
+// Whether newer backups in the node's folder have taken all of the rule's slots.
+spec fn Series.is_too_old(self, node: Int) -> Bool {
+  @tree.nodes.get(node) is some(found) and @has_later(found.parent, @slot(node), @quota.count())
+}
+
+// Whether the node's folder has a newer backup in the same slot, which only a period has room for.
+spec fn Series.is_outdone(self, node: Int) -> Bool {
+  @tree.nodes.get(node) is some(found) and any other in @matches {
+    @is_backup_in(other, found.parent)
+      and @time(other) > @time(node)
+      and @slot(other) == @slot(node)
   }
 }
 
-pub spec fn is_among_newest(
-  tree: Tree,
-  datings: [Dating],
-  matches: [Int],
-  quota: Quota,
-  now: Int,
-  node: Int,
-) -> Bool {
+pub spec fn Series.keeps(self, node: Int) -> Bool {
   opaque
 
-  time = time_of(tree, datings, node)
-  matches.has(node)
-    and tree.nodes.get(node) is some(found)
-    and (is_partly_unseen(tree, node)
-      or not ((quota is :calendar(_, period)
-          and has_newer_in_period(tree, datings, matches, period, now, found.parent, time))
-        or has_later(
-          tree,
-          datings,
-          matches,
-          quota,
-          now,
-          found.parent,
-          slot_of(quota, time),
-          quota.count(),
-        )))
+  @matches.has(node)
+    and 0 <= node < @tree.nodes.size
+    and (is_partly_unseen(@tree, node) or not (@is_outdone(node) or @is_too_old(node)))
 }
 
-// Whether `numbers` has each slot that the folder has a backup in once, latest first.
-pub spec fn are_slots_in(
-  tree: Tree,
-  datings: [Dating],
-  matches: [Int],
-  quota: Quota,
-  now: Int,
-  folder: Int,
-  numbers: [Int],
-) -> Bool {
-  numbers.strictly_sorted((a, b) => a > b)
-    and (every at in matches {
-      if is_backup_in(tree, datings, now, at, folder) {
-        numbers.has(slot_of(quota, time_of(tree, datings, at)))
-      }
+// Whether `slots` has each slot that the folder has a backup in once, latest first.
+pub spec fn Series.has_slots(self, folder: Int, slots: [Int]) -> Bool {
+  slots.strictly_sorted((a, b) => a > b)
+    and (every at in @matches {
+      if @is_backup_in(at, folder) { slots.has(@slot(at)) }
     })
-    and (every number in numbers {
-      any at in matches {
-        is_backup_in(tree, datings, now, at, folder)
-          and slot_of(quota, time_of(tree, datings, at)) == number
-      }
+    and (every slot in slots {
+      any at in @matches { @is_backup_in(at, folder) and @slot(at) == slot }
     })
 }
 
-pub proof fn later_by_place(
-  tree: Tree,
-  datings: [Dating],
-  matches: [Int],
-  quota: Quota,
-  now: Int,
-  folder: Int,
-  numbers: [Int],
-  count: Int,
-) {
-  require are_slots_in(tree, datings, matches, quota, now, folder, numbers), count >= 1
+pub proof fn later_by_place(series: Series, folder: Int, slots: [Int], count: Int) {
+  require series.has_slots(folder, slots), count >= 1
   decreases count
-  claim every at in matches {
-    number = slot_of(quota, time_of(tree, datings, at))
-    has_later(tree, datings, matches, quota, now, folder, number, count)
-      == (count <= numbers.size and numbers[count - 1] > number)
+  claim every at in series.matches {
+    series.has_later(folder, series.slot(at), count)
+      == (count <= slots.size and slots[count - 1] > series.slot(at))
   }
 
-  if count > 1 {
-    later_by_place(tree, datings, matches, quota, now, folder, numbers, count - 1)
-  }
+  if count > 1 { later_by_place(series, folder, slots, count - 1) }
 }
 
-fn slot_number(quota: Quota, time: i128) -> i128 {
-  claim result == slot_of(quota, time)
-
+fn slot_at(quota: Quota, time: i128) -> i128 {
   match quota {
     :newest(_) => time
     :calendar(_, period) => period.number(time)
   }
 }
 
-fn is_backup(facts: Facts, at: Size) -> Bool {
+fn counts_as_backup(facts: Facts, at: Size) -> Bool {
   proved require at < facts.tree.nodes.size
-  claim result
-    == is_backup_in(facts.tree, facts.datings, facts.now, at, facts.tree.nodes[at].parent)
+  claim result == is_backup(facts.tree, facts.datings, facts.now, at)
 
   facts.with_data[at] and facts.times[at] <= facts.now and facts.datings.get(at) != :dateless
 }
 
 // Returns the slots that the backups are in, latest first and with no repeats.
 fn slots_with(facts: Facts, backups: [Size], quota: Quota) -> List<i128> {
+  spec series = series_in(facts, backups, quota)
   proved require every at in backups { at < facts.tree.nodes.size }
   claim result.strictly_sorted((a, b) => a > b)
-  claim every at in backups { result.has(slot_of(quota, facts.times[at])) }
-  claim every number in result {
-    any at in backups { slot_of(quota, facts.times[at]) == number }
+  claim every at in backups { result.has(series.slot(at)) }
+  claim every slot in result {
+    any at in backups { series.slot(at) == slot }
   }
 
-  var numbers = backups.map(at => slot_number(quota, facts.times[at]))
-  numbers.sort_with((a, b) => a > b)
-  numbers.dedup()
-  numbers
+  var slots = backups.map(at => slot_at(quota, facts.times[at]))
+  slots.sort_with((a, b) => a > b)
+  slots.dedup()
+  slots
 }
 
 // Returns the earliest slot that each folder keeps. One with too few isn't there, and keeps all.
 fn find_earliest_kept(facts: Facts, matches: [Size], quota: Quota) -> Map<Size, i128> {
+  spec series = series_in(facts, matches, quota)
   proved require every at in matches { at < facts.tree.nodes.size }
   claim every at in matches {
-    number = slot_of(quota, time_of(facts.tree, facts.datings, at))
-    has_later(
-      facts.tree,
-      facts.datings,
-      matches,
-      quota,
-      facts.now,
-      facts.tree.nodes[at].parent,
-      number,
-      quota.count(),
-    ) == (result.get(facts.tree.nodes[at].parent) is some(earliest) and earliest > number)
+    series.is_too_old(at)
+      == (result.get(facts.tree.nodes[at].parent) is some(earliest) and earliest > series.slot(at))
   }
 
-  count = quota.count()
   var earliest_kept = Map<Size, i128>()
   by_folder = matches.group_by(at => facts.tree.nodes[at].parent)
   for folder, siblings in by_folder {
     invariant every at in matches {
       parent = facts.tree.nodes[at].parent
-      number = slot_of(quota, time_of(facts.tree, facts.datings, at))
       if _rest.has(parent) {
         not earliest_kept.has(parent)
       } else {
-        has_later(facts.tree, facts.datings, matches, quota, facts.now, parent, number, count)
-          == (earliest_kept.get(parent) is some(earliest) and earliest > number)
+        series.is_too_old(at)
+          == (earliest_kept.get(parent) is some(earliest) and earliest > series.slot(at))
       }
     }
 
-    backups = siblings.filter(at => is_backup(facts, at))
-    numbers = slots_with(facts, backups, quota)
+    backups = siblings.filter(at => counts_as_backup(facts, at))
+    slots = slots_with(facts, backups, quota)
     prove every at in matches {
       if facts.tree.nodes[at].parent == folder { siblings.has(at) }
     }
 
     prove every at in matches {
-      if is_backup_in(facts.tree, facts.datings, facts.now, at, folder) { backups.has(at) }
+      if series.is_backup_in(at, folder) { backups.has(at) }
     }
 
-    prove every at in backups {
-      matches.has(at)
-        and is_backup_in(facts.tree, facts.datings, facts.now, at, folder)
-        and facts.times[at] == time_of(facts.tree, facts.datings, at)
-    }
-
-    prove are_slots_in(facts.tree, facts.datings, matches, quota, facts.now, folder, numbers)
-    proof later_by_place(
-      facts.tree, facts.datings, matches, quota, facts.now, folder, numbers, count,
-    )
-    if numbers.get(count - 1) is some(earliest) { earliest_kept[folder] = earliest }
+    prove every at in backups { matches.has(at) and series.is_backup_in(at, folder) }
+    prove series.has_slots(folder, slots)
+    proof later_by_place(series, folder, slots, quota.count())
+    if slots.get(quota.count() - 1) is some(earliest) { earliest_kept[folder] = earliest }
   }
 
   earliest_kept
 }
 
-// Returns the time of the newest backup, for each folder and the number of each of its periods.
-fn find_newest_times(facts: Facts, matches: [Size], period: Period) -> Map<(Size, i128), i128> {
+// Returns the time of the newest backup, for each folder and each of its slots.
+fn find_newest_times(facts: Facts, matches: [Size], quota: Quota) -> Map<(Size, i128), i128> {
+  spec series = series_in(facts, matches, quota)
   proved require every at in matches { at < facts.tree.nodes.size }
   claim every at in matches {
-    folder = facts.tree.nodes[at].parent
-    time = facts.times[at]
-    has_newer_in_period(facts.tree, facts.datings, matches, period, facts.now, folder, time)
-      == (result.get((folder, period.number(time))) is some(newest) and newest > time)
+    key = (facts.tree.nodes[at].parent, slot_at(quota, facts.times[at]))
+    series.is_outdone(at) == (result.get(key) is some(newest) and newest > facts.times[at])
   }
 
   var newest_times = Map<(Size, i128), i128>()
@@ -244,21 +175,22 @@ fn find_newest_times(facts: Facts, matches: [Size], period: Period) -> Map<(Size
     invariant every other in matches[..done] {
       folder = facts.tree.nodes[other].parent
       made = facts.times[other]
-      if is_backup_in(facts.tree, facts.datings, facts.now, other, folder) {
-        newest_times.get((folder, period.number(made))) is some(newest) and newest >= made
+      if series.is_backup_in(other, folder) {
+        newest_times.get((folder, slot_at(quota, made))) is some(newest) and newest >= made
       }
     }
 
     invariant every key, newest in newest_times {
-      period_of(period, newest) == key.1 and any other in matches {
-        is_backup_in(facts.tree, facts.datings, facts.now, other, key.0)
-          and time_of(facts.tree, facts.datings, other) == newest
+      any other in matches {
+        series.is_backup_in(other, key.0)
+          and series.slot(other) == key.1
+          and series.time(other) == newest
       }
     }
 
-    if not is_backup(facts, at) { continue }
+    if not counts_as_backup(facts, at) { continue }
     time = facts.times[at]
-    key = (facts.tree.nodes[at].parent, period.number(time))
+    key = (facts.tree.nodes[at].parent, slot_at(quota, time))
     newest_times[key] = max(time, newest_times.get(key) else time)
   }
 
@@ -266,69 +198,62 @@ fn find_newest_times(facts: Facts, matches: [Size], period: Period) -> Map<(Size
 }
 
 // Returns the matches that the quota keeps in their folders.
-pub fn newest_of(facts: Facts, matches: [Size], quota: Quota) -> List<Size> {
+pub fn find_kept(facts: Facts, matches: [Size], quota: Quota) -> List<Size> {
+  spec series = series_in(facts, matches, quota)
   proved require every at in matches { at < facts.tree.nodes.size }
   claim every at in result { at < facts.tree.nodes.size }
-  claim every at in 0..facts.tree.nodes.size {
-    result.has(at) == is_among_newest(facts.tree, facts.datings, matches, quota, facts.now, at)
-  }
+  claim every at in 0..facts.tree.nodes.size { result.has(at) == series.keeps(at) }
 
   earliest_kept = find_earliest_kept(facts, matches, quota)
   in_slots = matches.filter(at => {
     is_too_old = earliest_kept.get(facts.tree.nodes[at].parent) is some(earliest)
-      and earliest > slot_number(quota, facts.times[at])
+      and earliest > slot_at(quota, facts.times[at])
     facts.partly_unseen[at] or not is_too_old
   })
 
-  // A period can have several times, and keeps only its newest.
-  :calendar(_, period) = quota else return in_slots
-  newest_times = find_newest_times(facts, matches, period)
-  in_slots.filter(at => {
-    time = facts.times[at]
-    is_outdone = newest_times.get((facts.tree.nodes[at].parent, period.number(time)))
-        is some(newest)
-      and newest > time
-    facts.partly_unseen[at] or not is_outdone
-  })
+  prove every at in 0..facts.tree.nodes.size {
+    in_slots.has(at) == (matches.has(at) and (facts.partly_unseen[at] or not series.is_too_old(at)))
+  }
+
+  match quota {
+    :newest(_) => in_slots
+    :calendar(_, _) => {
+      newest_times = find_newest_times(facts, matches, quota)
+      in_slots.filter(at => {
+        key = (facts.tree.nodes[at].parent, slot_at(quota, facts.times[at]))
+        is_outdone = newest_times.get(key) is some(newest) and newest > facts.times[at]
+        facts.partly_unseen[at] or not is_outdone
+      })
+    }
+  }
 }
 
 // A match is only let go for a newer one in its folder that has data besides byproducts, isn't
 // dated in the future and is kept. Whether that one can be restored from is up to the rule's
 // pattern.
-pub proof fn a_newer_backup_stays(
-  tree: Tree,
-  datings: [Dating],
-  matches: [Int],
-  quota: Quota,
-  now: Int,
-  node: Int,
-) {
-  require 0 <= node < tree.nodes.size, matches.has(node)
-  require not is_among_newest(tree, datings, matches, quota, now, node)
-  decreases max(now - time_of(tree, datings, node), 0)
-  claim any other in matches {
-    is_backup_in(tree, datings, now, other, tree.nodes[node].parent)
-      and time_of(tree, datings, other) > time_of(tree, datings, node)
-      and is_among_newest(tree, datings, matches, quota, now, other)
+pub proof fn a_newer_backup_stays(series: Series, node: Int) {
+  require 0 <= node < series.tree.nodes.size, series.matches.has(node), not series.keeps(node)
+  decreases max(series.now - series.time(node), 0)
+  claim any other in series.matches {
+    series.is_backup_in(other, series.tree.nodes[node].parent)
+      and series.time(other) > series.time(node)
+      and series.keeps(other)
   }
 
-  prove every other in matches {
-    if time_of(tree, datings, other) <= time_of(tree, datings, node) {
-      slot_of(quota, time_of(tree, datings, other)) <= slot_of(quota, time_of(tree, datings, node))
-    }
+  prove every other in series.matches {
+    if series.time(other) <= series.time(node) { series.slot(other) <= series.slot(node) }
   } by {
-    if quota is :calendar(_, period) {
-      periods_are_in_order(period, time_of(tree, datings, other), time_of(tree, datings, node))
+    if series.quota is :calendar(_, period) {
+      periods_are_in_order(period, series.time(other), series.time(node))
     }
   }
 
-  folder = tree.nodes[node].parent
-  place = matches.find_where(other => {
-    is_backup_in(tree, datings, now, other, folder)
-      and time_of(tree, datings, other) > time_of(tree, datings, node)
+  folder = series.tree.nodes[node].parent
+  place = series.matches.find_where(other => {
+    series.is_backup_in(other, folder) and series.time(other) > series.time(node)
   })
 
-  if place is some(at) and not is_among_newest(tree, datings, matches, quota, now, matches[at]) {
-    a_newer_backup_stays(tree, datings, matches, quota, now, matches[at])
+  if place is some(at) and not series.keeps(series.matches[at]) {
+    a_newer_backup_stays(series, series.matches[at])
   }
 }

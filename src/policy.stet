@@ -1,9 +1,9 @@
 // Says what the rules mean for a tree, for claims to use. None of this runs. `now` is in
 // nanoseconds since 1970.
-import ./backups { is_among_newest }
+import ./backups { Series }
 import ./dating { dating_of, datings_of, time_of, time_on_disk }
 import ./matching { is_named, matches_of }
-import ./rules { Rule }
+import ./rules { Quota, Rule }
 import ./tree { Tree, is_within }
 
 // Whether the node is one of `tops`, or is in one.
@@ -40,18 +40,21 @@ pub spec fn age_on_disk(tree: Tree, all_rules: [Rule], now: Int, node: Int) -> I
 // Something that's exactly `seconds` old counts as newer.
 pub spec fn is_older(age: Int, seconds: Int) -> Bool { age > seconds * 1_000_000_000 }
 
+pub spec fn series_of(tree: Tree, all_rules: [Rule], now: Int, rule: Rule, quota: Quota) -> Series {
+  Series { tree, datings: datings_of(tree, all_rules), now, matches: matches_of(tree, rule), quota }
+}
+
 pub spec fn protects(tree: Tree, all_rules: [Rule], now: Int, rule: Rule, node: Int) -> Bool {
   opaque
 
   matches = matches_of(tree, rule)
-  datings = datings_of(tree, all_rules)
   match rule.action {
     :keep(none) => is_under(tree, matches, node)
     :keep(some(limit)) => is_under(tree, matches, node)
       and not (is_older(age_of(tree, all_rules, now, node), limit)
         and is_older(age_on_disk(tree, all_rules, now, node), limit))
     :keep_backups(quota) => any backup in 0..tree.nodes.size {
-      is_among_newest(tree, datings, matches, quota, now, backup) and is_within(tree, node, backup)
+      series_of(tree, all_rules, now, rule, quota).keeps(backup) and is_within(tree, node, backup)
     }
     :dated => any top in matches {
       dating_of(tree, all_rules, top) == :dateless and is_within(tree, node, top)

@@ -1,100 +1,59 @@
 // Says what's still there after any removal that keeps the rules, as every plan does. policy.stet
 // says what each rule protects, and these claims are about the harm that must never happen. None of
-// this runs. A rule is named by its place in the list.
-import ./backups {
-  a_newer_backup_stays, are_slots_in, is_among_newest, is_backup_in, later_by_place, slot_of,
-}
+// this runs.
+import ./backups { Series, a_newer_backup_stays, is_backup, later_by_place }
 import ./contents { has_data, is_byproduct, is_data }
-import ./dating { dating_of, datings_of, is_dated_match, time_of }
-import ./matching { is_named, matches_of }
-import ./policy { keeps_rules, protects }
+import ./dating { dating_of, datings_of, is_dated_match }
+import ./matching { is_named }
+import ./policy { keeps_rules, protects, series_of }
 import ./rules { Quota, Rule }
 import ./stamps { stamp_of }
 import ./tree { Tree, is_within, within_is_transitive }
 
-spec fn stays_whole(tree: Tree, gone: [Bool], top: Int) -> Bool {
-  every at in 0..gone.size {
-    if is_within(tree, at, top) { not gone[at] }
+// Any removal that keeps the rules.
+pub spec data Removal { tree: Tree, all_rules: [Rule], now: Int, gone: [Bool] }
+  where keeps_rules(tree, all_rules, now, gone)
+
+spec fn Removal.leaves_whole(self, top: Int) -> Bool {
+  every at in 0..@gone.size {
+    if is_within(@tree, at, top) { not @gone[at] }
   }
 }
 
-// The removal keeps the rules, and one of them keeps backups by this quota.
-spec fn keeps_backups(
-  tree: Tree,
-  all_rules: [Rule],
-  now: Int,
-  gone: [Bool],
-  index: Int,
-  quota: Quota,
-) -> Bool {
-  keeps_rules(tree, all_rules, now, gone) and all_rules.get(index)?.action == :keep_backups(quota)
+// Such a removal, and the place in its list of a rule that keeps backups.
+pub spec data Thinning { removal: Removal, index: Int, quota: Quota }
+  where removal.all_rules.get(index)?.action == :keep_backups(quota)
+
+spec fn Thinning.series(self) -> Series {
+  series_of(@removal.tree, @removal.all_rules, @removal.now, @removal.all_rules[@index], @quota)
 }
 
-proof fn kept_backup_stays(
-  tree: Tree,
-  all_rules: [Rule],
-  now: Int,
-  gone: [Bool],
-  index: Int,
-  quota: Quota,
-) {
-  require keeps_backups(tree, all_rules, now, gone, index, quota)
-  claim every backup in 0..tree.nodes.size {
-    matches = matches_of(tree, all_rules[index])
-    if is_among_newest(tree, datings_of(tree, all_rules), matches, quota, now, backup) {
-      stays_whole(tree, gone, backup)
-    }
+proof fn kept_backup_stays(thinning: Thinning) {
+  claim every backup in 0..thinning.removal.tree.nodes.size {
+    if thinning.series().keeps(backup) { thinning.removal.leaves_whole(backup) }
   }
 }
 
-// `numbers` lists the periods in which the folder had a backup, latest first. Each of the first
-// `count` of them still has its newest.
-pub proof fn latest_periods_keep_their_newest(
-  tree: Tree,
-  all_rules: [Rule],
-  now: Int,
-  gone: [Bool],
-  index: Int,
-  quota: Quota,
-  folder: Int,
-  numbers: [Int],
-) {
-  require keeps_backups(tree, all_rules, now, gone, index, quota)
-  require are_slots_in(
-    tree,
-    datings_of(tree, all_rules),
-    matches_of(tree, all_rules[index]),
-    quota,
-    now,
-    folder,
-    numbers,
-  )
-  claim every place in 0..min(quota.count(), numbers.size) {
-    datings = datings_of(tree, all_rules)
-    backups = matches_of(tree, all_rules[index]).filter(at => {
-      is_backup_in(tree, datings, now, at, folder)
-        and slot_of(quota, time_of(tree, datings, at)) == numbers[place]
-    })
+// `slots` lists the periods in which the folder had a backup, or for keep-newest the times, latest
+// first. Each of the first COUNT of them still has its newest.
+pub proof fn latest_periods_keep_their_newest(thinning: Thinning, folder: Int, slots: [Int]) {
+  spec series = thinning.series()
 
+  require series.has_slots(folder, slots)
+
+  claim every place in 0..min(thinning.quota.count(), slots.size) {
+    backups = series.matches.filter(
+      at => series.is_backup_in(at, folder) and series.slot(at) == slots[place]
+    )
     every backup in backups {
-      if backups.all(other => time_of(tree, datings, other) <= time_of(tree, datings, backup)) {
-        stays_whole(tree, gone, backup)
+      if backups.all(other => series.time(other) <= series.time(backup)) {
+        thinning.removal.leaves_whole(backup)
       }
     }
   }
 
-  matches = matches_of(tree, all_rules[index])
-  later_by_place(
-    tree,
-    datings_of(tree, all_rules),
-    matches,
-    quota,
-    now,
-    folder,
-    numbers,
-    quota.count(),
-  )
-  kept_backup_stays(tree, all_rules, now, gone, index, quota)
+  later_by_place(series, folder, slots, thinning.quota.count())
+  kept_backup_stays(thinning)
 }
 
 // Whether the file is something to restore the match from. It isn't empty, and nothing on the way
@@ -171,50 +130,37 @@ proof fn data_restores(tree: Tree, top: Int) {
 }
 
 // If any part of a match goes, a newer real backup in its folder stays.
-pub proof fn nothing_goes_without_a_successor(
-  tree: Tree,
-  all_rules: [Rule],
-  now: Int,
-  gone: [Bool],
-  index: Int,
-  quota: Quota,
-  node: Int,
-) {
-  require keeps_backups(tree, all_rules, now, gone, index, quota)
-  require is_named(tree, all_rules[index], node), not stays_whole(tree, gone, node)
-  claim any other in matches_of(tree, all_rules[index]) {
-    datings = datings_of(tree, all_rules)
-    is_backup_in(tree, datings, now, other, tree.nodes[node].parent)
-      and time_of(tree, datings, other) > time_of(tree, datings, node)
-      and has_file_to_restore(tree, other)
-      and stays_whole(tree, gone, other)
+pub proof fn nothing_goes_without_a_successor(thinning: Thinning, node: Int) {
+  spec series = thinning.series()
+
+  require series.matches.has(node), not thinning.removal.leaves_whole(node)
+
+  claim any other in series.matches {
+    series.is_backup_in(other, series.tree.nodes[node].parent)
+      and series.time(other) > series.time(node)
+      and has_file_to_restore(series.tree, other)
+      and thinning.removal.leaves_whole(other)
   }
 
-  matches = matches_of(tree, all_rules[index])
-  kept_backup_stays(tree, all_rules, now, gone, index, quota)
-  a_newer_backup_stays(tree, datings_of(tree, all_rules), matches, quota, now, node)
-  prove every other in matches {
-    if has_data(tree, other) { has_file_to_restore(tree, other) }
+  kept_backup_stays(thinning)
+  a_newer_backup_stays(series, node)
+  prove every other in series.matches {
+    if has_data(series.tree, other) { has_file_to_restore(series.tree, other) }
   } by {
-    data_restores(tree, other)
+    data_restores(series.tree, other)
   }
 }
 
 // A removal leaves no remnant of a calendar rule's match, which could pass for the backup of an
 // earlier period.
-pub proof fn calendar_match_leaves_no_remnant(
-  tree: Tree,
-  all_rules: [Rule],
-  now: Int,
-  gone: [Bool],
-  index: Int,
-  quota: Quota,
-  folder: Int,
-) {
-  require keeps_backups(tree, all_rules, now, gone, index, quota), quota is :calendar(_, _)
-  require is_named(tree, all_rules[index], folder), tree.nodes.get(folder)?.kind == :folder
-  claim stays_whole(tree, gone, folder) or every at in 0..gone.size {
-    if is_within(tree, at, folder) { gone[at] }
+pub proof fn calendar_match_leaves_no_remnant(thinning: Thinning, folder: Int) {
+  spec removal = thinning.removal
+
+  require thinning.quota is :calendar(_, _), thinning.series().matches.has(folder)
+  require removal.tree.nodes.get(folder)?.kind == :folder
+
+  claim removal.leaves_whole(folder) or every at in 0..removal.gone.size {
+    if is_within(removal.tree, at, folder) { removal.gone[at] }
   }
 }
 
@@ -235,25 +181,23 @@ proof fn outside_is_unmatched(tree: Tree, all_rules: [Rule], node: Int) {
 }
 
 // An outermost `dated` match with no date in its name stays, and is no backup.
-pub proof fn dateless_match_stays(
-  tree: Tree,
-  all_rules: [Rule],
-  now: Int,
-  gone: [Bool],
-  node: Int,
-) {
-  require keeps_rules(tree, all_rules, now, gone), 0 < node < tree.nodes.size
+pub proof fn dateless_match_stays(removal: Removal, node: Int) {
+  spec tree = removal.tree
+  spec all_rules = removal.all_rules
+
+  require 0 < node < tree.nodes.size
   require is_dated_match(tree, all_rules, node), stamp_of(tree.nodes[node].path) is none
   require not is_in_dated_match(tree, all_rules, tree.nodes[node].parent)
-  claim stays_whole(tree, gone, node)
-  claim not is_backup_in(tree, datings_of(tree, all_rules), now, node, tree.nodes[node].parent)
+
+  claim removal.leaves_whole(node)
+  claim not is_backup(tree, datings_of(tree, all_rules), removal.now, node)
 
   outside_is_unmatched(tree, all_rules, tree.nodes[node].parent)
   prove dating_of(tree, all_rules, node) == :dateless
   prove every rule in all_rules {
     every at in 0..tree.nodes.size {
       if rule.action is :dated and is_named(tree, rule, node) and is_within(tree, at, node) {
-        protects(tree, all_rules, now, rule, at)
+        protects(tree, all_rules, removal.now, rule, at)
       }
     }
   }

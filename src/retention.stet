@@ -201,7 +201,7 @@ fn apply_rule(
       protect(edit standings, kept, index)
     }
     :keep_backups(quota) => {
-      kept = with_insides(facts.tree, backups.newest_of(facts, matches, quota))
+      kept = with_insides(facts.tree, backups.find_kept(facts, matches, quota))
       prove every at in 0..facts.tree.nodes.size {
         kept.has(at) == protects(facts.tree, all_rules, facts.now, all_rules[index], at)
       }

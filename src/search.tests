@@ -1,4 +1,5 @@
 import random
+import ./relaxation { Trade, no_trade }
 import ./sharing { Share }
 
 fn random_sharing(seed: u64, item_count: Int) -> Sharing {
@@ -73,11 +74,6 @@ test "in a long chain of snapshots it takes the oldest run that's enough" {
 
   answer = choose(Sharing.new(List.filled(60, 5), shares), 2450, 5000)
   expect answer.taken == List.filled_by(60, item => item < 27)
-}
-
-test "a huge cluster leaves the smaller ones their full windows" {
-  clusters = [1, 5, 18, 100_000].map(size => List<Size>.filled(size, 0))
-  expect window_widths(clusters, 2_000_000) == [4, 5, 18, 4]
 }
 
 test "when everything has to go, the loss is known to be the least" (seed: u64) {

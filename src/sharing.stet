@@ -28,17 +28,18 @@ pub fn Sharing.is_hub(self, item: Size) -> Bool { @shares_of[item].size > 1 }
 // Returns the space that comes back if everything goes.
 pub fn Sharing.most_gain(self) -> Int { @shares.sum(share => share.trade.gain) }
 
-// Returns an item of each share that, with its items, loses more than `cap`. It's the one that's in
-// the fewest shares, so that little else has to stay with it. What's tied to nothing is left out.
-pub fn Sharing.giants(self, cap: Int) -> Set<Size> {
-  var giants = Set<Size>()
+// A giant is a share that, with its items, loses more than `cap`. For each one, this returns the
+// item that's in the fewest shares, so that the giant stays and little else has to. A giant that's
+// tied to nothing is passed over.
+pub fn Sharing.items_to_keep_for_giants(self, cap: Int) -> Set<Size> {
+  var kept = Set<Size>()
   for share in @shares {
     if share.trade.loss + share.items.sum(item => @item_losses[item]) <= cap { continue }
     item = share.items.min_by(other => @shares_of[other].size) else panic("a share has an item")
-    if share.items.size > 1 or @is_hub(item) { giants.add(item) }
+    if share.items.size > 1 or @is_hub(item) { kept.add(item) }
   }
 
-  giants
+  kept
 }
 
 // Returns what's left to choose from if these items stay.
@@ -60,7 +61,7 @@ pub fn Sharing.after_hubs(self, taken: [Bool]) -> (Sharing, Int) {
 }
 
 // Returns the sets of items that are joined by shares. An item that's in no share is in none.
-pub fn Sharing.clusters(self) -> List<List<Size>> {
+fn Sharing.clusters(self) -> List<List<Size>> {
   var joined = graph.UnionFind.new()
   for share in @shares {
     for item in share.items[1..] { _ = joined.union(share.items[0], item) }
@@ -105,7 +106,7 @@ pub type Selection {
   is_complete: List<Bool>,
 }
 
-pub fn Sharing.select(self, take taken: List<Bool>) -> Selection {
+fn Sharing.select(self, take taken: List<Bool>) -> Selection {
   var total = no_trade, stakes = @item_losses.map(loss => Trade { gain: 0, loss })
   for item, loss in @item_losses {
     if taken[item] { total.loss += loss }
@@ -139,7 +140,7 @@ fn Selection.give_back(edit self, sharing: Sharing, item: Size) -> Set<Size> {
 }
 
 // Gives back items, the greatest loss first, until the target needs every one that's left.
-pub fn Selection.trim(edit self, sharing: Sharing, target: Int) {
+fn Selection.trim(edit self, sharing: Sharing, target: Int) {
   loop {
     var spare = List<Size>()
     for item, is_taken in @taken {
@@ -154,6 +155,13 @@ pub fn Selection.trim(edit self, sharing: Sharing, target: Int) {
   }
 }
 
+// Selects those of the `taken` items that the target needs.
+pub fn Sharing.select_needed(self, take taken: List<Bool>, target: Int) -> Selection {
+  var selection = @select(taken)
+  selection.trim(self, target)
+  selection
+}
+
 data Queued { stake: Trade, item: Size }
 
 fn is_dearer(a: Queued, b: Queued) -> Bool { b.stake.is_cheaper(a.stake) }
@@ -161,7 +169,7 @@ fn is_dearer(a: Queued, b: Queued) -> Bool { b.stake.is_cheaper(a.stake) }
 // Orders each cluster so that its first few items, however many, are a cheap set to give up. It
 // starts with all of them gone, and keeps giving back the dearest. Going the other way would miss
 // items that are only worth taking together.
-pub fn Sharing.order_cheapest_first(self, edit clusters: List<List<Size>>) {
+fn Sharing.order_cheapest_first(self, edit clusters: List<List<Size>>) {
   var selection = @select(List.filled(@item_losses.size, true))
   for edit cluster in clusters {
     if cluster.size == 1 { continue }
@@ -180,18 +188,30 @@ pub fn Sharing.order_cheapest_first(self, edit clusters: List<List<Size>>) {
   }
 }
 
+// Returns the clusters, smallest first, with each one's items cheapest first.
+pub fn Sharing.clusters_cheapest_first(self) -> List<List<Size>> {
+  var clusters = @clusters()
+  clusters.sort_by_int(cluster => cluster.size)
+  @order_cheapest_first(edit clusters)
+  clusters
+}
+
+// These are keys to sort by, which leave room between one place and the next.
+fn key_at(place: Int) -> Int { 2 * place }
+fn key_just_after(place: Int) -> Int { key_at(place) + 1 }
+
 // Moves each item that isn't a hub to just after the last that it needs, cheapest first. Before
 // that it frees nothing, so a snapshot would only pay off with nearly all of its files.
-pub fn Sharing.put_hubs_first(self, edit clusters: List<List<Size>>) {
+pub fn Sharing.put_after_what_they_need(self, edit clusters: List<List<Size>>) {
   stakes = @select(List.filled(@item_losses.size, true)).stakes
   var places = List.filled(@item_losses.size, 0)
   for edit cluster in clusters {
     for place, item in cluster { places[item] = place }
     cluster.sort_with((a, b) => stakes[a].is_cheaper(stakes[b]))
     cluster.sort_by_int(item => {
-      if @is_hub(item) { return 2 * places[item] }
+      if @is_hub(item) { return key_at(places[item]) }
       needed = @shares[@shares_of[item][0]].items
-      2 * places[needed.max_by(other => places[other]) else item] + 1
+      key_just_after(places[needed.max_by(other => places[other]) else item])
     })
   }
 }

@@ -37,7 +37,8 @@ expect sample().floor(50) == 52
 expect sample().floor(100) == 106
 
 test "a giant is kept by its least connected item, unless it's tied to nothing" {
-  expect sample().giants(106).is_empty() and sample().giants(105) == Set.of([0])
+  expect sample().items_to_keep_for_giants(106).is_empty()
+  expect sample().items_to_keep_for_giants(105) == Set.of([0])
   expect sample().without(Set.of([0])).most_gain() == 70
 }
 
@@ -50,6 +51,6 @@ test "once the hubs are settled, what's left is no longer tied to them" {
 test "what needs a hub is moved to just after it, cheapest first" {
   shares = [share([0, 1], 10, 30), share([0, 2], 10, 20), share([0, 3], 10, 10)]
   var clusters: List<List<Size>> = [[1, 2, 0, 3]]
-  Sharing.new([3, 1, 1, 1], shares).put_hubs_first(edit clusters)
+  Sharing.new([3, 1, 1, 1], shares).put_after_what_they_need(edit clusters)
   expect clusters == [[0, 2, 1, 3]]
 }

@@ -10,9 +10,11 @@ import settings
 import system
 import unix { Stderr }
 import ./nanoseconds
+import ./path_list
 import ./quoting
-import ./report { Survey }
+import ./report
 import ./rules { Rule }
+import ./survey { Survey }
 import ./tree { Tree, is_tree_of }
 import ./walk { Walk }
 
@@ -92,7 +94,7 @@ fn take_survey(options: Options) -> Survey {
 
 fn main() -> u8 {
   // A report is of the survey that was taken, for the target that was asked for.
-  claim before Survey.report(reported, _, wanted, _) {
+  claim before report.text_of(reported, _, wanted, _) {
     any take_survey(asked) returned taken {
       identical(reported, taken) and wanted == asked.free.bytes
     }
@@ -106,13 +108,13 @@ fn main() -> u8 {
     }
   }
 
-  claim before Survey.report(_, shown, _, _) {
+  claim before report.text_of(_, shown, _, _) {
     last Survey.plan returned chosen and identical(shown, chosen)
   }
 
   // A list is of the plan that the operator reads.
-  claim before Survey.path_list(listed, listed_plan) {
-    any Survey.report(reported, shown, _, _) returned _ {
+  claim before path_list.of(listed, listed_plan) {
+    any report.text_of(reported, shown, _, _) returned _ {
       identical(listed, reported) and identical(listed_plan, shown)
     }
   }
@@ -121,7 +123,7 @@ fn main() -> u8 {
   claim io.write_stdout.calls.size <= 1
   claim before io.write_stdout(written) {
     every cli.read<Options>(_, _, _, _, _) returned asked {
-      if asked.paths { last Survey.path_list returned whole and written == whole }
+      if asked.paths { last path_list.of returned whole and written == whole }
     }
   }
 
@@ -129,9 +131,9 @@ fn main() -> u8 {
   survey = take_survey(options) catch e { return io.report(2, "cleanup-plan: {e.message}") }
   target = options.free.bytes
   plan = survey.plan(target)
-  text = survey.report(plan, target, options.show_protected)
+  text = report.text_of(survey, plan, target, options.show_protected)
   if options.paths {
-    list = survey.path_list(plan) catch e {
+    list = path_list.of(survey, plan) catch e {
       io.print_error("cleanup-plan: can't list a path with a line feed: {quoting.quote(e.path)}")
       return 2
     }

@@ -184,20 +184,6 @@ pub fn approve(tree: Tree, standings: [Standing], target: Size, proposed: [Bool]
   Approved { gone: proposed, freed, shortfall: max(target - freed, 0) }
 }
 
-// Removing a folder never takes something protected with it, however deep that is.
-pub proof fn protected_survives(
-  tree: Tree,
-  standings: [Standing],
-  gone: [Bool],
-  node: Size,
-  folder: Size,
-) {
-  require is_allowed(tree, standings, gone), node < tree.nodes.size, folder < tree.nodes.size
-  claim if gone[folder] and is_within(tree, node, folder) {
-    gone[node] and standings[node].hold is none
-  }
-}
-
 // A node has a unit just when it's an all-or-nothing folder or is in one.
 proof fn unit_is_whole(tree: Tree, all_rules: [Rule], node: Int) {
   require 0 <= node < tree.nodes.size

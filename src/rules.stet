@@ -14,6 +14,9 @@ pub type Quota =
   | calendar(Count, Period)  // The newest of each of the latest COUNT periods that have one.
 
 pub fn Quota.count(self) -> Count {
+  // The claims about backups use this too, so they wouldn't notice a slip here.
+  claim self is :newest(count) | :calendar(count, _) and result == count
+
   match self {
     :newest(count) | :calendar(count, _) => count
   }
